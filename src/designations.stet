@@ -1,0 +1,69 @@
+// Reads what a donor meant a gift for, such as "Water=60%; School=40%".
+import unicode
+import ./money { Money }
+import ./names { Name, Spellings }
+import ./shares { Share, are_proportions, cents_in }
+
+pub table Problem   | message: Str {
+  bad_name          | "a fund's name can't be blank, hold a control character, or begin with =, +, - or @"
+  bad_part          | "write each fund with its amount, as in Water=60.00, or its percentage, as in Water=60%"
+  mixed             | "the funds have a mix of amounts and percentages"
+  wrong_percentages | "the funds' percentages don't add up to 100"
+  wrong_amounts     | "the funds' amounts don't add up to the gift's amount less its cover"
+}
+
+// The funds that have been named so far. `general` gets the gifts that name none.
+pub type Funds { general: Name, spellings: Spellings }
+
+pub fn Funds.new(general: Name) -> Funds {
+  var spellings = Spellings()
+  Funds { general: spellings.standardize(general), spellings }
+}
+
+// Divides `amount` as `designation` says.
+pub fn Funds.designate(edit self, amount: Money, designation: Str) -> List<Share> {
+  proved require amount > 0
+  claim if succeeds { cents_in(result) == amount.units and are_proportions(result) }
+
+  if designation.is_empty() { return [Share { fund: @general, amount }] }
+  if not designation.has(';') and not designation.has('=') {
+    return [Share { fund: @named(designation), amount }]
+  }
+
+  parts = designation.split(';').map(part => unicode.trim(part))
+  var written = List<Share>()
+  for part in parts { written.push(@parse_part(part)) }
+
+  percentages = parts.count(part => part.ends_with("%"))
+  if percentages == 0 {
+    return adding_up_to(amount, written) else fail Problem.wrong_amounts
+  }
+
+  if percentages < parts.size { fail Problem.mixed }
+  per_hundred = adding_up_to(100, written) else fail Problem.wrong_percentages
+  shares.divide(amount, per_hundred)
+}
+
+// Reads "Water=60.00", or "Water=60%" as 60.00 out of every 100.00.
+fn Funds.parse_part(edit self, part: Str) -> Share {
+  claim if succeeds { result.amount >= 0 }
+
+  (name, some(number)) = part.cut('=') else fail Problem.bad_part
+  amount = money.parse(number.trim_suffix("%").trim()) else fail Problem.bad_part
+  if amount < 0 { fail Problem.bad_part }
+  Share { fund: @named(name), amount }
+}
+
+fn Funds.named(edit self, text: Str) -> Name {
+  name = Name.of(unicode.trim(text)) else fail Problem.bad_name
+  @spellings.standardize(name)
+}
+
+// Returns one share for each fund, or none if they don't add up to `total`.
+fn adding_up_to(total: Money, written: [Share]) -> List<Share>? {
+  proved require total > 0 and every share in written { share.amount >= 0 }
+  claim if result is some(parts) { cents_in(parts) == total.units and are_proportions(parts) }
+
+  if written.sum(share => i128(share.amount.units)) != total.units { return none }
+  shares.total_by_fund(written)
+}
