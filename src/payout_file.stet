@@ -1,0 +1,120 @@
+// Reads the processor's CSV file for one deposit. README.md describes its columns.
+import csv
+import time
+import ./designations { Funds }
+import ./money { Money }
+import ./names
+import ./payouts { Deposit, Fee, Gift, Item, Line, Outgoing, Payout, Refund }
+
+// `line` is none if the fault isn't in any one line.
+pub data Invalid { line: Int?, reason: Text }
+
+pub Invalid is Shown {
+  fn text(self) -> Text {
+    if @line is some(line) { "line {line}: {@reason}" } else { @reason }
+  }
+}
+
+table Problem    | message: Str {
+  bad_type       | "the type must be deposit, gift, fee, refund or reserve"
+  no_id          | "the id is missing"
+  bad_id         | "an id can't hold a control character"
+  bad_amount     | "the amount must be a number such as 12.50 or -12.50"
+  bad_date       | "a deposit needs a date such as 2027-01-31"
+  second_deposit | "a file can have only one deposit"
+  gift_sign      | "a gift's amount must be more than zero"
+  refund_sign    | "a refund's amount must be less than zero"
+  bad_cover      | "the cover must be a number from zero up to less than the gift's amount"
+  not_a_gift     | "only a gift can have funds or a cover"
+}
+
+// Every column is required, or a misspelled "funds" would send each gift to the general fund.
+const columns: List<Text> = ["type", "id", "date", "amount", "gift", "funds", "cover"]
+
+data Row { kind: Text, id: Text, date: Text, amount: Text, gift: Text, funds: Text, cover: Text }
+Row is csv.Csv { kind as "type" }
+
+type Kind = deposit | gift | fee | refund | reserve
+
+// What has been read of a file so far.
+type Draft { deposit: Deposit? = none, lines: List<Line> = [] }
+
+pub fn parse(text: Str, edit funds: Funds) -> Payout fails Invalid {
+  Draft { deposit, lines } = read_rows(text, edit funds) catch csv.ParseError(e) {
+    fail Invalid { line: e.line, reason: "{e.kind.message()}" }
+  }
+
+  found = deposit else fail Invalid { line: none, reason: "there's no deposit line" }
+  Payout(found, lines) catch problem { fail Invalid { line: none, reason: "{problem}" } }
+}
+
+fn read_rows(text: Str, edit funds: Funds) -> Draft {
+  var reader = csv.named_reader(text, ','), draft = Draft {}
+  reader.rename_columns(name => name.trim().lower_ascii())
+  if columns.first_where(column => not reader.names.has(column)) is some(column) {
+    fail Invalid { line: none, reason: "there's no column named {column}" }
+  }
+
+  while reader.next() {
+    if reader.row.all(cell => cell.is_blank()) { continue }
+    row = reader.decode<Row>(csv.RecordOptions { trim_cells: true }) catch _ {
+      panic("every column is there, and any text fits it")
+    }
+
+    draft.add(row, edit funds) catch e {
+      reason = match e {
+        Problem(problem) => problem.message
+        designations.Problem(problem) => problem.message
+      }
+
+      fail Invalid { line: reader.line, reason }
+    }
+  }
+
+  draft
+}
+
+fn Draft.add(edit self, row: Row, edit funds: Funds) {
+  kind = Kind.from_name(row.kind.lower_ascii()) else fail Problem.bad_type
+  id = parse_id(row.id) else fail Problem.no_id
+  amount = money.parse(row.amount) else fail Problem.bad_amount
+  cover: Money = if row.cover.is_empty() {
+    0
+  } else {
+    money.parse(row.cover) else fail Problem.bad_cover
+  }
+
+  if kind is not :gift and (cover != 0 or not row.funds.is_empty()) { fail Problem.not_a_gift }
+
+  item: Item = match kind {
+    :deposit => {
+      if @deposit is not none { fail Problem.second_deposit }
+      date = time.Date.parse(row.date) else fail Problem.bad_date
+      @deposit = Deposit { id, date, amount }
+      return
+    }
+    :gift => :gift(make_gift(amount, cover, row.funds, edit funds))
+    :fee => :fee(Fee { amount, gift_id: parse_id(row.gift) })
+    :refund => {
+      outgoing = Outgoing.of(amount) else fail Problem.refund_sign
+      :refund(Refund { amount: outgoing, gift_id: parse_id(row.gift) })
+    }
+    :reserve => :reserve(amount)
+  }
+
+  @lines.push(Line { id, item })
+}
+
+fn make_gift(amount: Money, cover: Money, designation: Str, edit funds: Funds) -> Gift {
+  claim if succeeds { result.amount == amount }
+
+  if amount <= 0 { fail Problem.gift_sign }
+  if not (0 <= cover < amount) { fail Problem.bad_cover }
+  Gift(funds.designate(amount - cover, designation), cover)
+}
+
+// Returns none for an empty cell.
+fn parse_id(cell: Str) -> Text? {
+  if not names.is_plain(cell) { fail Problem.bad_id }
+  if cell.is_empty() { none } else { cell }
+}

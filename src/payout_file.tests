@@ -1,0 +1,93 @@
+import ./helpers { listed }
+
+const header = "type,id,date,amount,gift,funds,cover\n"
+
+fn parsed(text: Str) -> Payout {
+  var funds = Funds("General")
+  parse(text, edit funds)
+}
+
+fn refusal(text: Str) -> Text {
+  _ = parsed(text) catch e { return "{e}" }
+  "accepted"
+}
+
+test "reads each type of line" {
+  payout = parsed(
+    header + """
+      gift,g1,,103.00,,Water=60%;School=40%,3.00
+      fee,f1,,-3.29,g1,,
+      deposit,d1,2027-01-08,64.71,,,
+      refund,r1,,-25,,,
+      reserve,h1,,-10,,,0.00
+      """
+  )
+  expect "{payout.deposit.id} {payout.deposit.date} {payout.deposit.amount}"
+    == "d1 2027-01-08 64.71"
+  :gift(gift) = payout.lines[0].item else panic("expected a gift")
+  expect listed(gift.given) == "Water 60.00, School 40.00"
+  expect listed(gift.cover) == "Water 1.80, School 1.20"
+  expect payout.lines[1..] == [
+    Line { id: "f1", item: :fee(Fee { amount: -3.29, gift_id: "g1" }) },
+    Line { id: "r1", item: :refund(Refund { amount: -25, gift_id: none }) },
+    Line { id: "h1", item: :reserve(-10) },
+  ]
+}
+
+test "reads a spreadsheet's file, with other columns in another order" {
+  text = "\u{feff}Donor, Amount,Type,ID,Date,Gift,Cover,Funds\r\n,5,Deposit,d1,2027-01-08,,,\r\n"
+    + "\r\n,,,,,,,\r\n"
+    + "\"Lee, Ann\", 5 ,GIFT, g1,yesterday,,,\"Food, shelter\"\r\n"
+  expect parsed(text)
+    == parsed(header + "deposit,d1,2027-01-08,5,,,\ngift,g1,,5,,\"Food, shelter\",")
+}
+
+test "a file that doesn't explain one deposit is refused" {
+  deposit = header + "deposit,d1,2027-01-08,5,,,\n"
+  expect refusal(deposit + "gift,g1,,5.01,,,")
+    == "the deposit is 5.00, but its lines add up to 5.01"
+  expect refusal(deposit) == "the deposit is 5.00, but its lines add up to 0.00"
+  expect refusal(deposit + "deposit,d2,2027-01-08,5,,,")
+    == "line 3: a file can have only one deposit"
+  expect refusal(header + "gift,g1,,5,,,") == "there's no deposit line"
+  expect refusal(header.replace("funds", "fund")) == "there's no column named funds"
+  expect refusal("") == "there's no column named type"
+}
+
+test "amounts whose totals wouldn't fit are refused" {
+  expect refusal(
+    header + """
+      deposit,d1,2027-01-08,1,,,
+      gift,g1,,92233720368547758.07,,,
+      fee,f1,,-92233720368547758.07,,,
+      gift,g2,,1,,,
+      """
+  ) == "the amounts are too large to add up"
+}
+
+test "a bad line is refused, with its number" {
+  cases: [(Str, Problem)] = [
+    ("payment,p1,,5,,,", :bad_type),
+    ("gift,,,5,,,", :no_id),
+    ("gift,g\t1,,5,,,", :bad_id),
+    ("refund,r1,,-5,\"g\n1\",,", :bad_id),
+    ("gift,g1,,,,,", :bad_amount),
+    ("deposit,d1,2027-02-30,5,,,", :bad_date),
+    ("gift,g1,,0,,,", :gift_sign),
+    ("refund,r1,,5,g1,,", :refund_sign),
+    ("refund,r1,,0,g1,,", :refund_sign),
+    ("gift,g1,,5,,,5", :bad_cover),
+    ("gift,g1,,5,,,-1", :bad_cover),
+    ("gift,g1,,5,,,yes", :bad_cover),
+    ("refund,r1,,-5,g1,Water,", :not_a_gift),
+    ("fee,f1,,-5,g1,,1", :not_a_gift),
+  ]
+
+  for (line, problem) in cases { expect refusal(header + line) == "line 2: {problem.message}" }
+  expect refusal(header + "gift,g1,,5,,A=99%,")
+    == "line 2: the funds' percentages don't add up to 100"
+  expect parsed(header + each("gift,g1,,1,500.00,,,", "gift,g1,,5", "gift,\"g1")) fails Invalid {
+    line: 2,
+    ..,
+  }
+}

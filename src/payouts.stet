@@ -1,0 +1,76 @@
+// A deposit, and the lines that explain it. Every amount is signed by its effect on the deposit.
+import time
+import ./money { Money }
+import ./shares { Share, are_proportions, cents_in, is_division }
+
+// `cover` is what the donor added for the fees, and `given` is the rest of `amount`.
+pub type Gift {
+  pub readonly amount: Money,
+  pub readonly given: List<Share>,
+  pub readonly cover: List<Share>,
+}
+  claim cents_in(@given) + cents_in(@cover) == @amount.units
+  claim are_proportions(@given)
+  claim every share in @cover { share.amount >= 0 }
+
+// The cover follows the gift, since it's the gift's funds that bear its fee.
+pub fn Gift.new(take given: List<Share>, cover: Money) -> Gift {
+  proved require are_proportions(given) and cover >= 0
+  claim result.amount.units == cents_in(given) + cover.units
+  claim result.given == given and is_division(result.cover, cover, given)
+
+  Gift {
+    amount: given.sum(share => share.amount) + cover,
+    cover: shares.divide(cover, given),
+    given,
+  }
+}
+
+pub type Outgoing = Money where it < 0
+
+pub data Refund { amount: Outgoing, gift_id: Text? }
+
+// A fee that the processor gives back is positive.
+pub data Fee { amount: Money, gift_id: Text? }
+
+// A reserve is negative when it's held back, and positive when it's released.
+pub type Item = gift(Gift) | fee(Fee) | refund(Refund) | reserve(Money)
+
+pub data Line { id: Text, item: Item }
+
+pub fn Line.amount(self) -> Money {
+  match @item {
+    :gift(gift) => gift.amount
+    :fee(fee) => fee.amount
+    :refund(refund) => refund.amount
+    :reserve(amount) => amount
+  }
+}
+
+pub data Deposit { id: Text, date: time.Date, amount: Money }
+
+pub type Payout { pub readonly deposit: Deposit, pub readonly lines: List<Line> }
+  // The lines explain the deposit, to the cent.
+  claim @lines.sum(line => line.amount().units) == @deposit.amount.units
+
+pub type Problem = unexplained(deposit: Money, lines: Money) | too_large
+
+pub Problem is Shown {
+  fn text(self) -> Text {
+    match self {
+      :unexplained(deposit, lines) => "the deposit is {deposit}, but its lines add up to {lines}"
+      :too_large => "the amounts are too large to add up"
+    }
+  }
+}
+
+pub fn Payout.new(take deposit: Deposit, take lines: List<Line>) -> Payout {
+  claim if succeeds { result.deposit == deposit and result.lines == lines }
+
+  // If this fits, so does every total in the payout's journal entry.
+  if lines.sum(line => i128(line.amount().units).abs()) > Int.max_value() { fail Problem.too_large }
+
+  total = lines.sum(line => line.amount())
+  if total != deposit.amount { fail Problem.unexplained(deposit.amount, total) }
+  Payout { deposit, lines }
+}
