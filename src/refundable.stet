@@ -63,17 +63,22 @@ pub fn Refundable.refund(edit self, amount: Money) -> List<Share> {
   proved require 0 <= amount <= @remaining()
   claim @received == old @received and @refunded == old @refunded + amount.units
   claim cents_in(result) == amount.units
-  claim only_refunds_grew(old @stakes, @stakes)
-  claim result.size == @stakes.size and every i, share in result {
-    share.fund == @stakes[i].fund
-      and share.amount.units == @stakes[i].refunded - (old @stakes)[i].refunded
-  }
+  claim is_given_back(old @stakes, @stakes, result)
 
   refunded = @refunded + amount.units
   stakes = if amount == 0 { @stakes } else { apportion(@stakes, refunded, @received) }
   given_back = increases(@stakes, stakes)
   self = Refundable { stakes, received: @received, refunded }
   given_back
+}
+
+// Whether `given_back` is what each fund gave back between these two states.
+pub spec fn is_given_back(before: [Stake], after: [Stake], given_back: [Share]) -> Bool {
+  only_refunds_grew(before, after)
+    and given_back.size == after.size
+    and every i, share in given_back {
+      share.fund == after[i].fund and share.amount.units == after[i].refunded - before[i].refunded
+    }
 }
 
 pub spec fn only_refunds_grew(before: [Stake], after: [Stake]) -> Bool {
@@ -85,11 +90,9 @@ pub spec fn only_refunds_grew(before: [Stake], after: [Stake]) -> Bool {
 }
 
 fn increases(before: [Stake], after: [Stake]) -> List<Share> {
-  require before.size == after.size
+  proved require only_refunds_grew(before, after)
   claim cents_in(result) == after.sum(stake => stake.refunded) - before.sum(stake => stake.refunded)
-  claim result.size == after.size and every i, share in result {
-    share.fund == after[i].fund and share.amount.units == after[i].refunded - before[i].refunded
-  }
+  claim is_given_back(before, after, result)
 
   var changes = List<Share>()
   for i, stake in after {

@@ -1,0 +1,97 @@
+// The gifts that are known so far, to which refunds and fees are traced.
+import ./money { Money }
+import ./payouts { Gift, Refund }
+import ./refundable { Refundable }
+import ./shares { Share, cents_in, is_division }
+
+pub table HoldReason | message: Str {
+  unknown_gift       | "no known gift"
+  exceeds_gift       | "more than is left of the gift"
+}
+
+pub type Outcome = traced(List<Share>) | held(HoldReason)
+
+// A gift, and how much of each of its two parts has been refunded.
+type Record { gift: Gift, given: Refundable, cover: Refundable }
+  claim @given.is_of(@gift.given) and @cover.is_of(@gift.cover)
+
+fn Record.new(gift: Gift) -> Record {
+  claim result.gift == gift and result.remaining() == gift.amount
+
+  Record { gift, given: Refundable(gift.given), cover: Refundable(gift.cover) }
+}
+
+fn Record.remaining(self) -> Money { @given.remaining() + @cover.remaining() }
+
+// The cover goes back last, so that a donor who asks for just the gift gets exactly that back from
+// each fund.
+fn Record.refund(edit self, amount: Money) -> List<Share> {
+  proved require 0 <= amount.units <= @given.remaining().units + @cover.remaining().units
+  claim cents_in(result) == amount.units
+  claim is_refunded_by(old self, self, result)
+
+  from_given = min(amount, @given.remaining())
+  given = @given.refund(from_given)
+  cover = @cover.refund(amount - from_given)
+  given + cover
+}
+
+// Whether `given_back` is just what the gift's own funds gave back between these two states.
+spec fn is_refunded_by(before: Record, after: Record, given_back: [Share]) -> Bool {
+  funds = before.given.stakes.size
+  after.gift == before.gift
+    and funds <= given_back.size
+    and refundable.is_given_back(before.given.stakes, after.given.stakes, given_back[..funds])
+    and refundable.is_given_back(before.cover.stakes, after.cover.stakes, given_back[funds..])
+}
+
+pub type GiftRegister { records: Map<Text, Record> = Map() }
+
+pub fn GiftRegister.new() -> GiftRegister { GiftRegister {} }
+
+pub fn GiftRegister.add(edit self, id: Str, gift: Gift) {
+  if @records.has(id) { panic("a repeated gift is refused before any is registered") }
+  @records[id] = Record(gift)
+}
+
+pub spec fn GiftRegister.knows(self, gift_id: Text?) -> Bool {
+  gift_id is some(id) and @records.has(id)
+}
+
+// Returns what each fund gives back, as positive amounts.
+pub fn GiftRegister.trace_refund(edit self, refund: Refund) -> Outcome {
+  claim (result is :held(:unknown_gift)) == not (old self).knows(refund.gift_id)
+  claim if result is :held(_) { identical(self, old self) }
+  claim if result is :traced(given_back) { cents_in(given_back) == -refund.amount.units }
+  claim if refund.gift_id is some(id) and (old @records).get(id) is some(before) {
+    if -refund.amount.units > before.remaining().units {
+      result is :held(:exceeds_gift)
+    } else {
+      result is :traced(given_back)
+        and @records.get(id) is some(after)
+        and is_refunded_by(before, after, given_back)
+    }
+  }
+
+  claim every other: Text {
+    refund.gift_id == other or @records.get(other) == (old @records).get(other)
+  }
+
+  id = refund.gift_id else return :held(:unknown_gift)
+  edit record = @records.get(id) else return :held(:unknown_gift)
+  if -refund.amount > record.remaining() { return :held(:exceeds_gift) }
+  :traced(record.refund(-refund.amount))
+}
+
+// Shares a fee among the funds of the gift that it was charged for.
+pub fn GiftRegister.trace_fee(self, amount: Money, gift_id: Str) -> Outcome {
+  claim if result is :traced(parts) { cents_in(parts) == amount.units }
+  claim if @records.get(gift_id) is some(record) {
+    result is :traced(parts) and is_division(parts, amount, record.gift.given)
+  } else {
+    result is :held(:unknown_gift)
+  }
+
+  record = @records.get(gift_id) else return :held(:unknown_gift)
+  :traced(shares.divide(amount, record.gift.given))
+}
