@@ -47,6 +47,20 @@ pub fn Line.amount(self) -> Money {
   }
 }
 
+// Says which line this is, for a person who has to find it.
+pub fn Line.description(self) -> Text {
+  match @item {
+    :gift(_) => "gift {@id}"
+    :fee(fee) => "fee {@id}{for_gift(fee.gift_id)}"
+    :refund(refund) => "refund {@id}{for_gift(refund.gift_id)}"
+    :reserve(amount) => if amount > 0 { "{@id} released" } else { "{@id} held back" }
+  }
+}
+
+fn for_gift(gift_id: Text?) -> Text {
+  if gift_id is some(id) { " for gift {id}" } else { "" }
+}
+
 pub data Deposit { id: Text, date: time.Date, amount: Money }
 
 pub type Payout { pub readonly deposit: Deposit, pub readonly lines: List<Line> }

@@ -1,0 +1,87 @@
+// Journal entries, which can only be made in balance.
+import ./gift_register { HoldReason }
+import ./money { Money }
+import ./payouts { Deposit, Line }
+import ./shares { Share, cents_for, cents_in }
+
+pub table Account | memo: Str {
+  gifts           | "Gifts"
+  cover           | "Added by donors to cover fees"
+  fees            | "Processing fees"
+  refunds         | "Refunds"
+  reserve         | "Processor's reserve"
+  review          | "Held for review"
+}
+
+// A credit is a negative `debit`.
+pub data Split { account: Account, fund: Text?, debit: Money, memo: Text }
+
+pub data Held { line: Line, reason: HoldReason }
+
+pub fn Held.description(self) -> Text { "{@line.description()} ({@reason.message})" }
+
+// Where a payout's money belongs. Every amount is signed by its effect on the deposit.
+pub data Allocation {
+  gifts: List<Share> = [],
+  cover: List<Share> = [],
+  fees: List<Share> = [],
+  refunds: List<Share> = [],
+  reserves: List<Line> = [],
+  held: List<Held> = [],
+}
+
+pub spec fn Allocation.cents(self) -> Int {
+  cents_in(@gifts)
+    + cents_in(@cover)
+    + cents_in(@fees)
+    + cents_in(@refunds)
+    + @reserves.sum(line => line.amount().units)
+    + @held.sum(held => held.line.amount().units)
+}
+
+// The deposit is the entry's header, and is debited to the bank account.
+pub type Entry { pub readonly deposit: Deposit, pub readonly splits: List<Split> }
+  // The entry balances to the cent.
+  claim @deposit.amount.units + debits(@splits) == 0
+
+pub spec fn debits(splits: [Split]) -> Int { splits.sum(split => split.debit.units) }
+
+pub fn Entry.new(deposit: Deposit, allocation: Allocation) -> Entry {
+  proved require allocation.cents() == deposit.amount.units
+  claim result.deposit == deposit
+
+  by_account = fund_splits(:gifts, allocation.gifts)
+    + fund_splits(:cover, allocation.cover)
+    + fund_splits(:fees, allocation.fees)
+    + fund_splits(:refunds, allocation.refunds)
+  spec fund_debits = debits(by_account)
+  by_fund = by_account.sorted_by(split => (split.fund else "").lower_ascii())
+  reserves =
+    allocation.reserves.map(line => split_outside_funds(:reserve, line, line.description()))
+  held = allocation.held.map(each => split_outside_funds(:review, each.line, each.description()))
+  prove debits(by_fund) == fund_debits
+  prove debits(reserves) == -allocation.reserves.sum(line => line.amount().units)
+  prove debits(held) == -allocation.held.sum(each => each.line.amount().units)
+  prove debits(by_fund + reserves + held) == debits(by_fund) + debits(reserves) + debits(held)
+  Entry { deposit, splits: by_fund + reserves + held }
+}
+
+// Credits each fund with its total, unless that's zero.
+fn fund_splits(account: Account, parts: [Share]) -> List<Split> {
+  claim debits(result) == -cents_in(parts)
+  claim every split in result {
+    split.account == account
+      and split.fund is some(fund)
+      and split.debit.units == -cents_for(parts, fund)
+  }
+
+  shares.total_by_fund(parts)
+    .filter(total => total.amount != 0)
+    .map(total => Split { account, fund: total.fund, debit: -total.amount, memo: account.memo })
+}
+
+fn split_outside_funds(account: Account, line: Line, detail: Str) -> Split {
+  claim result.fund is none and result.debit.units == -line.amount().units
+
+  Split { account, fund: none, debit: -line.amount(), memo: "{account.memo}: {detail}" }
+}
