@@ -1,6 +1,6 @@
 // The gifts that are known so far, to which refunds and fees are traced.
 import ./money { Money }
-import ./payouts { Gift, Refund }
+import ./payouts { Gift, Payout, Refund }
 import ./refundable { Refundable }
 import ./shares { Share, cents_in, is_division }
 
@@ -49,7 +49,13 @@ pub type GiftRegister { records: Map<Text, Record> = Map() }
 
 pub fn GiftRegister.new() -> GiftRegister { GiftRegister {} }
 
-pub fn GiftRegister.add(edit self, id: Str, gift: Gift) {
+pub fn GiftRegister.add_gifts(edit self, payout: Payout) {
+  for line in payout.lines {
+    if line.item is :gift(gift) { @add(line.id, gift) }
+  }
+}
+
+fn GiftRegister.add(edit self, id: Str, gift: Gift) {
   if @records.has(id) { panic("a repeated gift is refused before any is registered") }
   @records[id] = Record(gift)
 }

@@ -1,5 +1,8 @@
 // Helpers that the other tests share.
+import ./designations { Funds }
 import ./money { Money }
+import ./payout_file
+import ./payouts { Payout }
 import ./shares { Share }
 
 pub fn shares_of(pairs: [(Str, Money)]) -> List<Share> {
@@ -9,4 +12,11 @@ pub fn shares_of(pairs: [(Str, Money)]) -> List<Share> {
 // Describes shares as in "Water 6.00, School 4.00".
 pub fn listed(parts: [Share]) -> Text {
   parts.map(share => "{share.fund} {share.amount}").join(", ")
+}
+
+pub fn file_of(lines: Str) -> Text { "type,id,date,amount,gift,funds,cover\n{lines}\n" }
+
+pub fn payout_of(lines: Str) -> Payout {
+  var funds = Funds("General")
+  payout_file.parse(file_of(lines), edit funds)
 }

@@ -72,3 +72,9 @@ pub fn total_by_fund(shares: [Share]) -> List<Share> {
 
   totals.entry_list().map(total => Share { fund: total.key, amount: total.value })
 }
+
+pub fn negated(shares: [Share]) -> List<Share> {
+  claim cents_in(result) == -cents_in(shares)
+
+  shares.map(share => Share { fund: share.fund, amount: -share.amount })
+}
