@@ -39,8 +39,13 @@ pub spec fn Allocation.cents(self) -> Int {
     + @held.sum(held => held.line.amount().units)
 }
 
-// The deposit is the entry's header, and is debited to the bank account.
-pub type Entry { pub readonly deposit: Deposit, pub readonly splits: List<Split> }
+// The deposit is the entry's header, and is debited to the bank account. `held` lists the lines
+// behind the splits in the review account.
+pub type Entry {
+  pub readonly deposit: Deposit,
+  pub readonly splits: List<Split>,
+  pub readonly held: List<Held>,
+}
   // The entry balances to the cent.
   claim @deposit.amount.units + debits(@splits) == 0
 
@@ -63,7 +68,7 @@ pub fn Entry.new(deposit: Deposit, allocation: Allocation) -> Entry {
   prove debits(reserves) == -allocation.reserves.sum(line => line.amount().units)
   prove debits(held) == -allocation.held.sum(each => each.line.amount().units)
   prove debits(by_fund + reserves + held) == debits(by_fund) + debits(reserves) + debits(held)
-  Entry { deposit, splits: by_fund + reserves + held }
+  Entry { deposit, splits: by_fund + reserves + held, held: allocation.held }
 }
 
 // Credits each fund with its total, unless that's zero.

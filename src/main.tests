@@ -1,0 +1,98 @@
+// These tests run the real main on a simulated machine.
+import server/scenarios { CommandResult, run_command }
+import ./helpers { file_of }
+
+const january = """
+  deposit,d1,2027-01-08,139.71,,,
+  gift,g1,,103.00,,Water=60%;School=40%,3.00
+  fee,f1,,-3.29,g1,,
+  gift,g2,,50.00,,,
+  reserve,h1,,-10.00,,,
+  """
+
+const february = """
+  deposit,d2,2027-02-08,-15.00,,,
+  refund,r1,,-25.00,g1,,
+  reserve,h2,,10.00,,,
+  """
+
+const january_entry = """
+  TRNS|GENERAL JOURNAL|01/08/2027|Checking||139.71|d1|Deposit d1
+  SPL|GENERAL JOURNAL|01/08/2027|Donations|General|-50.00|d1|Gifts
+  SPL|GENERAL JOURNAL|01/08/2027|Donations|School|-40.00|d1|Gifts
+  SPL|GENERAL JOURNAL|01/08/2027|Fees Covered by Donors|School|-1.20|d1|Added by donors to cover fees
+  SPL|GENERAL JOURNAL|01/08/2027|Processing Fees|School|1.32|d1|Processing fees
+  SPL|GENERAL JOURNAL|01/08/2027|Donations|Water|-60.00|d1|Gifts
+  SPL|GENERAL JOURNAL|01/08/2027|Fees Covered by Donors|Water|-1.80|d1|Added by donors to cover fees
+  SPL|GENERAL JOURNAL|01/08/2027|Processing Fees|Water|1.97|d1|Processing fees
+  SPL|GENERAL JOURNAL|01/08/2027|Processor Reserve||10.00|d1|Processor's reserve: h1 held back
+  ENDTRNS
+  """
+
+const untraced_february_entry = """
+  TRNS|GENERAL JOURNAL|02/08/2027|Checking||-15.00|d2|Deposit d2
+  SPL|GENERAL JOURNAL|02/08/2027|Processor Reserve||-10.00|d2|Processor's reserve: h2 released
+  SPL|GENERAL JOURNAL|02/08/2027|Held for Review||25.00|d2|Held for review: refund r1 for gift g1 (no known gift)
+  ENDTRNS
+  """
+
+// The entries are written with | for a tab.
+fn journal_of(entries: [Str]) -> Text {
+  columns = "TRNSTYPE|DATE|ACCNT|CLASS|AMOUNT|DOCNUM|MEMO"
+  "!TRNS|{columns}\n!SPL|{columns}\n!ENDTRNS\n{entries.join("\n")}\n".replace("|", "\t")
+}
+
+fn refusal(exit_code: u8, message: Str) -> CommandResult {
+  CommandResult { exit_code, stderr: "payout-journal: {message}\n" }
+}
+
+fn with_tool(scene: fn()) {
+  (first, second) = (file_of(january), file_of(february))
+  files: [(Str, [u8])] = [("in/jan.csv", first), ("in/feb.csv", second)]
+  scenarios.run(main, autostart: false, files: files, scene)
+}
+
+test "a payout becomes a journal entry" with scenarios {
+  with_tool(() => {
+    expect run_command("in/jan.csv") == CommandResult { stdout: journal_of([january_entry]) }
+  })
+}
+
+test "a refund with no known gift is held, and the user is told" with scenarios {
+  with_tool(() => {
+    expect run_command("in/feb.csv") == CommandResult {
+      exit_code: 3,
+      stdout: journal_of([untraced_february_entry]),
+      stderr: "payout-journal: deposit d2: -25.00 held for review: refund r1 for gift g1 (no known gift)\n",
+    }
+  })
+}
+
+test "the accounts and the general fund can be renamed" with scenarios {
+  with_tool(() => {
+    options = "--bank-account B --gift-account G --cover-account C --fee-account F "
+      + "--reserve-account R --general-fund Any"
+    renamed = january_entry
+      .replace("Checking", "B")
+      .replace("Donations", "G")
+      .replace("Fees Covered by Donors", "C")
+      .replace("Processing Fees", "F")
+      .replace("Processor Reserve", "R")
+      .replace("General", "Any")
+    expect run_command("in/jan.csv {options}").stdout == journal_of([renamed])
+    expect run_command("in/feb.csv --review-account Suspense").stdout
+      == journal_of([untraced_february_entry.replace("Held for Review", "Suspense")])
+    expect run_command("in/jan.csv --bank-account=").exit_code == 2
+  })
+}
+
+test "a bad file gets a message and no entry" with scenarios {
+  with_tool(() => {
+    scenarios.write_file("short.csv", file_of(january.replace("139.71", "139.70")))
+    expect run_command("short.csv")
+      == refusal(1, "short.csv: the deposit is 139.70, but its lines add up to 139.71")
+    scenarios.write_file("latin.csv", [0xe9])
+    expect run_command("latin.csv") == refusal(1, "latin.csv: the file isn't UTF-8")
+    expect run_command("none.csv") == refusal(2, "none.csv: no such file or folder")
+  })
+}
