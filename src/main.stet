@@ -3,17 +3,16 @@ import cli
 import io
 import system
 import ./designations { Funds }
-import ./gift_register { GiftRegister }
+import ./history { Source }
 import ./iif
 import ./journal { Entry }
 import ./names { Name }
 import ./payout_file
-import ./payouts { Payout }
-import ./posting
 
 // Writes a balanced journal entry, in IIF, for each payout file from a donation processor.
 data Options {
-  file: cli.File,
+  files: Files,
+  earlier: List<cli.File>,                         // an earlier payout file, or a folder of them
   general_fund: Name = "General",                  // the fund for gifts that name none
   bank_account: Name = "Checking",                 // where the deposit arrives
   gift_account: Name = "Donations",                // income from gifts
@@ -24,7 +23,9 @@ data Options {
   review_account: Name = "Held for Review",        // what can't be traced to a gift
 }
 
-Options is cli.Cli { file as "FILE" }
+Options is cli.Cli { files as "FILE", earlier as "-e --earlier PATH" }
+
+type Files = List<cli.File> where it.size > 0
 
 fn Options.chart(self) -> iif.Chart {
   iif.Chart {
@@ -47,25 +48,57 @@ table Exit     | code: u8 {
 
 data Failure { exit: Exit, message: Text }
 
-fn read_payout(path: Path, name: Str, edit funds: Funds) -> Payout {
-  bytes = io.read(path) catch e {
-    fail Failure { exit: :file_error, message: "{name}: {e.reason}" }
+// `name` is the path as messages show it.
+data Input { path: Path, name: Text, gets_entry: Bool }
+
+fn Input.failure(self, exit: Exit, reason: Str) -> Failure {
+  Failure { exit, message: "{@name}: {reason}" }
+}
+
+fn Input.read(self, edit funds: Funds) -> Source {
+  bytes = io.read(@path) catch e { fail @failure(:file_error, "{e.reason}") }
+  text = bytes.utf8() else fail @failure(:bad_input, "the file isn't UTF-8")
+  payout = payout_file.parse(text, edit funds) catch e { fail @failure(:bad_input, "{e}") }
+  Source { file: @name, payout, gets_entry: @gets_entry }
+}
+
+// The earlier files come first, so that a fund keeps the spelling that it had in them.
+fn find_inputs(options: Options) -> List<Input> {
+  var inputs = List<Input>()
+  for earlier in options.earlier {
+    found = earlier_inputs(earlier.path(), earlier.text()) catch e {
+      fail Failure { exit: :file_error, message: "{earlier.text()}: {e.reason}" }
+    }
+
+    inputs.append(found)
   }
 
-  text = bytes.utf8()
-    else fail Failure { exit: :bad_input, message: "{name}: the file isn't UTF-8" }
-  payout_file.parse(text, edit funds) catch e {
-    fail Failure { exit: :bad_input, message: "{name}: {e}" }
-  }
+  inputs
+    + options.files.map(file => Input { path: file.path(), name: file.text(), gets_entry: true })
+}
+
+fn earlier_inputs(path: Path, name: Str) -> List<Input> {
+  if io.stat(path)?.kind is not some(:folder) { return [Input { path, name, gets_entry: false }] }
+
+  io.list_names(path)
+    .filter(file => file.lower_ascii().ends_with(".csv") and not file.starts_with("."))
+    .map(file => Input {
+      path: "{path}/{file}",
+      name: "{name.trim_suffix("/")}/{file}",
+      gets_entry: false,
+    })
 }
 
 fn warn(message: Str) { Log.line("payout-journal: {system.unquoted_line(message)}") }
 
 fn run(options: Options) -> Exit {
-  var funds = Funds(options.general_fund), register = GiftRegister()
-  payout = read_payout(options.file.path(), options.file.text(), edit funds)
-  register.add_gifts(payout)
-  entries = [Entry(payout.deposit, posting.allocate(payout, edit register, options.general_fund))]
+  inputs = find_inputs(options)
+  var funds = Funds(options.general_fund), sources = List<Source>()
+  for input in inputs { sources.push(input.read(edit funds)) }
+
+  entries = history.entries(sources, options.general_fund) catch conflict {
+    fail Failure { exit: :bad_input, message: "{conflict}" }
+  }
 
   io.with_stdout(add => add(iif.render(entries, options.chart()))) catch e {
     fail Failure { exit: :file_error, message: "can't write the journal: {e.reason}" }

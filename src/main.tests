@@ -29,6 +29,14 @@ const january_entry = """
   ENDTRNS
   """
 
+const february_entry = """
+  TRNS|GENERAL JOURNAL|02/08/2027|Checking||-15.00|d2|Deposit d2
+  SPL|GENERAL JOURNAL|02/08/2027|Donation Refunds|School|10.00|d2|Refunds
+  SPL|GENERAL JOURNAL|02/08/2027|Donation Refunds|Water|15.00|d2|Refunds
+  SPL|GENERAL JOURNAL|02/08/2027|Processor Reserve||-10.00|d2|Processor's reserve: h2 released
+  ENDTRNS
+  """
+
 const untraced_february_entry = """
   TRNS|GENERAL JOURNAL|02/08/2027|Checking||-15.00|d2|Deposit d2
   SPL|GENERAL JOURNAL|02/08/2027|Processor Reserve||-10.00|d2|Processor's reserve: h2 released
@@ -94,5 +102,37 @@ test "a bad file gets a message and no entry" with scenarios {
     scenarios.write_file("latin.csv", [0xe9])
     expect run_command("latin.csv") == refusal(1, "latin.csv: the file isn't UTF-8")
     expect run_command("none.csv") == refusal(2, "none.csv: no such file or folder")
+  })
+}
+
+test "a refund is traced to a gift in an earlier file, or a folder of them" with scenarios {
+  with_tool(() => {
+    scenarios.write_file("in/notes.txt", "not a payout")
+    scenarios.write_file("in/._jan.csv", "nor this")
+    traced = CommandResult { stdout: journal_of([february_entry]) }
+    expect run_command("in/feb.csv --earlier in/jan.csv") == traced
+    expect run_command("in/feb.csv -e in") == traced
+    expect run_command("in/feb.csv -e in --refund-account Back").stdout
+      == traced.stdout.replace("Donation Refunds", "Back")
+    expect run_command("in/feb.csv -e gone") == refusal(2, "gone: no such file or folder")
+  })
+}
+
+test "several files get an entry each, by date" with scenarios {
+  with_tool(() => {
+    expect run_command("in/feb.csv in/jan.csv in/feb.csv")
+      == CommandResult { stdout: journal_of([january_entry, february_entry]) }
+    expect run_command("").exit_code == 2
+  })
+}
+
+test "files that conflict get no entries" with scenarios {
+  with_tool(() => {
+    scenarios.write_file("changed.csv", file_of(january.replace("Water", "Wells")))
+    expect run_command("in/jan.csv changed.csv")
+      == refusal(1, "changed.csv: deposit d1 differs from the one in in/jan.csv")
+    scenarios.write_file("in/AGAIN.CSV", file_of(january.replace("d1", "d3")))
+    expect run_command("in/feb.csv -e in/")
+      == refusal(1, "in/AGAIN.CSV: gift g1 is already in in/jan.csv")
   })
 }

@@ -47,12 +47,22 @@ pub fn Line.amount(self) -> Money {
   }
 }
 
+table type_name(item: Item) -> Str {
+  :gift(_)    => "gift"
+  :fee(_)     => "fee"
+  :refund(_)  => "refund"
+  :reserve(_) => "reserve"
+}
+
+// No two lines may have the same name. It includes the type, so that a fee can reuse its gift's id.
+pub fn Line.name(self) -> Text { "{type_name(@item)} {@id}" }
+
 // Says which line this is, for a person who has to find it.
 pub fn Line.description(self) -> Text {
   match @item {
-    :gift(_) => "gift {@id}"
-    :fee(fee) => "fee {@id}{for_gift(fee.gift_id)}"
-    :refund(refund) => "refund {@id}{for_gift(refund.gift_id)}"
+    :gift(_) => @name()
+    :fee(fee) => "{@name()}{for_gift(fee.gift_id)}"
+    :refund(refund) => "{@name()}{for_gift(refund.gift_id)}"
     :reserve(amount) => if amount > 0 { "{@id} released" } else { "{@id} held back" }
   }
 }
