@@ -12,18 +12,21 @@ import ./payout_file
 // Writes a balanced journal entry, in IIF, for each payout file from a donation processor.
 data Options {
   files: Files,
-  earlier: List<cli.File>,                         // an earlier payout file, or a folder of them
-  general_fund: Name = "General",                  // the fund for gifts that name none
-  bank_account: Name = "Checking",                 // where the deposit arrives
-  gift_account: Name = "Donations",                // income from gifts
+  earlier: List<cli.File>,  // an earlier payout file, or a folder of them
+  out: cli.File?,  // write the journal here, and not to standard output
+  general_fund: Name = "General",  // the fund for gifts that name none
+  bank_account: Name = "Checking",  // where the deposit arrives
+  gift_account: Name = "Donations",  // income from gifts
   cover_account: Name = "Fees Covered by Donors",  // income that donors add for fees
-  fee_account: Name = "Processing Fees",           // the expense of fees
-  refund_account: Name = "Donation Refunds",       // gifts that are given back
-  reserve_account: Name = "Processor Reserve",     // money that the processor holds back
-  review_account: Name = "Held for Review",        // what can't be traced to a gift
+  fee_account: Name = "Processing Fees",  // the expense of fees
+  refund_account: Name = "Donation Refunds",  // gifts that are given back
+  reserve_account: Name = "Processor Reserve",  // money that the processor holds back
+  review_account: Name = "Held for Review",  // what can't be traced to a gift
 }
 
-Options is cli.Cli { files as "FILE", earlier as "-e --earlier PATH" }
+Options is cli.Cli {
+  files as "FILE", earlier as "-e --earlier PATH", out as "-o --out FILE"
+}
 
 type Files = List<cli.File> where it.size > 0
 
@@ -100,11 +103,25 @@ fn run(options: Options) -> Exit {
     fail Failure { exit: :bad_input, message: "{conflict}" }
   }
 
-  io.with_stdout(add => add(iif.render(entries, options.chart()))) catch e {
+  write_journal(
+    iif.render(entries, options.chart()),
+    options.out?.path(),
+    inputs,
+  ) catch io.Error(e) {
     fail Failure { exit: :file_error, message: "can't write the journal: {e.reason}" }
   }
 
   report_held(entries)
+}
+
+fn write_journal(text: Str, out: Path?, inputs: [Input]) {
+  for input in inputs {
+    if out is some(path) and io.is_same_file(path, input.path) {
+      fail input.failure(:file_error, "--out would overwrite this input")
+    }
+  }
+
+  io.save_or_print(out, add => add(text))
 }
 
 fn report_held(entries: [Entry]) -> Exit {

@@ -1,5 +1,7 @@
 // These tests run the real main on a simulated machine.
-import server/scenarios { CommandResult, run_command }
+import server/scenarios {
+  CommandResult, check_all_or_nothing, check_concurrent, read_file, run_command, write_file,
+}
 import ./helpers { file_of }
 
 const january = """
@@ -96,10 +98,10 @@ test "the accounts and the general fund can be renamed" with scenarios {
 
 test "a bad file gets a message and no entry" with scenarios {
   with_tool(() => {
-    scenarios.write_file("short.csv", file_of(january.replace("139.71", "139.70")))
+    write_file("short.csv", file_of(january.replace("139.71", "139.70")))
     expect run_command("short.csv")
       == refusal(1, "short.csv: the deposit is 139.70, but its lines add up to 139.71")
-    scenarios.write_file("latin.csv", [0xe9])
+    write_file("latin.csv", [0xe9])
     expect run_command("latin.csv") == refusal(1, "latin.csv: the file isn't UTF-8")
     expect run_command("none.csv") == refusal(2, "none.csv: no such file or folder")
   })
@@ -107,8 +109,8 @@ test "a bad file gets a message and no entry" with scenarios {
 
 test "a refund is traced to a gift in an earlier file, or a folder of them" with scenarios {
   with_tool(() => {
-    scenarios.write_file("in/notes.txt", "not a payout")
-    scenarios.write_file("in/._jan.csv", "nor this")
+    write_file("in/notes.txt", "not a payout")
+    write_file("in/._jan.csv", "nor this")
     traced = CommandResult { stdout: journal_of([february_entry]) }
     expect run_command("in/feb.csv --earlier in/jan.csv") == traced
     expect run_command("in/feb.csv -e in") == traced
@@ -128,11 +130,42 @@ test "several files get an entry each, by date" with scenarios {
 
 test "files that conflict get no entries" with scenarios {
   with_tool(() => {
-    scenarios.write_file("changed.csv", file_of(january.replace("Water", "Wells")))
+    write_file("changed.csv", file_of(january.replace("Water", "Wells")))
     expect run_command("in/jan.csv changed.csv")
       == refusal(1, "changed.csv: deposit d1 differs from the one in in/jan.csv")
-    scenarios.write_file("in/AGAIN.CSV", file_of(january.replace("d1", "d3")))
+    write_file("in/AGAIN.CSV", file_of(january.replace("d1", "d3")))
     expect run_command("in/feb.csv -e in/")
       == refusal(1, "in/AGAIN.CSV: gift g1 is already in in/jan.csv")
   })
+}
+
+test "--out saves the journal, and a run that's refused leaves it alone" with scenarios {
+  with_tool(() => {
+    expect run_command("in/jan.csv --out j.iif") == CommandResult {}
+    expect read_file("j.iif") == journal_of([january_entry])
+    write_file("empty.csv", "")
+    expect run_command("in/feb.csv empty.csv -o j.iif").exit_code == 1
+    expect read_file("j.iif") == journal_of([january_entry])
+    expect run_command("in/jan.csv -o gone/j.iif")
+      == refusal(2, "can't write the journal: no such file or folder")
+  })
+}
+
+test "--out never replaces an input" with scenarios {
+  with_tool(() => {
+    expect run_command(each("in/jan.csv -o ./in/jan.csv", "in/feb.csv -e in -o in/jan.csv"))
+      == refusal(2, "in/jan.csv: --out would overwrite this input")
+    expect read_file("in/jan.csv") == file_of(january)
+  })
+}
+
+test "whatever fails, the saved journal is the old one or the new one" with scenarios {
+  with_tool(() => {
+    expect run_command("in/jan.csv -o j.iif") == CommandResult {}
+    check_all_or_nothing("in/feb.csv -e in -o j.iif")
+  })
+}
+
+test "two runs that save at once leave one whole journal" with scenarios {
+  with_tool(() => check_concurrent("in/jan.csv -o j.iif", "in/feb.csv -e in -o j.iif"))
 }
