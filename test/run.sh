@@ -1,0 +1,42 @@
+#!/bin/sh
+# Runs the built program, $PROGRAM, on real files, links and devices.
+set -eu
+
+# Runs a command, saves what it prints in the files out and err, and checks its exit code.
+exits_with() {
+  wanted=$1
+  shift
+  got=0
+  "$@" > out 2> err || got=$?
+  [ "$got" = "$wanted" ] || { echo "$*: exited with $got, not $wanted: $(cat err)"; exit 1; }
+}
+
+mkdir payouts
+header=type,id,date,amount,gift,funds,cover
+printf '%s\n' $header deposit,d1,2027-01-04,100,,, 'gift,g1,,100,,Water=60%;School=40%,' > payouts/1.csv
+printf '%s\n' $header deposit,d2,2027-02-01,-25,,, refund,r1,,-25,g1,, > payouts/2.csv
+tr '|' '\t' > expected <<'END'
+!TRNS|TRNSTYPE|DATE|ACCNT|CLASS|AMOUNT|DOCNUM|MEMO
+!SPL|TRNSTYPE|DATE|ACCNT|CLASS|AMOUNT|DOCNUM|MEMO
+!ENDTRNS
+TRNS|GENERAL JOURNAL|02/01/2027|Checking||-25.00|d2|Deposit d2
+SPL|GENERAL JOURNAL|02/01/2027|Donation Refunds|School|10.00|d2|Refunds
+SPL|GENERAL JOURNAL|02/01/2027|Donation Refunds|Water|15.00|d2|Refunds
+ENDTRNS
+END
+
+exits_with 0 "$PROGRAM" payouts/2.csv --earlier payouts
+diff expected out
+exits_with 0 "$PROGRAM" payouts/2.csv --earlier payouts/1.csv --out journal.iif
+diff expected journal.iif
+
+exits_with 3 "$PROGRAM" payouts/2.csv
+grep -qF 'held for review: refund r1 for gift g1' err
+
+# An input is safe from --out under any name.
+ln -s payouts/1.csv link.iif
+exits_with 2 "$PROGRAM" payouts/2.csv --earlier payouts --out link.iif
+grep -qF 'would overwrite this input' err
+grep -qF gift,g1 payouts/1.csv
+
+[ ! -c /dev/full ] || exits_with 2 sh -c '"$PROGRAM" payouts/1.csv > /dev/full'

@@ -1,0 +1,45 @@
+#!/bin/sh
+# Runs the built program on 1,000 payouts with 300,000 lines in all. Every gift is later refunded in
+# two pieces, so each fund has to end with nothing. Set GIFTS for more gifts in each payout.
+set -eu
+
+mkdir payouts
+awk -v gifts="${GIFTS:-100}" '
+  function cents(day, n) { return 1000 + (day * 7919 + n * 104729) % 9000 }
+  function line(type, id, amount, rest) {
+    printf "%s,%s,,%.2f,%s\n", type, id, amount / 100, rest > file
+    total += amount
+  }
+  BEGIN {
+    for (day = 0; day < 1000; day++) {
+      file = "payouts/" day ".csv"
+      total = 0
+      print "type,id,date,amount,gift,funds,cover" > file
+      for (n = 0; n < gifts; n++) {
+        if (day < 998) line("gift", day "-" n, cents(day, n), ",A=33.3%;B=11.7%;F" n % 20 "=55%,0.59")
+        if (day >= 1 && day < 999) line("refund", "a" day "-" n, -777, (day - 1) "-" n ",,")
+        if (day >= 2) line("refund", "b" day "-" n, 777 - cents(day - 2, n), (day - 2) "-" n ",,")
+      }
+      date = sprintf("%d-%02d-%02d", 2020 + int(day / 336), 1 + int(day / 28) % 12, 1 + day % 28)
+      printf "deposit,d%d,%s,%.2f,,,\n", day, date, total / 100 > file
+      close(file)
+    }
+  }'
+
+start=$(date +%s)
+"$PROGRAM" payouts/*.csv > journal.iif
+echo "1,000 payouts took $(( $(date +%s) - start )) s"
+
+awk -F '\t' '
+  $1 == "TRNS" || $1 == "SPL" {
+    cents = $6
+    sub(/\./, "", cents)
+    balance += cents
+    by_fund[$5] += cents
+  }
+  $1 == "ENDTRNS" { entries++; if (balance != 0) fault = "entry " entries " is out of balance" }
+  END {
+    for (fund in by_fund) if (by_fund[fund] != 0) fault = "fund " fund " ends with " by_fund[fund]
+    if (entries != 1000) fault = "there are " entries " entries"
+    if (fault) { print fault; exit 1 }
+  }' journal.iif
