@@ -2,9 +2,15 @@
 
 ## Open questions
 - **Which processor?** SPEC.md names none, so the payout file is a CSV layout of our own, with one
-  deposit to a file. A real export has to be mapped to it.
+  deposit to a file and one currency. A real export has to be mapped to it.
 - **Which bookkeeping program?** "Tab-delimited, a header followed by lines" is taken to mean the IIF
-  layout of QuickBooks Desktop, with each fund as a class.
+  layout of QuickBooks Desktop, with each fund as a class. It has month-first dates, and is in UTF-8.
+- **Whose is the cover?** It goes to the gift's own funds, in the gift's proportions, since they bear
+  the fee. They keep any excess. Some charities treat it as unrestricted.
+- **Which of two deposits on one day came first?** The files don't say, so they're taken in order of
+  id. If both refund the same gift, and the one with the later id is posted before the other's file
+  is at hand, each entry is worked out as if its refund came first. An odd cent may then come from
+  the wrong fund, and an excess isn't held. So post a day's deposits together.
 
 ## Rules that must always hold
 1. Every journal entry balances to the cent.
@@ -15,3 +21,26 @@
 5. A refund with no known gift is held for review, and touches no fund.
 6. A fee is shared out in full, and a gift's fee falls only on that gift's funds.
 7. No deposit, gift or refund is counted twice in a run.
+
+## Other rules
+- A gift is known from its deposit's date on, wherever it stands in its file.
+- A refund uses up the gift first, and its cover last.
+- A refund for more than is left of its gift is held whole, and uses up none of the gift.
+- A fee that names an unknown gift is held too.
+- A refund doesn't undo its gift's fee. A fee that the processor gives back is a positive fee line.
+- Fees that name no gift are added up before they're shared, and covers and refunds don't count toward
+  the proportions. The general fund pays them if the deposit has no gifts.
+- The odd cents of a gift, a cover or a fee go to the funds that rounding cost the most. Those of a
+  refund come from the funds that further refunds would soonest make owe them. The first named wins a tie.
+- A reserve belongs to no fund, and a release isn't checked against what was held back.
+- A deposit may be zero or negative. Its date is the whole entry's, and other lines' dates are ignored.
+- Entries are in order of date. In each, a fund has one line for each account whose total isn't zero.
+  The funds come in order of name, then each reserve line, then each held line.
+- Fund names that differ only in case are one fund, spelled as it was first read. Ids have to match exactly.
+- A fund's or an account's name can't hold a control character, or begin with `=`, `+`, `-` or `@`,
+  which a spreadsheet would run. In a file, a fund's name can't hold `;` or `=`.
+- Amounts and percentages have at most two decimal places, and percentages add up to exactly 100.
+- A deposit that's in two files counts once if they have the same lines in the same order. Otherwise
+  it's a conflict.
+- In an `--earlier` folder, only the `.csv` files are read, and not hidden ones or those in subfolders.
+  A fault in any of them stops the run.
