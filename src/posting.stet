@@ -3,7 +3,7 @@ import ./gift_register { GiftRegister }
 import ./journal { Allocation, Held }
 import ./money { Money }
 import ./payouts { Line, Payout }
-import ./shares { Share, are_proportions, cents_in, is_division }
+import ./shares { Share, are_proportions, cents_in }
 
 // The payout's own gifts have to be in `register` already.
 pub fn allocate(payout: Payout, edit register: GiftRegister, general_fund: Str) -> Allocation {
@@ -14,7 +14,6 @@ pub fn allocate(payout: Payout, edit register: GiftRegister, general_fund: Str) 
   for at, line in payout.lines {
     invariant allocation.cents() + common_fees.units
       == payout.lines[..at].sum(each => each.amount().units)
-    invariant allocation.gifts.is_empty() or are_proportions(allocation.gifts)
 
     common_fees += allocate_line(edit allocation, line, edit register)
   }

@@ -28,7 +28,7 @@ pub type Refundable {
   // Each fund has given back its part of all that has been refunded.
   claim @received == 0 or are_in_proportion(@stakes, @refunded, @received)
 
-  // That can be kept up, whatever refunds are still to come.
+  // That can be kept up: the funds will never have to give back more than the refunds come to.
   claim @received == 0
     or every later in @refunded..=@received { needed(@stakes, later, @received) <= later }
 
@@ -96,9 +96,6 @@ fn increases(before: [Stake], after: [Stake]) -> List<Share> {
 
   var changes = List<Share>()
   for i, stake in after {
-    invariant cents_in(changes)
-      == after[..i].sum(each => each.refunded) - before[..i].sum(each => each.refunded)
-
     changes.push(Share {
       fund: stake.fund,
       amount: Money.units(stake.refunded - before[i].refunded),
@@ -129,7 +126,8 @@ fn apportion(before: [Stake], refunded: Int, whole: Int) -> List<Stake> {
   proof whole_cents_stay_on_course(before, stakes, refunded, whole)
   for taken in stakes.sum(stake => stake.refunded)..refunded {
     invariant stakes.sum(stake => stake.refunded) == taken
-    invariant only_refunds_grew(before, stakes)
+
+    // No odd cent takes a fund out of proportion, or leaves too few for a later refund.
     invariant is_on_course(stakes, refunded, whole)
 
     take_odd_cent(edit stakes, refunded, whole)

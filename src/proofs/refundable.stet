@@ -49,7 +49,6 @@ proof fn whole_cents_stay_on_course(before: [Stake], after: [Stake], refunded: I
   }
 
   sum_le(after, stake => stake.refunded, stake => least(stake, refunded, whole))
-  prove needed(after, refunded, whole) <= refunded
 }
 
 spec fn is_raised(before: [Stake], after: [Stake], refunded: Int, whole: Int) -> Bool {
@@ -84,7 +83,6 @@ proof fn some_fund_is_behind(stakes: [Stake], refunded: Int, whole: Int) {
 
   if every stake in stakes { not is_behind(stake, refunded, whole) } {
     sum_le(stakes, stake => refunded * stake.received, stake => whole * stake.refunded)
-    sum_scaled(stakes, refunded, stake => stake.received, stake => refunded * stake.received)
     sum_scaled(stakes, whole, stake => stake.refunded, stake => whole * stake.refunded)
   }
 }
@@ -95,14 +93,7 @@ proof fn turn_is_in_range(stake: Stake, refunded: Int, whole: Int) {
   claim if is_behind(stake, refunded, whole) { stake.refunded < stake.received }
 }
 
-// Until its turn comes, a fund needs no more than its part of the further refunds.
-proof fn growth_before_turn(stake: Stake, refunded: Int, later: Int, whole: Int) {
-  require 0 < refunded <= later <= whole and 0 <= stake.refunded <= stake.received
-  require later <= turn_of(stake, refunded, whole)
-  claim whole * (least(stake, later, whole) - stake.refunded) <= (later - refunded) * stake.received
-}
-
-// So until the first turn comes, the odd cents that haven't been taken yet are spare.
+// Until the first turn comes, the odd cents that haven't been taken yet are spare.
 proof fn spare_before_first_turn(stakes: [Stake], refunded: Int, later: Int, whole: Int) {
   require 0 < refunded <= later <= whole and whole == stakes.sum(stake => stake.received)
   require every stake in stakes {
@@ -111,10 +102,9 @@ proof fn spare_before_first_turn(stakes: [Stake], refunded: Int, later: Int, who
 
   claim needed(stakes, later, whole) - stakes.sum(stake => stake.refunded) <= later - refunded
 
+  // Until its turn comes, a fund needs no more than its part of the further refunds.
   prove every stake in stakes {
     whole * (least(stake, later, whole) - stake.refunded) <= (later - refunded) * stake.received
-  } by {
-    growth_before_turn(stake, refunded, later, whole)
   }
 
   sum_le(
@@ -163,8 +153,6 @@ proof fn first_in_turn_is_behind(stakes: [Stake], at: Int, refunded: Int, whole:
   } by {
     turn_is_in_range(stake, refunded, whole)
   }
-
-  turn_is_in_range(stakes[at], refunded, whole)
 }
 
 proof fn odd_cent_stays_on_course(
@@ -183,8 +171,6 @@ proof fn odd_cent_stays_on_course(
   prove every later in refunded..=whole {
     needed(stakes.with_item_at(at, raised), later, whole) <= later
   } by {
-    sum_with(stakes, at, raised, stake => least(stake, later, whole))
-    prove needed(stakes, later, whole) <= later
     if later > turn_of(stakes[at], refunded, whole) {
       cent_is_owed_after_turn(stakes[at], refunded, later, whole)
     } else {
@@ -203,12 +189,6 @@ proof fn any_refunds_can_follow_none(stakes: [Stake], whole: Int) {
   if whole > 0 {
     prove every later in 0..=whole { needed(stakes, later, whole) <= later } by {
       sum_le(stakes, stake => whole * least(stake, later, whole), stake => later * stake.received)
-      sum_scaled(
-        stakes,
-        whole,
-        stake => least(stake, later, whole),
-        stake => whole * least(stake, later, whole),
-      )
       sum_scaled(stakes, later, stake => stake.received, stake => later * stake.received)
     }
   }
