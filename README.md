@@ -81,7 +81,7 @@ Only tested, by examples and by comparing the written journal with a separate, s
 - Reading the files, including which funds a gift names, and that a good file is accepted.
 - Which gifts are known when a refund is reached, and that nothing is counted twice.
 - The proportions for a fee that names no gift.
-- That each total ends up under the right account and fund, and the journal's text.
+- That each share, once it's worked out, reaches the right account and fund in the journal's text.
 - That `--out` leaves the old file or the new one whatever fails, and never replaces an input.
 
 Arithmetic that overflowed would stop the program at run time. A file whose totals could is refused

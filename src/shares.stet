@@ -75,6 +75,9 @@ pub fn total_by_fund(shares: [Share]) -> List<Share> {
 
 pub fn negated(shares: [Share]) -> List<Share> {
   claim cents_in(result) == -cents_in(shares)
+  claim result.size == shares.size and every i, share in result {
+    share.fund == shares[i].fund and share.amount.units == -shares[i].amount.units
+  }
 
   shares.map(share => Share { fund: share.fund, amount: -share.amount })
 }
