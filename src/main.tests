@@ -3,6 +3,7 @@ import server/scenarios {
   CommandResult, check_all_or_nothing, check_concurrent, read_file, run_command, write_file,
 }
 import ./helpers { file_of }
+import ./model { Debits, Plans }
 
 const january = """
   deposit,d1,2027-01-08,139.71,,,
@@ -168,4 +169,51 @@ test "whatever fails, the saved journal is the old one or the new one" with scen
 
 test "two runs that save at once leave one whole journal" with scenarios {
   with_tool(() => check_concurrent("in/jan.csv -o j.iif", "in/feb.csv -e in -o j.iif"))
+}
+
+// Posts one payout from the folder `in`, with the accounts named as the model names them.
+fn post(deposit_id: Str) -> CommandResult {
+  run_command(
+    "in/{deposit_id}.csv --earlier in --bank-account bank --gift-account gifts "
+      + "--cover-account cover --fee-account fees --refund-account refunds "
+      + "--reserve-account reserve --review-account review"
+  )
+}
+
+fn debited(books: [Debits], account: Str, fund: Str) -> Int {
+  books.sum(entry => entry.get((account, fund)) else 0)
+}
+
+fn is_any_fund_overdrawn(books: [Debits]) -> Bool {
+  ["A", "B", "C", "GENERAL"].any(
+    fund => ["gifts", "cover", "refunds"].sum(account => debited(books, account, fund)) > 0
+  )
+}
+
+// A day's files arrive together. With a backlog, they're all there before the first run.
+test "a series of runs, one for each payout, posts each line once and overdraws no fund" (
+  plans: Plans,
+  is_backlog: Bool,
+  is_downloaded_twice: Bool,
+) with scenarios {
+  payouts = model.payouts_for(plans)
+  scenarios.run(main, autostart: false, () => {
+    var books = List<Debits>()
+    for at, payout in payouts {
+      for arrived in payouts.filter(each => is_backlog or each.day <= payout.day) {
+        text = file_of(arrived.lines.join("\n"))
+        write_file("in/{arrived.id}.csv", text)
+        if is_downloaded_twice { write_file("in/copy of {arrived.id}.csv", text) }
+      }
+
+      posted = post(payout.id)
+      expect posted.exit_code == if payout.held_lines == 0 { 0 } else { 3 }
+      expect posted.stderr.count("held for review") == payout.held_lines
+      books.append(model.read_journal(posted.stdout))
+      expect books == payouts[..=at].map(each => each.debits)
+
+      // Within a day, a refund's entry may come before its gift's.
+      if payouts.get(at + 1)?.day != payout.day { expect not is_any_fund_overdrawn(books) }
+    }
+  })
 }

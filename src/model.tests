@@ -54,6 +54,7 @@ pub data ModelPayout {
   deposit: Int = 0,
   raised: Map<Text, Int> = Map(),
   debits: Debits = Map(),
+  held_lines: Int = 0,
 }
 
 fn dollars(cents: Int) -> Text {
@@ -137,6 +138,11 @@ fn ModelPayout.debit_funds(edit self, account: Str, funds: [Text], parts: [Int])
   for i, cents in parts { @debit(account, funds[i], cents) }
 }
 
+fn ModelPayout.hold(edit self, cents: Int) {
+  @debit("review", "", cents)
+  @held_lines += 1
+}
+
 fn ModelPayout.give(edit self, designation: Designation, cover: Int, edit gifts: List<ModelGift>) {
   (cell, by_fund) = designation.written()
   (funds, given) = (by_fund.keys(), by_fund.values())
@@ -157,12 +163,10 @@ fn ModelPayout.give(edit self, designation: Designation, cover: Int, edit gifts:
 
 fn ModelPayout.refund(edit self, cents: Int, number: Int, edit gifts: List<ModelGift>) {
   @write("refund", -cents, "g{number},,")
-  if number >= gifts.size { return @debit("review", "", cents) }
+  if number >= gifts.size { return @hold(cents) }
   edit gift = gifts[number]
   from_given = min(cents, gift.given.sum() - gift.given_back.sum())
-  if cents - from_given > gift.cover.sum() - gift.cover_back.sum() {
-    return @debit("review", "", cents)
-  }
+  if cents - from_given > gift.cover.sum() - gift.cover_back.sum() { return @hold(cents) }
 
   @debit_funds("refunds", gift.funds, take_back(from_given, gift.given, edit gift.given_back))
   @debit_funds(
@@ -186,7 +190,7 @@ fn ModelPayout.finish(edit self, plan: Plan, edit gifts: List<ModelGift>) {
           none => common_fees += cents
           some(number) if number < gifts.size =>
             @debit_funds("fees", gifts[number].funds, spread(cents, gifts[number].given))
-          else => @debit("review", "", cents)
+          else => @hold(cents)
         }
       }
       :refund(cents, gift) => @refund(cents + 1, gift, edit gifts)
