@@ -1,7 +1,7 @@
 // Replays payouts in order, so that each refund meets its gift as earlier refunds left it.
 import ./gift_register { GiftRegister }
 import ./journal { Entry }
-import ./payouts { Payout }
+import ./payouts { Line, Payout }
 import ./posting
 
 // A payout that gets no entry is only there for its gifts and refunds.
@@ -21,14 +21,47 @@ pub Conflict is Shown {
   }
 }
 
-// Returns the entries by date, and within a day by the deposit's id.
-pub fn entries(take sources: List<Source>, general_fund: Str) -> List<Entry> {
+// The payouts of one run, by date, and within a day by the deposit's id.
+pub type History { pub readonly sources: List<Source> }
+  // No deposit or line is there twice.
+  claim @sources.all_distinct(source => source.payout.deposit.id)
+  claim lines_in(@sources).all_distinct(line => line.name())
+  claim are_by_date(@sources)
+
+pub spec fn lines_in(sources: [Source]) -> [Line] {
+  sources.flat_map(source => source.payout.lines)
+}
+
+spec fn are_by_date(sources: [Source]) -> Bool {
+  every at, source in sources {
+    every earlier in sources[..at] { earlier.payout.deposit.date <= source.payout.deposit.date }
+  }
+}
+
+pub fn History.new(take sources: List<Source>) -> History {
+  // No payout is lost or made up, and just those that were asked for get an entry.
+  claim if succeeds {
+    covers(result.sources, sources) and covers(sources, result.sources)
+  }
+
   var ordered = one_for_each_deposit(sources)
   ordered.sort_by(source => (source.payout.deposit.date, source.payout.deposit.id[..]))
   refuse_repeated_lines(ordered)
+  History { sources: ordered }
+}
 
+// Whether `sources` has each payout in `others`, with an entry if it gets one there.
+pub spec fn covers(sources: [Source], others: [Source]) -> Bool {
+  every other in others {
+    any source in sources {
+      source.payout == other.payout and (source.gets_entry or not other.gets_entry)
+    }
+  }
+}
+
+pub fn History.entries(self, general_fund: Str) -> List<Entry> {
   var register = GiftRegister(), wanted = List<Entry>()
-  for day in ordered.chunks_by(source => source.payout.deposit.date) {
+  for day in @sources.chunks_by(source => source.payout.deposit.date) {
     // Nothing says which of a day's deposits came first, so each may refund another's gifts.
     for source in day { register.add_gifts(source.payout) }
     for source in day {
@@ -42,8 +75,16 @@ pub fn entries(take sources: List<Source>, general_fund: Str) -> List<Entry> {
 
 // A folder of earlier files may well hold the new one too, or a second download of an old one.
 fn one_for_each_deposit(take sources: List<Source>) -> List<Source> {
+  claim if succeeds { result.all_distinct(source => source.payout.deposit.id) }
+  claim if succeeds { covers(result, sources) and covers(sources, result) }
+
   var kept = List<Source>(), positions = Map<Text, Size>()
-  for source in take sources {
+  for done, source in take sources {
+    invariant every i, each in kept { positions.get(each.payout.deposit.id) == i }
+    invariant every key, i in positions { i < kept.size and kept[i].payout.deposit.id == key }
+    invariant covers(kept, (old sources)[..done])
+    invariant covers(old sources, kept)
+
     id = source.payout.deposit.id
     if positions.get(id) is some(at) {
       edit first = kept[at]
@@ -62,9 +103,16 @@ fn one_for_each_deposit(take sources: List<Source>) -> List<Source> {
 }
 
 fn refuse_repeated_lines(sources: [Source]) {
+  claim succeeds == lines_in(sources).all_distinct(line => line.name())
+
   var files = Map<Text, Str>()
-  for source in sources {
-    for line in source.payout.lines {
+  for done, source in sources {
+    invariant files.keys() == lines_in(sources[..done]).map(each => each.name())
+
+    for at, line in source.payout.lines {
+      invariant files.keys()
+        == (lines_in(sources[..done]) + source.payout.lines[..at]).map(each => each.name())
+
       name = line.name()
       if files.get(name) is some(first) { fail Conflict.repeated_line(name, first, source.file) }
       files[name] = source.file

@@ -1,7 +1,7 @@
 // Compares the written journal with the model's.
 import ./designations { Funds }
 import ./helpers { file_of }
-import ./history { Source }
+import ./history { History, Source }
 import ./model { Plans }
 import ./payout_file
 
@@ -22,7 +22,7 @@ fn journal_for(files: [Text]) -> Text {
     review: "review",
   }
 
-  render(history.entries(sources, "General"), chart)
+  render(History(sources).entries("General"), chart)
 }
 
 test "a fund's name keeps to its own cell" {

@@ -3,7 +3,7 @@ import cli
 import io
 import system
 import ./designations { Funds }
-import ./history { Source }
+import ./history { History, Source }
 import ./iif
 import ./journal { Entry }
 import ./names { Name }
@@ -99,10 +99,11 @@ fn run(options: Options) -> Exit {
   var funds = Funds(options.general_fund), sources = List<Source>()
   for input in inputs { sources.push(input.read(edit funds)) }
 
-  entries = history.entries(sources, options.general_fund) catch conflict {
+  payouts = History(sources) catch conflict {
     fail Failure { exit: :bad_input, message: "{conflict}" }
   }
 
+  entries = payouts.entries(options.general_fund)
   write_journal(
     iif.render(entries, options.chart()),
     options.out?.path(),
