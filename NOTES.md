@@ -7,10 +7,12 @@
   layout of QuickBooks Desktop, with each fund as a class. It has month-first dates, and is in UTF-8.
 - **Whose is the cover?** It goes to the gift's own funds, in the gift's proportions, since they bear
   the fee. They keep any excess. Some charities treat it as unrestricted.
-- **Which of two deposits on one day came first?** The files don't say, so they're taken in order of
-  id. If both refund the same gift, and the one with the later id is posted before the other's file
-  is at hand, each entry is worked out as if its refund came first. An odd cent may then come from
-  the wrong fund, and an excess isn't held. So post a day's deposits together.
+- **Is a warning enough when a payout is posted out of order?** Deposits are taken by date, and on one
+  day by id, since the files don't say which came first. If two refund the same gift, and the later is
+  posted before the other's file is at hand, each entry is worked out as if its refund came first. That
+  can break rule 4, by an odd cent or by an excess that isn't held, until the later one is posted again.
+  A run can't know what has been posted, so it names that deposit on standard error, and its exit code
+  is unchanged. Ruling this out would take a record that's kept between runs.
 
 ## Rules that must always hold
 1. Every journal entry balances to the cent.

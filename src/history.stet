@@ -1,7 +1,7 @@
 // Replays payouts in order, so that each refund meets its gift as earlier refunds left it.
 import ./gift_register { GiftRegister }
 import ./journal { Entry }
-import ./payouts { Line, Payout }
+import ./payouts { Line, Payout, Refund }
 import ./posting
 
 // A payout that gets no entry is only there for its gifts and refunds.
@@ -71,6 +71,30 @@ pub fn History.entries(self, general_fund: Str) -> List<Entry> {
   }
 
   wanted
+}
+
+// A payout that gets no entry, though its refund of a gift follows one that's being posted.
+pub data LaterRefund { deposit_id: Text, gift_id: Text, posted_id: Text }
+
+// What a refund takes from each fund depends on the gift's refunds before it. So these payouts'
+// entries are out of date if they were written before the posted one's file arrived.
+pub fn History.later_refunds(self) -> List<LaterRefund> {
+  last = @sources.find_last_where(source => not source.gets_entry) else return []
+  var posted_by_gift = Map<Text, Str>(), found = List<LaterRefund>()
+  for source in @sources[..=last] {
+    deposit_id = source.payout.deposit.id
+    for line in source.payout.lines {
+      :refund(Refund { gift_id: some(gift_id), .. }) = line.item else continue
+      if source.gets_entry {
+        posted_by_gift[gift_id] = deposit_id
+      } else if posted_by_gift.get(gift_id) is some(posted_id) {
+        found.push(LaterRefund { deposit_id, gift_id, posted_id })
+        break
+      }
+    }
+  }
+
+  found
 }
 
 // A folder of earlier files may well hold the new one too, or a second download of an old one.

@@ -65,3 +65,20 @@ test "a line that comes twice is refused, but types don't share ids" {
   expect summaries([wanted("a", "deposit,x,2027-01-05,4,,,\ngift,x,,5,,,\nfee,x,,-1,x,,")])
     == ["x: General -5.00, General 1.00"]
 }
+
+test "only a later refund of the same gift, in a payout with no entry, may be out of date" {
+  history = History([
+    earlier("a", gift),
+    earlier("before", refund("d6", "2027-01-06", "0.10")),
+    wanted("posted", refund("d7", "2027-01-06", "0.10")),
+    earlier("twice", refund("d8", "2027-01-06", "0.10") + "\nrefund,x,,-1,g1,,\nreserve,x,,1,,,"),
+    earlier("other gift", refund("d9", "2027-01-06", "0.10").replace("g1", "g2")),
+    wanted("also posted", refund("d2", "2027-01-07", "0.10")),
+    earlier("next day", refund("d1", "2027-01-08", "0.10")),
+  ])
+
+  expect history.later_refunds() == [
+    LaterRefund { deposit_id: "d8", gift_id: "g1", posted_id: "d7" },
+    LaterRefund { deposit_id: "d1", gift_id: "g1", posted_id: "d2" },
+  ]
+}

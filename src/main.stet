@@ -112,6 +112,7 @@ fn run(options: Options) -> Exit {
     fail Failure { exit: :file_error, message: "can't write the journal: {e.reason}" }
   }
 
+  report_later_refunds(payouts)
   report_held(entries)
 }
 
@@ -123,6 +124,17 @@ fn write_journal(text: Str, out: Path?, inputs: [Input]) {
   }
 
   io.save_or_print(out, add => add(text))
+}
+
+// Nothing is remembered between runs, so only the user knows whether these have been posted.
+fn report_later_refunds(payouts: History) {
+  for later in payouts.later_refunds() {
+    (id, posted) = (later.deposit_id, later.posted_id)
+    warn(
+      "deposit {id} refunds gift {later.gift_id} after {posted} does. "
+        + "If it was posted without {posted}'s file, post {id} again and replace its entry"
+    )
+  }
 }
 
 fn report_held(entries: [Entry]) -> Exit {

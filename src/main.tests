@@ -129,6 +129,18 @@ test "several files get an entry each, by date" with scenarios {
   })
 }
 
+test "a payout that turns up late names the entry that it puts out of date" with scenarios {
+  with_tool(() => {
+    write_file("in/late.csv", file_of("deposit,d0,2027-02-08,-100,,,\nrefund,r0,,-100,g1,,"))
+    expect run_command("in/late.csv -e in -o j.iif") == CommandResult {
+      stderr: "payout-journal: deposit d2 refunds gift g1 after d0 does. "
+        + "If it was posted without d0's file, post d2 again and replace its entry\n",
+    }
+
+    expect run_command("in/feb.csv -e in").exit_code == 3
+  })
+}
+
 test "files that conflict get no entries" with scenarios {
   with_tool(() => {
     write_file("changed.csv", file_of(january.replace("Water", "Wells")))
@@ -216,4 +228,70 @@ test "a series of runs, one for each payout, posts each line once and overdraws 
       if payouts.get(at + 1)?.day != payout.day { expect not is_any_fund_overdrawn(books) }
     }
   })
+}
+
+// A refund of the gift below, in a deposit of its own. The files turn up in order of `arrival`.
+data Piece { cents: PieceCents, day: Day, arrival: u8 }
+type PieceCents = Int where 1 <= it <= 12
+type Day = Int where 1 <= it <= 3
+type Pieces = List<Piece> where it.size <= 6
+
+const gift_cents: List<(Text, Int)> = [("A", 11), ("B", 7), ("C", 3)]
+
+// Posts a payout, and then each one that the run says to post again.
+fn keep_books(edit books: Map<Text, Debits>, deposit_id: Str) {
+  posted = post(deposit_id)
+  for id in books.keys() {
+    if posted.stderr.contains("post {id} again") { books[id] = only_entry(post(id)) }
+  }
+
+  books[deposit_id] = only_entry(posted)
+}
+
+fn only_entry(posted: CommandResult) -> Debits {
+  [entry] = model.read_journal(posted.stdout) else panic("expected one entry")
+  entry
+}
+
+fn check_refunds_run_by_run(pieces: [Piece]) {
+  var books = Map<Text, Debits>(), asked = 0
+  write_file(
+    "in/g.csv",
+    file_of("deposit,g,2027-01-01,0.21,,,\ngift,g1,,0.21,,A=0.11;B=0.07;C=0.03,"),
+  )
+  keep_books(edit books, "g")
+  for at in List.filled_by(pieces.size, i => i).sorted_by(i => pieces[i].arrival) {
+    amount = "-0.{pieces[at].cents.zero_pad(2)}"
+    write_file(
+      "in/d{at}.csv",
+      file_of("deposit,d{at},2027-01-0{pieces[at].day},{amount},,,\nrefund,r{at},,{amount},g1,,"),
+    )
+    keep_books(edit books, "d{at}")
+    asked += pieces[at].cents
+
+    entries = books.values()
+    refunded = gift_cents.sum(((fund, _)) => debited(entries, "refunds", fund))
+    expect not is_any_fund_overdrawn(entries)
+    expect refunded + debited(entries, "review", "") == asked
+    expect refunded == asked or asked > 21
+    for (fund, cents) in gift_cents {
+      expect (debited(entries, "refunds", fund) * 21 - refunded * cents).abs() < 21
+    }
+  }
+}
+
+test "refunds that are posted run by run stay in proportion, however their files arrive" (
+  pieces: Pieces,
+) with scenarios {
+  scenarios.run(main, autostart: false, () => check_refunds_run_by_run(pieces))
+}
+
+test "a refund that turns up between two of the same day overdraws no fund" with scenarios {
+  pieces = [
+    Piece { cents: 9, day: 1, arrival: 0 },
+    Piece { cents: 3, day: 1, arrival: 2 },
+    Piece { cents: 9, day: 1, arrival: 1 },
+  ]
+
+  scenarios.run(main, autostart: false, () => check_refunds_run_by_run(pieces))
 }
