@@ -2,7 +2,7 @@
 import unicode
 import ./money { Money }
 import ./names { Name, Spellings }
-import ./shares { Share, are_proportions, cents_in }
+import ./shares { Share, are_proportions, cents_for, cents_in, is_within_a_cent }
 
 pub table Problem   | message: Str {
   bad_name          | "a fund's name can't be blank, hold a control character, or begin with =, +, - or @"
@@ -16,6 +16,8 @@ pub table Problem   | message: Str {
 pub type Funds { general: Name, spellings: Spellings }
 
 pub fn Funds.new(general: Name) -> Funds {
+  claim result.general == general
+
   var spellings = Spellings()
   Funds { general: spellings.standardize(general), spellings }
 }
@@ -24,6 +26,8 @@ pub fn Funds.new(general: Name) -> Funds {
 pub fn Funds.designate(edit self, amount: Money, designation: Str) -> List<Share> {
   proved require amount > 0
   claim if succeeds { cents_in(result) == amount.units and are_proportions(result) }
+  claim if succeeds { @is_as_chosen(result, amount, designation) }
+  claim @general == old @general and @spellings.extends(old @spellings)
 
   if designation.is_empty() { return [Share { fund: @general, amount }] }
   if not designation.has(';') and not designation.has('=') {
@@ -32,9 +36,18 @@ pub fn Funds.designate(edit self, amount: Money, designation: Str) -> List<Share
 
   parts = designation.split(';').map(part => unicode.trim(part))
   var written = List<Share>()
-  for part in parts { written.push(@parse_part(part)) }
+  for at, part in parts {
+    invariant @general == old @general and @spellings.extends(old @spellings)
+    invariant written.size == at and every i, share in written { @is_read_as(parts[i], share) }
+
+    written.push(@parse_part(part))
+  }
+
+  prove every fund: Text { cents_for(written, fund) == @chosen_for(parts, fund) }
 
   percentages = parts.count(part => part.ends_with("%"))
+  prove parts == designation.parts(';').map(part => unicode.trim(part))
+  prove (percentages == parts.size) == parts.all(part => part.ends_with("%"))
   if percentages == 0 {
     return adding_up_to(amount, written) else fail Problem.wrong_amounts
   }
@@ -44,9 +57,49 @@ pub fn Funds.designate(edit self, amount: Money, designation: Str) -> List<Share
   shares.divide(amount, per_hundred)
 }
 
+// Whether `given` has what the donor chose for each fund, and nothing for any other.
+pub spec fn Funds.is_as_chosen(self, given: [Share], amount: Money, designation: Str) -> Bool {
+  if not designation.has(';') and not designation.has('=') {
+    return given is [share]
+      and share.amount == amount
+      and if designation.is_empty() {
+        share.fund == @general
+      } else {
+        @is_name_for(designation, share.fund)
+      }
+  }
+
+  parts = designation.parts(';').map(part => unicode.trim(part))
+  if parts.all(part => part.ends_with("%")) {
+    every fund: Text {
+      is_within_a_cent(cents_for(given, fund), amount.units, @chosen_for(parts, fund), 10_000)
+    }
+  } else {
+    every fund: Text { cents_for(given, fund) == @chosen_for(parts, fund) }
+  }
+}
+
+// The cents, or the hundredths of a percent, in all the parts that name `fund`.
+spec fn Funds.chosen_for(self, parts: [Str], fund: Str) -> Int {
+  parts.sum(part => if @is_name_for(part.cut('=').0, fund) { hundredths_in(part) } else { 0 })
+}
+
+spec fn Funds.is_name_for(self, text: Str, fund: Str) -> Bool {
+  @spellings.of(unicode.trim(text)) is some(name) and name == fund
+}
+
+spec fn hundredths_in(part: Str) -> Int {
+  Money.read((part.cut('=').1 else "").trim_suffix("%").trim())?.units else 0
+}
+
+spec fn Funds.is_read_as(self, part: Str, share: Share) -> Bool {
+  @is_name_for(part.cut('=').0, share.fund) and share.amount.units == hundredths_in(part)
+}
+
 // Reads "Water=60.00", or "Water=60%" as 60.00 out of every 100.00.
 fn Funds.parse_part(edit self, part: Str) -> Share {
-  claim if succeeds { result.amount >= 0 }
+  claim if succeeds { result.amount >= 0 and @is_read_as(part, result) }
+  claim @general == old @general and @spellings.extends(old @spellings)
 
   (name, some(number)) = part.cut('=') else fail Problem.bad_part
   amount = money.parse(number.trim_suffix("%").trim()) else fail Problem.bad_part
@@ -63,6 +116,10 @@ fn Funds.named(edit self, text: Str) -> Name {
 fn adding_up_to(total: Money, written: [Share]) -> List<Share>? {
   proved require total > 0 and every share in written { share.amount >= 0 }
   claim if result is some(parts) { cents_in(parts) == total.units and are_proportions(parts) }
+  claim if result is some(parts) {
+    parts.all_distinct(part => part.fund)
+      and every fund: Text { cents_for(parts, fund) == cents_for(written, fund) }
+  }
 
   if written.sum(share => i128(share.amount.units)) != total.units { return none }
   shares.total_by_fund(written)

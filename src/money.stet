@@ -5,6 +5,8 @@ pub type Money = Decimal(2)
 // Reads an amount such as "12", "12.5" or "-12.50". Exponents and a third decimal place are
 // refused, since "1.500" may mean fifteen hundred.
 pub fn parse(text: Str) -> Money? {
+  claim if result is some(amount) { Money.read(text) == amount }
+
   if text.bytes.any(byte => byte.is_letter()) { return none }
   if text.cut('.') is (_, some(fraction)) and fraction.size > 2 { return none }
   amount = try Money.read(text)

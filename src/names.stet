@@ -14,10 +14,22 @@ pub type Name = Text
 
 // Keeps "Water" and "water" from becoming two funds.
 pub type Spellings { by_key: Map<Text, Name> = Map() }
+  claim every key, name in @by_key { unicode.name_key(name) == key }
 
 pub fn Spellings.new() -> Spellings { Spellings {} }
 
+pub spec fn Spellings.of(self, name: Str) -> Name? { @by_key.get(unicode.name_key(name)) }
+
+// Whether every name that `before` knows is still spelled as it was.
+pub spec fn Spellings.extends(self, before: Spellings) -> Bool {
+  every key, name in before.by_key { @by_key.get(key) == name }
+}
+
 // Returns the name as it was first spelled.
 pub fn Spellings.standardize(edit self, name: Name) -> Name {
+  claim result == ((old self).of(name) else name) and @of(name) == result
+  claim unicode.name_key(result) == unicode.name_key(name)
+  claim @extends(old self)
+
   @by_key.get_or_insert(unicode.name_key(name), name)
 }

@@ -5,6 +5,7 @@ import ./designations { Funds }
 import ./money { Money }
 import ./names
 import ./payouts { Deposit, Fee, Gift, Item, Line, Outgoing, Payout, Refund }
+import ./shares { is_division }
 
 // `line` is none if the fault isn't in any one line.
 pub data Invalid { line: Int?, reason: Text }
@@ -106,7 +107,13 @@ fn Draft.add(edit self, row: Row, edit funds: Funds) {
 }
 
 fn make_gift(amount: Money, cover: Money, designation: Str, edit funds: Funds) -> Gift {
-  claim if succeeds { result.amount == amount }
+  claim if succeeds {
+    result.amount == amount and is_division(result.cover, cover, result.given)
+  }
+
+  claim if succeeds {
+    funds.is_as_chosen(result.given, amount - cover, designation)
+  }
 
   if amount <= 0 { fail Problem.gift_sign }
   if not (0 <= cover < amount) { fail Problem.bad_cover }

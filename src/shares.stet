@@ -2,6 +2,8 @@
 import decimal
 import ./money { Money }
 
+part proofs/shares
+
 pub data Share { fund: Text, amount: Money }
 
 pub spec fn cents_in(shares: [Share]) -> Int { shares.sum(share => share.amount.units) }
@@ -26,6 +28,11 @@ pub fn divide(amount: Money, proportions: [Share]) -> List<Share> {
   proved require are_proportions(proportions)
   claim cents_in(result) == amount.units
   claim is_division(result, amount, proportions)
+  claim if proportions.all_distinct(share => share.fund) {
+    is_division_by_fund(result, amount.units, proportions)
+  } by {
+    division_is_by_fund(result, amount, proportions)
+  }
 
   cents = decimal.split_by_weights(amount.units, proportions.map(share => share.amount.units))
     else panic("the proportions add up to more than zero")
@@ -48,12 +55,29 @@ pub spec fn is_division(shares: [Share], amount: Money, proportions: [Share]) ->
   }
 }
 
+// Whether each fund's total in `shares` is its part of `cents`, however often it's in
+// `proportions`.
+pub spec fn is_division_by_fund(shares: [Share], cents: Int, proportions: [Share]) -> Bool {
+  every fund: Text {
+    is_within_a_cent(
+      cents_for(shares, fund),
+      cents,
+      cents_for(proportions, fund),
+      cents_in(proportions),
+    )
+  }
+}
+
 // Returns one share for each fund, in the order that the funds first appear.
 pub fn total_by_fund(shares: [Share]) -> List<Share> {
   claim cents_in(result) == cents_in(shares)
   claim if are_proportions(shares) { are_proportions(result) }
   claim every total in result { total.amount.units == cents_for(shares, total.fund) }
   claim every share in shares { result.any(total => total.fund == share.fund) }
+  claim result.all_distinct(total => total.fund)
+  claim every fund: Text { cents_for(result, fund) == cents_for(shares, fund) } by {
+    lone_share_is_the_total(result, fund)
+  }
 
   var totals = Map<Text, Money>()
   for at, share in shares {
