@@ -4,6 +4,8 @@ import ./money { Money }
 import ./payouts { Deposit, Line }
 import ./shares { Share, cents_for, cents_in }
 
+part proofs/journal
+
 pub table Account | memo: Str {
   gifts           | "Gifts"
   cover           | "Added by donors to cover fees"
@@ -39,6 +41,19 @@ pub spec fn Allocation.cents(self) -> Int {
     + @held.sum(held => held.line.amount().units)
 }
 
+// What belongs to this account and fund, as a debit in cents.
+pub spec fn Allocation.debit(self, account: Account, fund: Text?) -> Int {
+  match (account, fund) {
+    (:gifts, some(name)) => -cents_for(@gifts, name)
+    (:cover, some(name)) => -cents_for(@cover, name)
+    (:fees, some(name)) => -cents_for(@fees, name)
+    (:refunds, some(name)) => -cents_for(@refunds, name)
+    (:reserve, none) => -@reserves.sum(line => line.amount().units)
+    (:review, none) => -@held.sum(held => held.line.amount().units)
+    else => 0
+  }
+}
+
 // The deposit is the entry's header, and is debited to the bank account. `held` lists the lines
 // behind the splits in the review account.
 pub type Entry {
@@ -51,23 +66,46 @@ pub type Entry {
 
 pub spec fn debits(splits: [Split]) -> Int { splits.sum(split => split.debit.units) }
 
+pub spec fn debits_to(splits: [Split], account: Account, fund: Text?) -> Int {
+  splits.sum(split => if split.account == account and split.fund == fund {
+    split.debit.units
+  } else {
+    0
+  })
+}
+
+// Whether each account and fund is debited with what belongs to it, and nothing else.
+pub spec fn post_exactly(splits: [Split], allocation: Allocation) -> Bool {
+  every account: Account {
+    every fund: Text? {
+      debits_to(splits, account, fund) == allocation.debit(account, fund)
+    }
+  }
+}
+
 pub fn Entry.new(deposit: Deposit, allocation: Allocation) -> Entry {
   proved require allocation.cents() == deposit.amount.units
-  claim result.deposit == deposit
+  claim result.deposit == deposit and result.held == allocation.held
+  claim post_exactly(result.splits, allocation)
 
   by_account = fund_splits(:gifts, allocation.gifts)
     + fund_splits(:cover, allocation.cover)
     + fund_splits(:fees, allocation.fees)
     + fund_splits(:refunds, allocation.refunds)
-  spec fund_debits = debits(by_account)
+  spec unsorted = by_account
+  prove debits(unsorted) + allocation.debit(:reserve, none) + allocation.debit(:review, none)
+    == -deposit.amount.units
+  prove post_just_the_funds(unsorted, allocation)
   by_fund = by_account.sorted_by(split => (split.fund else "").lower_ascii())
   reserves =
     allocation.reserves.map(line => split_outside_funds(:reserve, line, line.description()))
   held = allocation.held.map(each => split_outside_funds(:review, each.line, each.description()))
-  prove debits(by_fund) == fund_debits
+  prove debits(by_fund) == debits(unsorted)
   prove debits(reserves) == -allocation.reserves.sum(line => line.amount().units)
   prove debits(held) == -allocation.held.sum(each => each.line.amount().units)
   prove debits(by_fund + reserves + held) == debits(by_fund) + debits(reserves) + debits(held)
+  prove post_just_the_funds(by_fund, allocation)
+  proof joined_splits_post_all(allocation, by_fund, reserves, held)
   Entry { deposit, splits: by_fund + reserves + held, held: allocation.held }
 }
 
@@ -78,6 +116,13 @@ fn fund_splits(account: Account, parts: [Share]) -> List<Split> {
     split.account == account
       and split.fund is some(fund)
       and split.debit.units == -cents_for(parts, fund)
+  }
+
+  claim every debited: Account {
+    every fund: Text? {
+      debits_to(result, debited, fund)
+        == if debited == account and fund is some(name) { -cents_for(parts, name) } else { 0 }
+    }
   }
 
   shares.total_by_fund(parts)
