@@ -1,6 +1,6 @@
 // The gifts that are known so far, to which refunds and fees are traced.
 import ./money { Money }
-import ./payouts { Gift, Payout, Refund }
+import ./payouts { Gift, Payout, Refund, gift_among }
 import ./refundable { Refundable }
 import ./shares { Share, cents_in, is_division }
 
@@ -49,13 +49,55 @@ pub type GiftRegister { records: Map<Text, Record> = Map() }
 
 pub fn GiftRegister.new() -> GiftRegister { GiftRegister {} }
 
+pub spec fn GiftRegister.gift(self, id: Text?) -> Gift? { @records.get(try id)?.gift }
+
+// The cents of this gift that have been refunded.
+pub spec fn GiftRegister.cents_refunded(self, id: Str) -> Int {
+  record = @records.get(id) else return 0
+  record.given.refunded + record.cover.refunded
+}
+
+// The cents that one of this gift's shares has given back. The cover's shares are counted last.
+pub spec fn GiftRegister.given_back(self, id: Str, at: Int) -> Int {
+  record = @records.get(id) else return 0
+  (record.given.stakes + record.cover.stakes).get(at)?.refunded else 0
+}
+
+// Whether every gift's refunds stand as they did in `before`. A gift that's new has none.
+pub spec fn GiftRegister.has_refunds_of(self, before: GiftRegister) -> Bool {
+  every id: Text {
+    @cents_refunded(id) == before.cents_refunded(id)
+      and every at: Int { @given_back(id, at) == before.given_back(id, at) }
+  }
+}
+
 pub fn GiftRegister.add_gifts(edit self, payout: Payout) {
-  for line in payout.lines {
+  claim every id: Text? {
+    @gift(id) == ((old self).gift(id) else gift_among(payout.lines, id))
+  }
+
+  claim @has_refunds_of(old self)
+
+  for at, line in payout.lines {
+    invariant every id: Text? {
+      @gift(id) == ((old self).gift(id) else gift_among(payout.lines[..at], id))
+    }
+
+    invariant @has_refunds_of(old self)
+
+    proof payouts.gift_among_joined(payout.lines[..at], [line])
     if line.item is :gift(gift) { @add(line.id, gift) }
   }
 }
 
 fn GiftRegister.add(edit self, id: Str, gift: Gift) {
+  claim (old self).gift(id) is none
+  claim every other: Text? {
+    @gift(other) == if other == id { gift } else { (old self).gift(other) }
+  }
+
+  claim @has_refunds_of(old self)
+
   if @records.has(id) { panic("a repeated gift is refused before any is registered") }
   @records[id] = Record(gift)
 }

@@ -71,6 +71,18 @@ fn for_gift(gift_id: Text?) -> Text {
   if gift_id is some(id) { " for gift {id}" } else { "" }
 }
 
+// The first gift that has this id.
+pub spec fn gift_among(lines: [Line], id: Text?) -> Gift? {
+  line = try lines.first_where(each => each.id == id and each.item is :gift(_))
+  if line.item is :gift(gift) { gift } else { none }
+}
+
+pub proof fn gift_among_joined(first: [Line], second: [Line]) {
+  claim every id: Text? {
+    gift_among(first + second, id) == (gift_among(first, id) else gift_among(second, id))
+  }
+}
+
 pub data Deposit { id: Text, date: time.Date, amount: Money }
 
 pub type Payout { pub readonly deposit: Deposit, pub readonly lines: List<Line> }
