@@ -1,8 +1,11 @@
 // The gifts that are known so far, to which refunds and fees are traced.
 import ./money { Money }
-import ./payouts { Gift, Payout, Refund, gift_among }
+import ./payouts { Gift, Line, Payout, Refund, gift_among }
 import ./refundable { Refundable }
+import ./rules { Past, Posting }
 import ./shares { Share, cents_in, is_division }
+
+part proofs/gift_register
 
 pub table HoldReason | message: Str {
   unknown_gift       | "no known gift"
@@ -14,6 +17,7 @@ pub type Outcome = traced(List<Share>) | held(HoldReason)
 // A gift, and how much of each of its two parts has been refunded.
 type Record { gift: Gift, given: Refundable, cover: Refundable }
   claim @given.is_of(@gift.given) and @cover.is_of(@gift.cover)
+  claim @cover.refunded == 0 or @given.refunded == @given.received
 
 fn Record.new(gift: Gift) -> Record {
   claim result.gift == gift and result.remaining() == gift.amount
@@ -40,6 +44,7 @@ fn Record.refund(edit self, amount: Money) -> List<Share> {
 spec fn is_refunded_by(before: Record, after: Record, given_back: [Share]) -> Bool {
   funds = before.given.stakes.size
   after.gift == before.gift
+    and after.cents_refunded() == before.cents_refunded() + cents_in(given_back)
     and funds <= given_back.size
     and refundable.is_given_back(before.given.stakes, after.given.stakes, given_back[..funds])
     and refundable.is_given_back(before.cover.stakes, after.cover.stakes, given_back[funds..])
@@ -53,14 +58,12 @@ pub spec fn GiftRegister.gift(self, id: Text?) -> Gift? { @records.get(try id)?.
 
 // The cents of this gift that have been refunded.
 pub spec fn GiftRegister.cents_refunded(self, id: Str) -> Int {
-  record = @records.get(id) else return 0
-  record.given.refunded + record.cover.refunded
+  @records.get(id)?.cents_refunded() else 0
 }
 
 // The cents that one of this gift's shares has given back. The cover's shares are counted last.
 pub spec fn GiftRegister.given_back(self, id: Str, at: Int) -> Int {
-  record = @records.get(id) else return 0
-  (record.given.stakes + record.cover.stakes).get(at)?.refunded else 0
+  @records.get(id)?.given_back(at) else 0
 }
 
 // Whether every gift's refunds stand as they did in `before`. A gift that's new has none.
@@ -68,6 +71,14 @@ pub spec fn GiftRegister.has_refunds_of(self, before: GiftRegister) -> Bool {
   every id: Text {
     @cents_refunded(id) == before.cents_refunded(id)
       and every at: Int { @given_back(id, at) == before.given_back(id, at) }
+  }
+}
+
+// Whether this holds just the gifts that are known, and the refunds that have been posted.
+pub spec fn GiftRegister.reflects(self, past: Past) -> Bool {
+  (every id: Text? { @gift(id) == gift_among(past.known, id) }) and every id: Text {
+    @cents_refunded(id) == past.cents_refunded(id)
+      and every at: Int { @given_back(id, at) == past.given_back(id, at) }
   }
 }
 
@@ -104,6 +115,38 @@ fn GiftRegister.add(edit self, id: Str, gift: Gift) {
 
 pub spec fn GiftRegister.knows(self, gift_id: Text?) -> Bool {
   gift_id is some(id) and @records.has(id)
+}
+
+// Returns none for a line that has no gift to be traced to.
+pub fn GiftRegister.trace(edit self, line: Line, past: ProofOnly<Past>) -> Outcome? {
+  proved require @reflects(past)
+  claim past.allows(Posting { line, outcome: result })
+  claim @reflects(past.then([Posting { line, outcome: result }]))
+
+  outcome: Outcome? = match line.item {
+    :gift(_) | :reserve(_) => none
+    :fee(fee) => fee.gift_id.map(id => @trace_fee(fee.amount, id))
+    :refund(refund) => @trace_refund(refund)
+  }
+
+  proof if line.item is :refund(refund)
+      and refund.gift_id is some(id)
+      and (old @records).get(id) is some(before) {
+    received_is_the_total(before.given, before.gift.given)
+    received_is_the_total(before.cover, before.gift.cover)
+    if outcome is some(:traced(parts)) {
+      after = @records[id]
+      refund_is_recorded(before, after, parts)
+      prove every at in 0..parts.size {
+        rules.is_fair_part(after.gift, at, after.given_back(at), after.cents_refunded())
+      } by {
+        record_is_fair(after, at)
+      }
+    }
+  }
+
+  proof recording_keeps_up(past, old self, self, Posting { line, outcome })
+  outcome
 }
 
 // Returns what each fund gives back, as positive amounts.

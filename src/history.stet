@@ -3,6 +3,7 @@ import ./gift_register { GiftRegister }
 import ./journal { Entry }
 import ./payouts { Line, Payout, Refund }
 import ./posting
+import ./rules { Past }
 
 // A payout that gets no entry is only there for its gifts and refunds.
 pub data Source { file: Text, payout: Payout, gets_entry: Bool }
@@ -61,11 +62,24 @@ pub spec fn covers(sources: [Source], others: [Source]) -> Bool {
 
 pub fn History.entries(self, general_fund: Str) -> List<Entry> {
   var register = GiftRegister(), wanted = List<Entry>()
+  spec var past = Past {}
   for day in @sources.chunks_by(source => source.payout.deposit.date) {
+    invariant register.reflects(past)
+
     // Nothing says which of a day's deposits came first, so each may refund another's gifts.
-    for source in day { register.add_gifts(source.payout) }
     for source in day {
-      allocation = posting.allocate(source.payout, edit register, general_fund)
+      invariant register.reflects(past)
+
+      register.add_gifts(source.payout)
+      proof payouts.gift_among_joined(past.known, source.payout.lines)
+      spec past = Past { ..past, known: past.known + source.payout.lines }
+    }
+
+    for source in day {
+      invariant register.reflects(past)
+
+      allocation = posting.allocate(source.payout, edit register, general_fund, proof_only(past))
+      spec past = past.then(allocation.postings)
       if source.gets_entry { wanted.push(Entry(source.payout.deposit, allocation)) }
     }
   }

@@ -2,6 +2,7 @@
 import ./gift_register { HoldReason }
 import ./money { Money }
 import ./payouts { Deposit, Line }
+import ./rules { Posting }
 import ./shares { Share, cents_for, cents_in }
 
 part proofs/journal
@@ -30,6 +31,7 @@ pub data Allocation {
   refunds: List<Share> = [],
   reserves: List<Line> = [],
   held: List<Held> = [],
+  postings: ProofOnly<List<Posting>> = proof_only([]),
 }
 
 pub spec fn Allocation.cents(self) -> Int {

@@ -1,21 +1,52 @@
 // Decides where each line of a payout belongs.
 import ./gift_register { GiftRegister }
-import ./journal { Allocation, Held }
+import ./journal { Account, Allocation, Held }
 import ./money { Money }
 import ./payouts { Line, Payout }
-import ./shares { Share, are_proportions, cents_in }
+import ./rules { Past, Posting }
+import ./shares { Share, are_proportions, cents_in, is_division_by_fund }
+
+part proofs/posting
 
 // The payout's own gifts have to be in `register` already.
-pub fn allocate(payout: Payout, edit register: GiftRegister, general_fund: Str) -> Allocation {
+pub fn allocate(
+  payout: Payout,
+  edit register: GiftRegister,
+  general_fund: Str,
+  past: ProofOnly<Past>,
+) -> Allocation {
+  proved require register.reflects(past)
+
   // No money is lost or made up.
   claim result.cents() == payout.deposit.amount.units
+
+  // Each line is posted once, by the rules, and the allocation is just what those postings come to.
+  claim result.postings.map(posting => posting.line) == payout.lines
+  claim past.allows_in_turn(result.postings) and register.reflects(past.then(result.postings))
+  claim result.held == rules.held_in(result.postings)
+  claim every account: Account {
+    every fund: Text? {
+      rules.is_due(result.postings, account, fund, result.debit(account, fund), general_fund)
+    }
+  }
 
   var allocation = Allocation {}, common_fees: Money = 0
   for at, line in payout.lines {
     invariant allocation.cents() + common_fees.units
       == payout.lines[..at].sum(each => each.amount().units)
+    invariant is_up_to_date(allocation)
+    invariant common_fees.units == rules.common_fees_in(allocation.postings)
+    invariant allocation.gifts.is_empty() or are_proportions(allocation.gifts)
+    invariant allocation.postings.map(posting => posting.line) == payout.lines[..at]
+    invariant past.allows_in_turn(allocation.postings)
+    invariant register.reflects(past.then(allocation.postings))
 
-    common_fees += allocate_line(edit allocation, line, edit register)
+    common_fees += allocate_line(
+      edit allocation,
+      line,
+      edit register,
+      proof_only(past.then(allocation.postings)),
+    )
   }
 
   allocation.fees.append(share_common_fees(common_fees, allocation.gifts, general_fund))
@@ -24,7 +55,13 @@ pub fn allocate(payout: Payout, edit register: GiftRegister, general_fund: Str) 
 
 // Returns the line's amount if it's a fee that names no gift, and otherwise zero. Such fees can't
 // be shared out until all of the payout's gifts have been seen.
-fn allocate_line(edit allocation: Allocation, line: Line, edit register: GiftRegister) -> Money {
+fn allocate_line(
+  edit allocation: Allocation,
+  line: Line,
+  edit register: GiftRegister,
+  past: ProofOnly<Past>,
+) -> Money {
+  proved require register.reflects(past) and is_up_to_date(allocation)
   claim allocation.cents() + result.units == (old allocation).cents() + line.amount().units
   claim if line.item is :gift(gift) {
     allocation.gifts == old allocation.gifts + gift.given
@@ -41,23 +78,28 @@ fn allocate_line(edit allocation: Allocation, line: Line, edit register: GiftReg
       and result == 0
   }
 
-  match line.item {
-    :gift(gift) => {
+  claim is_up_to_date(allocation)
+  claim rules.common_fees_in(allocation.postings)
+    == rules.common_fees_in(old allocation.postings) + result.units
+  claim allocation.postings.last() is some(posting)
+    and allocation.postings == old allocation.postings + [posting]
+    and posting.line == line
+    and past.allows(posting)
+    and register.reflects(past.then([posting]))
+
+  outcome = register.trace(line, past)
+  allocation.postings = proof_only(allocation.postings + [Posting { line, outcome }])
+  match (line.item, outcome) {
+    (_, some(:held(reason))) => allocation.held.push(Held { line, reason })
+    (:gift(gift), _) => {
       allocation.gifts.extend(gift.given)
       allocation.cover.extend(gift.cover)
     }
-    :fee(fee) => {
-      gift_id = fee.gift_id else return fee.amount
-      match register.trace_fee(fee.amount, gift_id) {
-        :traced(parts) => allocation.fees.extend(parts)
-        :held(reason) => allocation.held.push(Held { line, reason })
-      }
-    }
-    :refund(refund) => match register.trace_refund(refund) {
-      :traced(given_back) => allocation.refunds.append(shares.negated(given_back))
-      :held(reason) => allocation.held.push(Held { line, reason })
-    }
-    :reserve(_) => allocation.reserves.push(line)
+    (:fee(fee), none) => return fee.amount
+    (:fee(_), some(:traced(parts))) => allocation.fees.extend(parts)
+    (:refund(_), some(:traced(given_back))) => allocation.refunds.append(shares.negated(given_back))
+    (:refund(_), none) => panic("a refund is either traced or held")
+    (:reserve(_), _) => allocation.reserves.push(line)
   }
 
   0
@@ -67,6 +109,11 @@ fn allocate_line(edit allocation: Allocation, line: Line, edit register: GiftReg
 fn share_common_fees(fees: Money, gifts: [Share], general_fund: Str) -> List<Share> {
   proved require gifts.is_empty() or are_proportions(gifts)
   claim cents_in(result) == fees.units
+  claim if gifts.is_empty() {
+    result is [share] and share.fund == general_fund
+  } else {
+    is_division_by_fund(result, fees.units, gifts)
+  }
 
   if gifts.is_empty() { return [Share { fund: general_fund, amount: fees }] }
   shares.divide(fees, shares.total_by_fund(gifts))

@@ -4,7 +4,7 @@ fn allocated(lines: Str) -> Allocation {
   payout = payout_of(lines)
   var register = GiftRegister()
   register.add_gifts(payout)
-  allocate(payout, edit register, "General")
+  allocate(payout, edit register, "General", proof_only(Past { known: payout.lines }))
 }
 
 fn totals(parts: [Share]) -> Text { listed(shares.total_by_fund(parts)) }

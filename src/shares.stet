@@ -99,6 +99,7 @@ pub fn total_by_fund(shares: [Share]) -> List<Share> {
 
 pub fn negated(shares: [Share]) -> List<Share> {
   claim cents_in(result) == -cents_in(shares)
+  claim every fund: Text { cents_for(result, fund) == -cents_for(shares, fund) }
   claim result.size == shares.size and every i, share in result {
     share.fund == shares[i].fund and share.amount.units == -shares[i].amount.units
   }
