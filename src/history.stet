@@ -1,9 +1,12 @@
 // Replays payouts in order, so that each refund meets its gift as earlier refunds left it.
+import time
 import ./gift_register { GiftRegister }
-import ./journal { Entry }
+import ./journal { Account, Entry, debits_to }
 import ./payouts { Line, Payout, Refund }
 import ./posting
-import ./rules { Past }
+import ./rules { Past, Posting }
+
+part proofs/history
 
 // A payout that gets no entry is only there for its gifts and refunds.
 pub data Source { file: Text, payout: Payout, gets_entry: Bool }
@@ -60,31 +63,92 @@ pub spec fn covers(sources: [Source], others: [Source]) -> Bool {
   }
 }
 
+// What became of each line of each payout.
+pub spec data Replay { payouts: List<Posted> }
+pub spec data Posted { source: Source, postings: List<Posting> }
+
 pub fn History.entries(self, general_fund: Str) -> List<Entry> {
+  // Every line is posted once, by the rules, and each entry is what its payout's postings come to.
+  claim any replay: Replay {
+    replay.payouts.map(each => each.source) == @sources
+      and @allows(replay.payouts)
+      and are_entries_for(result, replay.payouts, general_fund)
+  }
+
   var register = GiftRegister(), wanted = List<Entry>()
   spec var past = Past {}
-  for day in @sources.chunks_by(source => source.payout.deposit.date) {
-    invariant register.reflects(past)
+  spec var posted: List<Posted> = []
+  days = @sources.chunks_by(source => source.payout.deposit.date)
+  for done, day in days {
+    invariant register.reflects(past) and past.postings == postings_in(posted)
+    invariant past.known == lines_in(joined(days[..done]))
+    invariant posted.map(each => each.source) == joined(days[..done])
+    invariant @allows(posted) and are_entries_for(wanted, posted, general_fund)
 
     // Nothing says which of a day's deposits came first, so each may refund another's gifts.
-    for source in day {
-      invariant register.reflects(past)
+    for at, source in day {
+      invariant register.reflects(past) and past.postings == postings_in(posted)
+      invariant past.known == lines_in(joined(days[..done])) + lines_in(day[..at])
 
       register.add_gifts(source.payout)
       proof payouts.gift_among_joined(past.known, source.payout.lines)
       spec past = Past { ..past, known: past.known + source.payout.lines }
     }
 
-    for source in day {
-      invariant register.reflects(past)
+    prove past.known == lines_in(joined(days[..=done]))
+    for at, source in day {
+      invariant register.reflects(past) and past.postings == postings_in(posted)
+      invariant past.known == lines_in(joined(days[..=done]))
+      invariant posted.map(each => each.source) == joined(days[..done]) + day[..at]
+      invariant @allows(posted) and are_entries_for(wanted, posted, general_fund)
 
+      proof days_so_far_are_known(@sources, done, at)
       allocation = posting.allocate(source.payout, edit register, general_fund, proof_only(past))
-      spec past = past.then(allocation.postings)
       if source.gets_entry { wanted.push(Entry(source.payout.deposit, allocation)) }
+      spec past = past.then(allocation.postings)
+      spec posted = posted + [Posted { source, postings: allocation.postings }]
     }
   }
 
+  proof replay_is_a_witness(self, wanted, Replay { payouts: posted }, general_fund)
   wanted
+}
+
+// Each line meets the gifts up to its deposit's date, as all the postings before it left them.
+spec fn History.allows(self, posted: [Posted]) -> Bool {
+  every at, each in posted {
+    known = lines_in(up_to(@sources, each.source.payout.deposit.date))
+    each.postings.map(made => made.line) == each.source.payout.lines
+      and Past { known, postings: postings_in(posted[..at]) }.allows_in_turn(each.postings)
+  }
+}
+
+spec fn up_to(sources: [Source], date: time.Date) -> [Source] {
+  sources.filter(source => source.payout.deposit.date <= date)
+}
+
+spec fn postings_in(posted: [Posted]) -> [Posting] { posted.flat_map(each => each.postings) }
+
+spec fn are_entries_for(entries: [Entry], posted: [Posted], general_fund: Str) -> Bool {
+  wanted = posted.filter(each => each.source.gets_entry)
+  entries.size == wanted.size
+    and every at, entry in entries { is_entry_for(entry, wanted[at], general_fund) }
+}
+
+spec fn is_entry_for(entry: Entry, posted: Posted, general_fund: Str) -> Bool {
+  entry.deposit == posted.source.payout.deposit
+    and entry.held == rules.held_in(posted.postings)
+    and every account: Account {
+      every fund: Text? {
+        rules.is_due(
+          posted.postings,
+          account,
+          fund,
+          debits_to(entry.splits, account, fund),
+          general_fund,
+        )
+      }
+    }
 }
 
 // A payout that gets no entry, though its refund of a gift follows one that's being posted.
