@@ -3,7 +3,7 @@ import ./money { Money }
 import ./payouts { Gift, Line, Payout, Refund, gift_among }
 import ./refundable { Refundable }
 import ./rules { Past, Posting }
-import ./shares { Share, cents_in, is_division }
+import ./shares { Share, cents_for, cents_in, is_division }
 
 part proofs/gift_register
 
@@ -33,6 +33,9 @@ fn Record.refund(edit self, amount: Money) -> List<Share> {
   proved require 0 <= amount.units <= @given.remaining().units + @cover.remaining().units
   claim cents_in(result) == amount.units
   claim is_refunded_by(old self, self, result)
+  claim every fund: Text {
+    @left_in(fund) == (old self).left_in(fund) - cents_for(result, fund)
+  }
 
   from_given = min(amount, @given.remaining())
   given = @given.refund(from_given)
@@ -66,6 +69,13 @@ pub spec fn GiftRegister.given_back(self, id: Str, at: Int) -> Int {
   @records.get(id)?.given_back(at) else 0
 }
 
+// The cents that this fund has received and not given back.
+pub spec fn GiftRegister.left_in(self, fund: Str) -> Int {
+  claim result >= 0
+
+  @records.values().sum(record => record.left_in(fund))
+}
+
 // Whether every gift's refunds stand as they did in `before`. A gift that's new has none.
 pub spec fn GiftRegister.has_refunds_of(self, before: GiftRegister) -> Bool {
   every id: Text {
@@ -88,6 +98,9 @@ pub fn GiftRegister.add_gifts(edit self, payout: Payout) {
   }
 
   claim @has_refunds_of(old self)
+  claim every fund: Text {
+    @left_in(fund) == (old self).left_in(fund) + payout.received_by(fund)
+  }
 
   for at, line in payout.lines {
     invariant every id: Text? {
@@ -95,6 +108,10 @@ pub fn GiftRegister.add_gifts(edit self, payout: Payout) {
     }
 
     invariant @has_refunds_of(old self)
+    invariant every fund: Text {
+      @left_in(fund)
+        == (old self).left_in(fund) + payout.lines[..at].sum(each => each.received_by(fund))
+    }
 
     proof payouts.gift_among_joined(payout.lines[..at], [line])
     if line.item is :gift(gift) { @add(line.id, gift) }
@@ -122,6 +139,10 @@ pub fn GiftRegister.trace(edit self, line: Line, past: ProofOnly<Past>) -> Outco
   proved require @reflects(past)
   claim past.allows(Posting { line, outcome: result })
   claim @reflects(past.then([Posting { line, outcome: result }]))
+  claim every fund: Text {
+    @left_in(fund)
+      == (old self).left_in(fund) - Posting { line, outcome: result }.debit(:refunds, fund)
+  }
 
   outcome: Outcome? = match line.item {
     :gift(_) | :reserve(_) => none

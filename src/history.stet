@@ -75,6 +75,11 @@ pub fn History.entries(self, general_fund: Str) -> List<Entry> {
       and are_entries_for(result, replay.payouts, general_fund)
   }
 
+  // Whatever those rules say, the books never have a fund give back more than it has received.
+  claim if @is_posted_whole() {
+    every fund: Text { kept_by(result, fund) >= 0 }
+  }
+
   var register = GiftRegister(), wanted = List<Entry>()
   spec var past = Past {}
   spec var posted: List<Posted> = []
@@ -84,11 +89,13 @@ pub fn History.entries(self, general_fund: Str) -> List<Entry> {
     invariant past.known == lines_in(joined(days[..done]))
     invariant posted.map(each => each.source) == joined(days[..done])
     invariant @allows(posted) and are_entries_for(wanted, posted, general_fund)
+    invariant @is_backed(wanted, register, [])
 
     // Nothing says which of a day's deposits came first, so each may refund another's gifts.
     for at, source in day {
       invariant register.reflects(past) and past.postings == postings_in(posted)
       invariant past.known == lines_in(joined(days[..done])) + lines_in(day[..at])
+      invariant @is_backed(wanted, register, day[..at])
 
       register.add_gifts(source.payout)
       proof payouts.gift_among_joined(past.known, source.payout.lines)
@@ -101,6 +108,7 @@ pub fn History.entries(self, general_fund: Str) -> List<Entry> {
       invariant past.known == lines_in(joined(days[..=done]))
       invariant posted.map(each => each.source) == joined(days[..done]) + day[..at]
       invariant @allows(posted) and are_entries_for(wanted, posted, general_fund)
+      invariant @is_backed(wanted, register, day[at..])
 
       proof days_so_far_are_known(@sources, done, at)
       allocation = posting.allocate(source.payout, edit register, general_fund, proof_only(past))
@@ -112,6 +120,17 @@ pub fn History.entries(self, general_fund: Str) -> List<Entry> {
 
   proof replay_is_a_witness(self, wanted, Replay { payouts: posted }, general_fund)
   wanted
+}
+
+spec fn History.is_posted_whole(self) -> Bool { @sources.all(source => source.gets_entry) }
+
+// The cents that a fund has from gifts and covers, less refunds.
+spec fn kept_by(entries: [Entry], fund: Text) -> Int {
+  entries.sum(
+    entry => -debits_to(entry.splits, :gifts, fund)
+      - debits_to(entry.splits, :cover, fund)
+      - debits_to(entry.splits, :refunds, fund)
+  )
 }
 
 // Each line meets the gifts up to its deposit's date, as all the postings before it left them.

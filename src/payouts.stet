@@ -1,7 +1,7 @@
 // A deposit, and the lines that explain it. Every amount is signed by its effect on the deposit.
 import time
 import ./money { Money }
-import ./shares { Share, are_proportions, cents_in, is_division }
+import ./shares { Share, are_proportions, cents_for, cents_in, is_division }
 
 // `cover` is what the donor added for the fees, and `given` is the rest of `amount`.
 pub type Gift {
@@ -88,6 +88,15 @@ pub data Deposit { id: Text, date: time.Date, amount: Money }
 pub type Payout { pub readonly deposit: Deposit, pub readonly lines: List<Line> }
   // The lines explain the deposit, to the cent.
   claim @lines.sum(line => line.amount().units) == @deposit.amount.units
+
+// The cents that this payout's gifts and their covers bring to a fund.
+pub spec fn Payout.received_by(self, fund: Str) -> Int {
+  @lines.sum(line => line.received_by(fund))
+}
+
+pub spec fn Line.received_by(self, fund: Str) -> Int {
+  if @item is :gift(gift) { cents_for(gift.given, fund) + cents_for(gift.cover, fund) } else { 0 }
+}
 
 pub type Problem = unexplained(deposit: Money, lines: Money) | too_large
 

@@ -30,10 +30,21 @@ pub fn allocate(
     }
   }
 
+  claim every fund: Text {
+    register.left_in(fund) == (old register).left_in(fund) - result.debit(:refunds, fund)
+      and result.debit(:gifts, fund) + result.debit(:cover, fund) == -payout.received_by(fund)
+  }
+
   var allocation = Allocation {}, common_fees: Money = 0
   for at, line in payout.lines {
     invariant allocation.cents() + common_fees.units
       == payout.lines[..at].sum(each => each.amount().units)
+    invariant every fund: Text {
+      register.left_in(fund) == (old register).left_in(fund) - allocation.debit(:refunds, fund)
+        and allocation.debit(:gifts, fund) + allocation.debit(:cover, fund)
+          == -payout.lines[..at].sum(each => each.received_by(fund))
+    }
+
     invariant is_up_to_date(allocation)
     invariant common_fees.units == rules.common_fees_in(allocation.postings)
     invariant allocation.gifts.is_empty() or are_proportions(allocation.gifts)
@@ -86,6 +97,11 @@ fn allocate_line(
     and posting.line == line
     and past.allows(posting)
     and register.reflects(past.then([posting]))
+
+  claim every fund: Text {
+    register.left_in(fund) + allocation.debit(:refunds, fund)
+      == (old register).left_in(fund) + (old allocation).debit(:refunds, fund)
+  }
 
   outcome = register.trace(line, past)
   allocation.postings = proof_only(allocation.postings + [Posting { line, outcome }])

@@ -5,7 +5,7 @@
 // exact part, by Balinski and Young's quota method: an odd cent comes from the fund that later
 // refunds would soonest make owe it.
 import ./money { Money }
-import ./shares { Share, cents_in, is_within_a_cent }
+import ./shares { Share, cents_for, cents_in, is_within_a_cent }
 
 part proofs/refundable
 
@@ -42,6 +42,7 @@ pub fn Refundable.new(parts: [Share]) -> Refundable {
   proved require every share in parts { share.amount >= 0 }
   claim result.received == cents_in(parts) and result.refunded == 0
   claim result.is_of(parts)
+  claim every fund: Text { result.left_in(fund) == cents_for(parts, fund) }
 
   stakes = parts.map(share => Stake { fund: share.fund, received: share.amount.units, refunded: 0 })
   received = stakes.sum(stake => stake.received)
@@ -58,12 +59,21 @@ pub spec fn Refundable.is_of(self, parts: [Share]) -> Bool {
 
 pub fn Refundable.remaining(self) -> Money { Money.units(@received - @refunded) }
 
+pub spec fn Refundable.left_in(self, fund: Str) -> Int {
+  claim result >= 0
+
+  @stakes.sum(stake => if stake.fund == fund { stake.received - stake.refunded } else { 0 })
+}
+
 // Returns what each fund gives back.
 pub fn Refundable.refund(edit self, amount: Money) -> List<Share> {
   proved require 0 <= amount <= @remaining()
   claim @received == old @received and @refunded == old @refunded + amount.units
   claim cents_in(result) == amount.units
   claim is_given_back(old @stakes, @stakes, result)
+  claim every fund: Text {
+    @left_in(fund) == (old self).left_in(fund) - cents_for(result, fund)
+  }
 
   refunded = @refunded + amount.units
   stakes = if amount == 0 { @stakes } else { apportion(@stakes, refunded, @received) }

@@ -6,6 +6,8 @@ spec fn Record.given_back(self, at: Int) -> Int {
   (@given.stakes + @cover.stakes).get(at)?.refunded else 0
 }
 
+spec fn Record.left_in(self, fund: Str) -> Int { @given.left_in(fund) + @cover.left_in(fund) }
+
 proof fn received_is_the_total(sum: Refundable, parts: [Share]) {
   require sum.is_of(parts)
   claim sum.received == cents_in(parts)

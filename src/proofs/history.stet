@@ -52,3 +52,16 @@ proof fn replay_is_a_witness(
       and are_entries_for(entries, replay.payouts, general_fund)
   }
 }
+
+// Whether the register has just what the entries leave each fund, and the gifts that are `waiting`.
+spec fn History.is_backed(
+  self,
+  entries: [Entry],
+  register: GiftRegister,
+  waiting: [Source],
+) -> Bool {
+  not @is_posted_whole() or every fund: Text {
+    register.left_in(fund)
+      == kept_by(entries, fund) + waiting.sum(source => source.payout.received_by(fund))
+  }
+}
