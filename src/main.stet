@@ -95,6 +95,20 @@ fn earlier_inputs(path: Path, name: Str) -> List<Input> {
 fn warn(message: Str) { Log.line("payout-journal: {system.unquoted_line(message)}") }
 
 fn run(options: Options) -> Exit {
+  // The journal is made from the entries that were proved, and only if no file was refused.
+  claim before iif.render(rendered, _) { last History.entries returned made and made == rendered }
+  claim before write_journal(text, _, _) { last iif.render returned made and made == text }
+  claim before write_journal(_, _, _) {
+    payout_file.parse never failed and History.new never failed
+  }
+
+  // A run succeeds only if it wrote the journal, and its exit code never hides a held line.
+  claim if succeeds { write_journal returned _ }
+  claim if succeeds {
+    last History.entries returned made
+      and result == if made.any(entry => entry.held.size > 0) { :needs_review } else { :done }
+  }
+
   inputs = find_inputs(options)
   var funds = Funds(options.general_fund), sources = List<Source>()
   for input in inputs { sources.push(input.read(edit funds)) }

@@ -111,6 +111,11 @@ pub Problem is Shown {
 
 pub fn Payout.new(take deposit: Deposit, take lines: List<Line>) -> Payout {
   claim if succeeds { result.deposit == deposit and result.lines == lines }
+  claim if lines.sum(line => line.amount().units.abs()) <= Int.max_value() {
+    succeeds == (lines.sum(line => line.amount().units) == deposit.amount.units)
+  } else {
+    fails :too_large
+  }
 
   // If this fits, so does every total in the payout's journal entry.
   if lines.sum(line => i128(line.amount().units).abs()) > Int.max_value() { fail Problem.too_large }
