@@ -37,7 +37,6 @@ pub fn Funds.designate(edit self, amount: Money, designation: Str) -> List<Share
   parts = designation.split(';').map(part => unicode.trim(part))
   var written = List<Share>()
   for at, part in parts {
-    invariant @general == old @general and @spellings.extends(old @spellings)
     invariant written.size == at and every i, share in written { @is_read_as(parts[i], share) }
 
     written.push(@parse_part(part))

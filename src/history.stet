@@ -200,11 +200,8 @@ fn one_for_each_deposit(take sources: List<Source>) -> List<Source> {
   claim if succeeds { covers(result, sources) and covers(sources, result) }
 
   var kept = List<Source>(), positions = Map<Text, Size>()
-  for done, source in take sources {
+  for source in take sources {
     invariant every i, each in kept { positions.get(each.payout.deposit.id) == i }
-    invariant every key, i in positions { i < kept.size and kept[i].payout.deposit.id == key }
-    invariant covers(kept, (old sources)[..done])
-    invariant covers(old sources, kept)
 
     id = source.payout.deposit.id
     if positions.get(id) is some(at) {

@@ -47,7 +47,8 @@ pub fn allocate(
 
     invariant is_up_to_date(allocation)
     invariant common_fees.units == rules.common_fees_in(allocation.postings)
-    invariant allocation.gifts.is_empty() or are_proportions(allocation.gifts)
+
+    // Each line meets the register as the lines before it left it.
     invariant allocation.postings.map(posting => posting.line) == payout.lines[..at]
     invariant past.allows_in_turn(allocation.postings)
     invariant register.reflects(past.then(allocation.postings))

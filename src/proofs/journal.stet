@@ -33,6 +33,7 @@ proof fn joined_splits_post_all(
       debits_to(by_fund + reserves + held, account, fund) == allocation.debit(account, fund)
     }
   } by {
+    // Neither list adds to any account but its own.
     all_go_to_one_account(reserves, :reserve, account, fund)
     all_go_to_one_account(held, :review, account, fund)
   }
