@@ -2,7 +2,7 @@
 import ./designations { Funds }
 import ./helpers { file_of }
 import ./history { History, Source }
-import ./model { Plans }
+import ./model { BusyGift, Plans }
 import ./payout_file
 
 fn journal_for(files: [Text]) -> Text {
@@ -31,10 +31,18 @@ test "a fund's name keeps to its own cell" {
     == `SPL|GENERAL JOURNAL|12/31/2027|gifts|"The ""Big"" One"|-5.00|d1|Gifts`
 }
 
-test "the written journal balances, and matches the model to the cent" (plans: Plans) {
+fn check_against_model(plans: Plans) {
   expected = model.payouts_for(plans)
   written =
     model.read_journal(journal_for(expected.map(payout => payout.lines.join("\n")).reversed()))
   expect written.all(debits => debits.values().sum() == 0)
   expect written == expected.map(payout => payout.debits)
+}
+
+test "the written journal balances, and matches the model to the cent" (plans: Plans) {
+  check_against_model(plans)
+}
+
+test "a divided gift, with its fees and refunds, matches the model to the cent" (gift: BusyGift) {
+  check_against_model(gift.plans())
 }

@@ -31,7 +31,7 @@ type Step =
 type Steps = List<Step> where it.size <= 12
 
 // What one payout holds. If `is_same_day`, it has the date of the one before it.
-data Plan { steps: Steps, is_same_day: Bool, has_gifts_last: Bool }
+data Plan { steps: Steps, is_same_day: Bool = false, has_gifts_last: Bool = false }
 pub type Plans = List<Plan> where it.size <= 5
 
 // Cents by account and fund. A fund's name is in capitals, and no total is zero.
@@ -236,6 +236,33 @@ pub fn payouts_for(plans: Plans) -> List<ModelPayout> {
   }
 
   payouts
+}
+
+// A gift in four parts, and what's charged to it the next day. Generated plans seldom have so much
+// happen to one gift.
+pub data BusyGift {
+  parts: [Part; 4],
+  by_percentage: Cents?,
+  cover: Cents,
+  fee: Cents,
+  refunds: [Cents; 3],
+  other_gift: Part,
+}
+
+pub fn BusyGift.plans(self) -> Plans {
+  parts: Parts = copy @parts[..]
+  designation: Designation = if @by_percentage is some(cents) {
+    :percentages(parts, cents)
+  } else {
+    :amounts(parts)
+  }
+
+  other = Step.gift(:one_fund(@other_gift.fund, @other_gift.weight), 0)
+  charges = [Step.fee(@fee, false, 0)] + @refunds.map(cents => Step.refund(cents, 0))
+  [
+    Plan { steps: [:gift(designation, @cover), other, :fee(@fee, false, none)] },
+    Plan { steps: charges },
+  ]
 }
 
 // Returns each entry's debits.
