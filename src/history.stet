@@ -81,6 +81,8 @@ pub fn History.entries(self, general_fund: Str) -> List<Entry> {
   }
 
   var register = GiftRegister(), wanted = List<Entry>()
+
+  // The proof keeps what the code doesn't: each posting so far, by itself and by its payout.
   spec var past = Past {}
   spec var posted: List<Posted> = []
   days = @sources.chunks_by(source => source.payout.deposit.date)

@@ -23,7 +23,8 @@ pub data Held { line: Line, reason: HoldReason }
 
 pub fn Held.description(self) -> Text { "{@line.description()} ({@reason.message})" }
 
-// Where a payout's money belongs. Every amount is signed by its effect on the deposit.
+// Where a payout's money belongs. Every amount is signed by its effect on the deposit. For
+// claims, `postings` says what became of each line.
 pub data Allocation {
   gifts: List<Share> = [],
   cover: List<Share> = [],

@@ -105,8 +105,7 @@ fn run(options: Options) -> Exit {
   // A run succeeds only if it wrote the journal, and its exit code never hides a held line.
   claim if succeeds { write_journal returned _ }
   claim if succeeds {
-    last History.entries returned made
-      and result == if made.any(entry => entry.held.size > 0) { :needs_review } else { :done }
+    last History.entries returned made and result == exit_for(made)
   }
 
   inputs = find_inputs(options)
@@ -151,7 +150,13 @@ fn report_later_refunds(payouts: History) {
   }
 }
 
+spec fn exit_for(entries: [Entry]) -> Exit {
+  if entries.any(entry => entry.held.size > 0) { :needs_review } else { :done }
+}
+
 fn report_held(entries: [Entry]) -> Exit {
+  claim result == exit_for(entries)
+
   for entry in entries {
     for held in entry.held {
       warn("deposit {entry.deposit.id}: {held.line.amount()} held for review: {held.description()}")

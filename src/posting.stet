@@ -8,7 +8,7 @@ import ./shares { Share, are_proportions, cents_in, is_division_by_fund }
 
 part proofs/posting
 
-// The payout's own gifts have to be in `register` already.
+// The payout's own gifts have to be in `register` already. `past` says, for claims, what led to it.
 pub fn allocate(
   payout: Payout,
   edit register: GiftRegister,
