@@ -71,21 +71,40 @@ effect on the deposit, and the other lines have to add up to the deposit.
 
 ## What's proved and what's tested
 
-Proved, for every input:
-- Every entry that's made balances to the cent, and its header is its deposit. A payout is accepted
-  only if its lines add up to its deposit.
-- A gift's shares add up to the gift. A fee's shares add up to the fee, and a known gift's fee falls
-  only on that gift's funds, each within a cent of its exact part.
+The proofs begin with the payouts as they were read, and end with the entries that a run hands over to
+be written as text. Proved of those entries, for every input:
+- Each balances to the cent, and its header is its deposit. A payout is accepted just when its lines
+  add up to its deposit, and aren't too large to add up.
+- Every deposit and line of a run counts exactly once, however often its file is given.
+- Each fund is credited with its shares of the gifts and their covers. An entry has no other amount
+  for any account or fund than those, the reserves, and the refunds and fees below.
+- A gift is known just when a payout of the run has it, dated that day or earlier.
 - A refund of a known gift, up to what's left of it, comes out of that gift's funds and no others.
-  After any number of partial refunds, each fund has given back within a cent of its exact part, and
-  never more than it received. That holds for the gift and for its cover, each taken by itself.
-- A refund with no known gift is held for review, and is charged to no fund.
+  Counting all the run's refunds before it, those in `--earlier` files too, each fund has given back
+  within a cent of its exact part, and never more than it received. That holds for the gift and then
+  for its cover, each taken by itself.
+- A refund with no known gift or for more than is left, or a fee that names an unknown gift, goes whole
+  to the review account. It's charged to no fund, and the run ends as one that needs review.
+- A fee is shared out in full. A known gift's fee falls only on that gift's funds, and fees that name
+  no gift on the deposit's funds, each within a cent of its exact part. The general fund pays those if
+  the deposit has no gifts.
+- If every payout of a run gets an entry, then over those entries no fund's refunds come to more than
+  its gifts and covers.
+
+Two things are proved about reading:
+- A gift's shares are what its `funds` cell says: the exact amounts, or within a cent of the
+  percentages. A fund that's named twice gets both parts, and one that isn't named gets nothing, unless
+  it's the general fund and the cell is blank. The cover follows those shares to within a cent.
+- No journal is written after a payout has been refused, or two files have conflicted.
 
 Only tested, by examples and by comparing the written journal with a separate, slow model:
-- Reading the files, including which funds a gift names, and that a good file is accepted.
-- Which gifts are known when a refund is reached, and that nothing is counted twice.
-- The proportions for a fee that names no gift.
-- That each share, once it's worked out, reaches the right account and fund in the journal's text.
+- Finding the files and which of them get entries, turning their rows into lines, and that good files
+  and designations are accepted.
+- The order of one day's deposits, and which fund gets an odd cent.
+- The journal's text, with its account names and the order of its lines, and the messages and exit codes.
+- **That the journals of separate runs fit together.** Posting one payout in each run gives the same
+  amounts as posting them all at once, if each run has every file up to its day. If a file turns up
+  late, a fund can be overdrawn until you post again the deposits that the run names. See NOTES.md.
 - That `--out` leaves the old file or the new one whatever fails, and never replaces an input.
 
 Arithmetic that overflowed would stop the program at run time. A file whose totals could is refused
