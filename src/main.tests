@@ -129,6 +129,14 @@ test "several files get an entry each, by date" with scenarios {
   })
 }
 
+test "no file after --earlier gets an entry, as when a shell expands old/*.csv" with scenarios {
+  with_tool(() => {
+    write_file("in/dec.csv", file_of("deposit,d0,2026-12-08,5,,,\ngift,g0,,5,,,"))
+    expect run_command("in/feb.csv --earlier in/dec.csv in/jan.csv")
+      == CommandResult { stdout: journal_of([february_entry]) }
+  })
+}
+
 test "a payout that turns up late names the entry that it puts out of date" with scenarios {
   with_tool(() => {
     write_file("in/late.csv", file_of("deposit,d0,2027-02-08,-100,,,\nrefund,r0,,-100,g1,,"))
