@@ -137,6 +137,39 @@ test "no file after --earlier gets an entry, as when a shell expands old/*.csv" 
   })
 }
 
+// One of four payout files on a command line, and what's typed before it.
+data Mention { lead: Lead, file: FileNumber }
+type FileNumber = Int where 0 <= it <= 3
+type Mentions = List<Mention> where it.size <= 5
+
+table Lead     | text: Str {
+  nothing      | ""
+  other_option | "--bank-account Bank "
+  long         | "--earlier "
+  short        | "-e "
+}
+
+fn Mention.is_earlier(self) -> Bool { @lead is :long | :short }
+
+test "just the files before --earlier get entries, or else a lone one after it" (mentions: Mentions)
+    with scenarios {
+  scenarios.run(main, autostart: false, () => {
+    for n in 0..=3 {
+      write_file("{n}.csv", file_of("deposit,d{n},2027-01-08,0,,,"))
+    }
+
+    ran = run_command(mentions.map(each => "{each.lead.text}{each.file}.csv").join(" "))
+
+    leading = mentions[..mentions.find_where(each => each.is_earlier()) else mentions.size]
+    operands = mentions.filter(each => not each.is_earlier())
+    wanted = if operands.size == 1 { operands[..] } else { leading }
+    expect ran.exit_code == if wanted.is_empty() { 2 } else { 0 }
+    for n in 0..=3 {
+      expect ran.stdout.contains("Deposit d{n}") == wanted.any(each => each.file == n)
+    }
+  })
+}
+
 test "a payout that turns up late names the entry that it puts out of date" with scenarios {
   with_tool(() => {
     write_file("in/late.csv", file_of("deposit,d0,2027-02-08,-100,,,\nrefund,r0,,-100,g1,,"))
