@@ -44,5 +44,7 @@
 - Amounts and percentages have at most two decimal places, and percentages add up to exactly 100.
 - A deposit that's in two files counts once if they have the same lines in the same order. Otherwise
   it's a conflict.
+- A lone FILE gets an entry even after `--earlier`, as in `--earlier old new.csv`. Several there, with
+  none before it, are refused.
 - In an `--earlier` folder, only the `.csv` files are read, and not hidden ones or those in subfolders.
   A fault in any of them stops the run.

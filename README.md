@@ -25,7 +25,7 @@ SPL	GENERAL JOURNAL	02/01/2027	Held for Review		20.00	po_2	Held for review: refu
 ENDTRNS
 ```
 
-Each file that you name gets an entry. Those after `--earlier` are only read for their gifts and
+Name the files that need entries first. All those after `--earlier` are only read for their gifts and
 refunds. Nothing is remembered between runs, so **give every earlier file each time.** It's easiest to
 keep them all in one folder:
 

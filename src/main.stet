@@ -11,8 +11,7 @@ import ./payout_file
 
 // Writes a balanced journal entry, in IIF, for each payout file from a donation processor.
 data Options {
-  files: Files,
-  earlier: List<cli.File>,  // an earlier payout file, or a folder of them
+  payouts: List<Argument>,
   out: cli.File?,  // write the journal here, and not to standard output
   general_fund: Name = "General",  // the fund for gifts that name none
   bank_account: Name = "Checking",  // where the deposit arrives
@@ -24,11 +23,13 @@ data Options {
   review_account: Name = "Held for Review",  // what can't be traced to a gift
 }
 
-Options is cli.Cli {
-  files as "FILE", earlier as "-e --earlier PATH", out as "-o --out FILE"
-}
+Options is cli.Cli { out as "-o --out FILE" }
 
-type Files = List<cli.File> where it.size > 0
+type Argument =
+  | file(cli.File)     // a payout file
+  | earlier(cli.File)  // an earlier payout file, or a folder of them. More may follow
+
+Argument is cli.Cli { file as "FILE", earlier as "-e --earlier PATH" }
 
 fn Options.chart(self) -> iif.Chart {
   iif.Chart {
@@ -66,18 +67,35 @@ fn Input.read(self, edit funds: Funds) -> Source {
 }
 
 // The earlier files come first, so that a fund keeps the spelling that it had in them.
-fn find_inputs(options: Options) -> List<Input> {
-  var inputs = List<Input>()
-  for earlier in options.earlier {
-    found = earlier_inputs(earlier.path(), earlier.text()) catch e {
-      fail Failure { exit: :file_error, message: "{earlier.text()}: {e.reason}" }
-    }
+fn find_inputs(arguments: [Argument]) -> List<Input> {
+  // A shell turns `--earlier old/*.csv` into one option and many FILEs, which mustn't be posted
+  // again. But a run needs something to post, so a lone FILE may stand anywhere.
+  first_earlier = arguments.find_where(argument => argument is :earlier(_)) else arguments.size
+  has_lone_file = arguments.count(argument => argument is :file(_)) == 1
 
-    inputs.append(found)
+  var earlier = List<Input>(), wanted = List<Input>()
+  for at, argument in arguments {
+    match argument {
+      :file(file) if at < first_earlier or has_lone_file =>
+        wanted.push(Input { path: file.path(), name: file.text(), gets_entry: true })
+      :file(file) | :earlier(file) => {
+        found = earlier_inputs(file.path(), file.text()) catch e {
+          fail Failure { exit: :file_error, message: "{file.text()}: {e.reason}" }
+        }
+
+        earlier.append(found)
+      }
+    }
   }
 
-  inputs
-    + options.files.map(file => Input { path: file.path(), name: file.text(), gets_entry: true })
+  if wanted.is_empty() {
+    fail Failure {
+      exit: :file_error,
+      message: "name the payout files to post, before any --earlier (see --help)",
+    }
+  }
+
+  earlier + wanted
 }
 
 fn earlier_inputs(path: Path, name: Str) -> List<Input> {
@@ -108,7 +126,7 @@ fn run(options: Options) -> Exit {
     last History.entries returned made and result == exit_for(made)
   }
 
-  inputs = find_inputs(options)
+  inputs = find_inputs(options.payouts)
   var funds = Funds(options.general_fund), sources = List<Source>()
   for input in inputs { sources.push(input.read(edit funds)) }
 
