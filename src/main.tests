@@ -182,6 +182,16 @@ test "a payout that turns up late names the entry that it puts out of date" with
   })
 }
 
+test "a gift that turns up late names the entry that held its refund or fee" with scenarios {
+  // On the gift's own day, d0 comes before the gift's deposit.
+  (kind, date) = (each("refund", "fee"), each("2027-01-08", "2027-01-09"))
+  with_tool(() => {
+    write_file("first.csv", file_of("deposit,d0,{date},-5,,,\n{kind},x,,-5,g1,,"))
+    expect run_command("first.csv").exit_code == 3
+    expect run_command("in/jan.csv -e first.csv").stderr.contains("post d0 again")
+  })
+}
+
 test "files that conflict get no entries" with scenarios {
   with_tool(() => {
     write_file("changed.csv", file_of(january.replace("Water", "Wells")))
