@@ -346,3 +346,28 @@ test "a refund that turns up between two of the same day overdraws no fund" with
 
   scenarios.run(main, autostart: false, () => check_refunds_run_by_run(pieces))
 }
+
+fn check_books_in_any_order(plans: Plans, arrivals: [u8; 5]) {
+  payouts = model.payouts_for(plans)
+  var books = Map<Text, Debits>()
+  for at in List.filled_by(payouts.size, i => i).sorted_by(i => arrivals[i]) {
+    write_file("in/{payouts[at].id}.csv", file_of(payouts[at].lines.join("\n")))
+    keep_books(edit books, payouts[at].id)
+  }
+
+  for payout in payouts { expect books[payout.id] == payout.debits }
+}
+
+test "however the files arrive, posting again what each run names ends with the right books" (
+  plans: Plans,
+  arrivals: [u8; 5],
+) with scenarios {
+  scenarios.run(main, autostart: false, () => check_books_in_any_order(plans, arrivals))
+}
+
+test "a divided gift ends with the right books, even if its fees and refunds arrive first" (
+  gift: model.BusyGift,
+  arrivals: [u8; 5],
+) with scenarios {
+  scenarios.run(main, autostart: false, () => check_books_in_any_order(gift.plans(), arrivals))
+}
