@@ -11,8 +11,10 @@
   day by id, since the files don't say which came first. If two refund the same gift, and the later is
   posted before the other's file is at hand, each entry is worked out as if its refund came first. That
   can break rule 4, by an odd cent or by an excess that isn't held, until the later one is posted again.
+  Likewise, a refund or a fee that's posted before its gift's file is at hand stays held until then.
   A run can't know what has been posted, so it names that deposit on standard error, and its exit code
-  is unchanged. Ruling this out would take a record that's kept between runs.
+  is unchanged. If a file is left out of a run there's no warning at all, and a gift can be refunded
+  twice. Ruling these out would take a record that's kept between runs.
 
 ## Rules that must always hold
 1. Every journal entry balances to the cent.

@@ -31,9 +31,10 @@ keep them all in one folder:
 
     tmp/payout-journal samples/february.csv --earlier samples --out tmp/february.iif
 
-If a file turns up late, an entry that you already have may be out of date. The run names each later
-deposit that refunds the same gift, on standard error. If you posted that one without the late file,
-post it again and replace its entry.
+If a file turns up late, an entry that you already have may be out of date. So when you post the late
+file, **give the later files after `--earlier` too.** On standard error, the run names each of them that
+has a refund or a fee that depends on the late one. If you posted it without the late file, post it
+again and replace its entry.
 
 `--help` lists the options that rename the accounts and the general fund to match your books.
 

@@ -2,7 +2,7 @@
 import time
 import ./gift_register { GiftRegister }
 import ./journal { Account, Entry, debits_to }
-import ./payouts { Line, Payout, Refund }
+import ./payouts { Deposit, Line, Payout }
 import ./posting
 import ./rules { Past, Posting }
 
@@ -172,28 +172,46 @@ spec fn is_entry_for(entry: Entry, posted: Posted, general_fund: Str) -> Bool {
     }
 }
 
-// A payout that gets no entry, though its refund of a gift follows one that's being posted.
-pub data LaterRefund { deposit_id: Text, gift_id: Text, posted_id: Text }
+// A payout that gets no entry, though what becomes of `line` depends on one that's being posted.
+pub data Dependent { deposit_id: Text, line: Line, posted_id: Text }
 
-// What a refund takes from each fund depends on the gift's refunds before it. So these payouts'
-// entries are out of date if they were written before the posted one's file arrived.
-pub fn History.later_refunds(self) -> List<LaterRefund> {
+// A fee depends on its gift, and a refund on its gift and that gift's refunds before it. So these
+// payouts' entries are out of date if they were written before the posted one's file arrived.
+pub fn History.dependents(self) -> List<Dependent> {
   last = @sources.find_last_where(source => not source.gets_entry) else return []
-  var posted_by_gift = Map<Text, Str>(), found = List<LaterRefund>()
+  given_in = @deposits_of_posted_gifts()
+  var refunded_in = Map<Text, Str>(), found = List<Dependent>()
   for source in @sources[..=last] {
-    deposit_id = source.payout.deposit.id
+    deposit = source.payout.deposit
     for line in source.payout.lines {
-      :refund(Refund { gift_id: some(gift_id), .. }) = line.item else continue
+      gift_id = line.gift_id() else continue
+      is_refund = line.item is :refund(_)
       if source.gets_entry {
-        posted_by_gift[gift_id] = deposit_id
-      } else if posted_by_gift.get(gift_id) is some(posted_id) {
-        found.push(LaterRefund { deposit_id, gift_id, posted_id })
+        if is_refund { refunded_in[gift_id] = deposit.id }
+      } else if is_refund and refunded_in.get(gift_id) is some(posted_id) {
+        found.push(Dependent { deposit_id: deposit.id, line, posted_id })
+        break
+      } else if given_in.get(gift_id) is some(posted) and posted.date <= deposit.date {
+        found.push(Dependent { deposit_id: deposit.id, line, posted_id: posted.id })
         break
       }
     }
   }
 
   found
+}
+
+// The keys are the gifts' ids.
+fn History.deposits_of_posted_gifts(self) -> Map<Text, read Deposit> {
+  var deposits = Map<Text, read Deposit>()
+  for source in @sources {
+    if not source.gets_entry { continue }
+    for line in source.payout.lines {
+      if line.item is :gift(_) { deposits[line.id] = source.payout.deposit }
+    }
+  }
+
+  deposits
 }
 
 // A folder of earlier files may well hold the new one too, or a second download of an old one.

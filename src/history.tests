@@ -66,7 +66,12 @@ test "a line that comes twice is refused, but types don't share ids" {
     == ["x: General -5.00, General 1.00"]
 }
 
-test "only a later refund of the same gift, in a payout with no entry, may be out of date" {
+fn dependencies(history: History) -> List<Text> {
+  history.dependents()
+    .map(each => "{each.deposit_id}'s {each.line.description()} on {each.posted_id}")
+}
+
+test "a refund puts only later refunds of its gift out of date, in payouts with no entry" {
   history = History([
     earlier("a", gift),
     earlier("before", refund("d6", "2027-01-06", "0.10")),
@@ -77,8 +82,19 @@ test "only a later refund of the same gift, in a payout with no entry, may be ou
     earlier("next day", refund("d1", "2027-01-08", "0.10")),
   ])
 
-  expect history.later_refunds() == [
-    LaterRefund { deposit_id: "d8", gift_id: "g1", posted_id: "d7" },
-    LaterRefund { deposit_id: "d1", gift_id: "g1", posted_id: "d2" },
-  ]
+  expect dependencies(history)
+    == ["d8's refund d8 for gift g1 on d7", "d1's refund d1 for gift g1 on d2"]
+}
+
+test "a gift puts its refunds and fees out of date, from its own day on" {
+  history = History([
+    earlier("day before", refund("d9", "2027-01-04", "0.10")),
+    earlier("same day", refund("d1", "2027-01-05", "0.10")),
+    wanted("posted", gift),
+    earlier("other gift", refund("d6", "2027-01-06", "0.10").replace("g1", "g2")),
+    earlier("fee", refund("d7", "2027-01-06", "0.10").replace("refund", "fee")),
+  ])
+
+  expect dependencies(history)
+    == ["d1's refund d1 for gift g1 on d5", "d7's fee d7 for gift g1 on d5"]
 }

@@ -143,7 +143,7 @@ fn run(options: Options) -> Exit {
     fail Failure { exit: :file_error, message: "can't write the journal: {e.reason}" }
   }
 
-  report_later_refunds(payouts)
+  report_dependents(payouts)
   report_held(entries)
 }
 
@@ -158,11 +158,11 @@ fn write_journal(text: Str, out: Path?, inputs: [Input]) {
 }
 
 // Nothing is remembered between runs, so only the user knows whether these have been posted.
-fn report_later_refunds(payouts: History) {
-  for later in payouts.later_refunds() {
-    (id, posted) = (later.deposit_id, later.posted_id)
+fn report_dependents(payouts: History) {
+  for dependent in payouts.dependents() {
+    (id, posted) = (dependent.deposit_id, dependent.posted_id)
     warn(
-      "deposit {id} refunds gift {later.gift_id} after {posted} does. "
+      "deposit {id}: {dependent.line.description()} depends on {posted}. "
         + "If it was posted without {posted}'s file, post {id} again and replace its entry"
     )
   }

@@ -174,7 +174,7 @@ test "a payout that turns up late names the entry that it puts out of date" with
   with_tool(() => {
     write_file("in/late.csv", file_of("deposit,d0,2027-02-08,-100,,,\nrefund,r0,,-100,g1,,"))
     expect run_command("in/late.csv -e in -o j.iif") == CommandResult {
-      stderr: "payout-journal: deposit d2 refunds gift g1 after d0 does. "
+      stderr: "payout-journal: deposit d2: refund r1 for gift g1 depends on d0. "
         + "If it was posted without d0's file, post d2 again and replace its entry\n",
     }
 

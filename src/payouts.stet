@@ -47,6 +47,15 @@ pub fn Line.amount(self) -> Money {
   }
 }
 
+// The gift that a fee or a refund names.
+pub fn Line.gift_id(self) -> Text? {
+  match @item {
+    :fee(fee) => fee.gift_id
+    :refund(refund) => refund.gift_id
+    :gift(_) | :reserve(_) => none
+  }
+}
+
 table type_name(item: Item) -> Str {
   :gift(_)    => "gift"
   :fee(_)     => "fee"
