@@ -42,6 +42,11 @@ test "reads a spreadsheet's file, with other columns in another order" {
     == parsed(header + "deposit,d1,2027-01-08,5,,,\ngift,g1,,5,,\"Food, shelter\",")
 }
 
+test "other columns may share a name" {
+  text = "type,id,date,amount,gift,funds,cover,Note,Note\ndeposit,d1,2027-01-08,0,,,,a,b"
+  expect refusal(text) == "accepted"
+}
+
 test "a file that doesn't explain one deposit is refused" {
   deposit = header + "deposit,d1,2027-01-08,5,,,\n"
   expect refusal(deposit + "gift,g1,,5.01,,,")
