@@ -47,6 +47,37 @@ test "other columns may share a name" {
   expect refusal(text) == "accepted"
 }
 
+table Heading | text: Str {
+  note        | "Note"
+  same_note   | " NOTE"
+  empty       | ""
+  blank       | " "
+  near_miss   | "fund"
+}
+
+data OtherColumn { heading: Heading, position: u8, cell: Text }
+
+test "other columns change nothing, whatever they're named or hold" (others: List<OtherColumn>) {
+  text = header + "deposit,d1,2027-01-08,4,,,\ngift,g1,,5,,Water,1\nfee,f1,,-1,g1,,"
+  var out = csv.Writer.for_programs(',')
+  for at, row in csv.rows(text, ',') {
+    var cells = copy row
+    for other in others {
+      cell: Text = if at == 0 { other.heading.text } else { other.cell }
+      cells.insert(Int(other.position) % (cells.size + 1), cell)
+    }
+
+    out.write_row(cells)
+  }
+
+  expect parsed(out.take_text()) == parsed(text)
+}
+
+test "a column that's read can't be there twice" {
+  expect refusal(header.replace("\n", each(",funds", ", Amount")))
+    == "line 1: two columns have the same name"
+}
+
 test "a file that doesn't explain one deposit is refused" {
   deposit = header + "deposit,d1,2027-01-08,5,,,\n"
   expect refusal(deposit + "gift,g1,,5.01,,,")
