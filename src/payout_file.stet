@@ -1,4 +1,5 @@
 // Reads the processor's CSV file for one deposit. README.md describes its columns.
+import arrays
 import csv
 import time
 import ./designations { Funds }
@@ -30,10 +31,14 @@ table Problem    | message: Str {
 }
 
 // Every column is required, or a misspelled "funds" would send each gift to the general fund.
-const columns: List<Text> = ["type", "id", "date", "amount", "gift", "funds", "cover"]
+const columns: [Str; 7] = ["type", "id", "date", "amount", "gift", "funds", "cover"]
+
+const padding = ascii_set(" \t")
 
 data Row { kind: Text, id: Text, date: Text, amount: Text, gift: Text, funds: Text, cover: Text }
-Row is csv.Csv { kind as "type" }
+
+// `positions` says where each of `columns` is among a row's `width` cells.
+type Rows { reader: csv.Reader, positions: [Int; 7], width: Size }
 
 type Kind = deposit | gift | fee | refund | reserve
 
@@ -49,26 +54,55 @@ pub fn parse(text: Str, edit funds: Funds) -> Payout fails Invalid {
   Payout(found, lines) catch problem { fail Invalid { line: none, reason: "{problem}" } }
 }
 
-fn read_rows(text: Str, edit funds: Funds) -> Draft {
-  var reader = csv.named_reader(text, ','), draft = Draft {}
-  reader.rename_columns(name => name.trim().lower_ascii())
-  if columns.first_where(column => not reader.names.has(column)) is some(column) {
-    fail Invalid { line: none, reason: "there's no column named {column}" }
+// csv.named_reader would refuse a heading that's repeated among the columns that are ignored.
+fn Rows.new(text: Str) -> Rows {
+  var reader = csv.reader(text, ',')
+  headings: List<Text> = if reader.next() {
+    reader.row.map(cell => cell.trim().lower_ascii())
+  } else {
+    []
   }
 
-  while reader.next() {
-    if reader.row.all(cell => cell.is_blank()) { continue }
-    row = reader.decode<Row>(csv.RecordOptions { trim_cells: true }) catch _ {
-      panic("every column is there, and any text fits it")
+  positions = arrays.map(columns, column => {
+    if headings.count(heading => heading == column) > 1 {
+      fail csv.ParseError { line: reader.line, kind: :duplicate_column }
     }
 
+    headings.find(column)
+      else fail Invalid { line: none, reason: "there's no column named {column}" }
+  })
+
+  Rows { reader, positions, width: headings.size }
+}
+
+// Skips the rows that are blank.
+fn Rows.next(edit self) -> Row? {
+  while @reader.next() {
+    cells = @reader.row
+    if cells.size != @width {
+      fail csv.ParseError { line: @reader.line, kind: :wrong_cell_count }
+    }
+
+    if cells.all(cell => cell.is_blank()) { continue }
+
+    [kind, id, date, amount, gift, funds, cover] =
+      arrays.map(@positions, at => cells[at].trim_chars(padding))
+    return Row { kind, id, date, amount, gift, funds, cover }
+  }
+
+  none
+}
+
+fn read_rows(text: Str, edit funds: Funds) -> Draft {
+  var rows = Rows(text), draft = Draft {}
+  while rows.next() is some(row) {
     draft.add(row, edit funds) catch e {
       reason = match e {
         Problem(problem) => problem.message
         designations.Problem(problem) => problem.message
       }
 
-      fail Invalid { line: reader.line, reason }
+      fail Invalid { line: rows.reader.line, reason }
     }
   }
 
