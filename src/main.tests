@@ -192,6 +192,14 @@ test "a gift that turns up late names the entry that held its refund or fee" wit
   })
 }
 
+test "a refund's fund is spelled as its gift's was" with scenarios {
+  with_tool(() => {
+    write_file("in/feb.csv", file_of(february.replace("-15", "-10") + "\ngift,g3,,5,,WATER,"))
+    expect run_command("in/jan.csv").stdout.contains("Donations\tWater")
+    expect run_command("in/feb.csv -e in").stdout.contains("Donation Refunds\tWater")
+  })
+}
+
 test "files that conflict get no entries" with scenarios {
   with_tool(() => {
     write_file("changed.csv", file_of(january.replace("Water", "Wells")))
