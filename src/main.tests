@@ -200,6 +200,32 @@ test "a refund's fund is spelled as its gift's was" with scenarios {
   })
 }
 
+// A gift to one fund, in a deposit of its own. The file's name begins with `file`.
+data TypedGift { spelling: Typing, file: u8, is_same_day: Bool }
+type TypedGifts = List<TypedGift> where it.size <= 5
+
+table Typing | text: Str {
+  usual      | "École"
+  lower      | "école"
+  upper      | "ÉCOLE"
+  two_marks  | "E\u{301}cole"
+}
+
+test "every journal spells a fund as the first did, whatever the files are named" (
+  gifts: TypedGifts,
+) with scenarios {
+  scenarios.run(main, autostart: false, () => {
+    var day = 1
+    for at, gift in gifts {
+      if not gift.is_same_day { day += 1 }
+      file = "in/{gift.file}-{at}.csv"
+      deposit = "deposit,d{9 - day}{at},2027-01-0{day},5,,,"
+      write_file(file, file_of("gift,g{at},,5,,{gift.spelling.text},\n{deposit}"))
+      expect run_command("{file} -e in").stdout.contains(gifts[0].spelling.text)
+    }
+  })
+}
+
 test "files that conflict get no entries" with scenarios {
   with_tool(() => {
     write_file("changed.csv", file_of(january.replace("Water", "Wells")))
