@@ -40,7 +40,8 @@
 - A deposit may be zero or negative. Its date is the whole entry's, and other lines' dates are ignored.
 - Entries are in order of date. In each, a fund has one line for each account whose total isn't zero.
   The funds come in order of name, then each reserve line, then each held line.
-- Fund names that differ only in case are one fund, spelled as it was first read. Ids have to match exactly.
+- Fund names that differ only in case are one fund, spelled as in the run's oldest deposit that names
+  it. The general fund is spelled as its option is. Ids have to match exactly.
 - A fund's or an account's name can't hold a control character, or begin with `=`, `+`, `-` or `@`,
   which a spreadsheet would run. In a file, a fund's name can't hold `;` or `=`.
 - Amounts and percentages have at most two decimal places, and percentages add up to exactly 100.

@@ -49,7 +49,7 @@ pub fn History.new(take sources: List<Source>) -> History {
   }
 
   var ordered = one_for_each_deposit(sources)
-  ordered.sort_by(source => (source.payout.deposit.date, source.payout.deposit.id[..]))
+  ordered.sort_by(source => source.payout.deposit.sort_key())
   refuse_repeated_lines(ordered)
   History { sources: ordered }
 }

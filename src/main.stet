@@ -8,6 +8,7 @@ import ./iif
 import ./journal { Entry }
 import ./names { Name }
 import ./payout_file
+import ./payouts { Deposit }
 
 // Writes a balanced journal entry, in IIF, for each payout file from a donation processor.
 data Options {
@@ -59,43 +60,69 @@ fn Input.failure(self, exit: Exit, reason: Str) -> Failure {
   Failure { exit, message: "{@name}: {reason}" }
 }
 
-fn Input.read(self, edit funds: Funds) -> Source {
-  bytes = io.read(@path) catch e { fail @failure(:file_error, "{e.reason}") }
-  text = bytes.utf8() else fail @failure(:bad_input, "the file isn't UTF-8")
-  payout = payout_file.parse(text, edit funds) catch e { fail @failure(:bad_input, "{e}") }
-  Source { file: @name, payout, gets_entry: @gets_entry }
+// A file that hasn't been parsed yet.
+data Loaded { input: Input, text: Text, deposit: Deposit? }
+
+// One with no deposit comes first, since it's about to be refused.
+fn Loaded.is_before(self, other: Loaded) -> Bool {
+  theirs = other.deposit else return false
+  ours = @deposit else return true
+  ours.sort_key() < theirs.sort_key()
 }
 
-// The earlier files come first, so that a fund keeps the spelling that it had in them.
+fn Input.load(self) -> Loaded {
+  bytes = io.read(@path) catch e { fail @failure(:file_error, "{e.reason}") }
+  text = bytes.into_text() else fail @failure(:bad_input, "the file isn't UTF-8")
+  Loaded { input: self, deposit: payout_file.deposit_in(text), text }
+}
+
+fn read_sources(inputs: [Input], general_fund: Name) -> List<Source> {
+  // The oldest is parsed first, so that a fund keeps its spelling as newer files arrive.
+  var files = inputs.map(input => input.load())
+  files.sort_with((first, second) => first.is_before(second))
+
+  var funds = Funds(general_fund), sources = List<Source>()
+  for file in take files {
+    input = file.input
+    payout = payout_file.parse(file.text, edit funds) catch e {
+      fail input.failure(:bad_input, "{e}")
+    }
+
+    sources.push(Source { file: input.name, payout, gets_entry: input.gets_entry })
+  }
+
+  sources
+}
+
 fn find_inputs(arguments: [Argument]) -> List<Input> {
   // A shell turns `--earlier old/*.csv` into one option and many FILEs, which mustn't be posted
   // again. But a run needs something to post, so a lone FILE may stand anywhere.
   first_earlier = arguments.find_where(argument => argument is :earlier(_)) else arguments.size
   has_lone_file = arguments.count(argument => argument is :file(_)) == 1
 
-  var earlier = List<Input>(), wanted = List<Input>()
+  var inputs = List<Input>()
   for at, argument in arguments {
     match argument {
       :file(file) if at < first_earlier or has_lone_file =>
-        wanted.push(Input { path: file.path(), name: file.text(), gets_entry: true })
+        inputs.push(Input { path: file.path(), name: file.text(), gets_entry: true })
       :file(file) | :earlier(file) => {
         found = earlier_inputs(file.path(), file.text()) catch e {
           fail Failure { exit: :file_error, message: "{file.text()}: {e.reason}" }
         }
 
-        earlier.append(found)
+        inputs.append(found)
       }
     }
   }
 
-  if wanted.is_empty() {
+  if not inputs.any(input => input.gets_entry) {
     fail Failure {
       exit: :file_error,
       message: "name the payout files to post, before any --earlier (see --help)",
     }
   }
 
-  earlier + wanted
+  inputs
 }
 
 fn earlier_inputs(path: Path, name: Str) -> List<Input> {
@@ -127,9 +154,7 @@ fn run(options: Options) -> Exit {
   }
 
   inputs = find_inputs(options.payouts)
-  var funds = Funds(options.general_fund), sources = List<Source>()
-  for input in inputs { sources.push(input.read(edit funds)) }
-
+  sources = read_sources(inputs, options.general_fund)
   payouts = History(sources) catch conflict {
     fail Failure { exit: :bad_input, message: "{conflict}" }
   }

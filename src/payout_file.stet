@@ -54,6 +54,21 @@ pub fn parse(text: Str, edit funds: Funds) -> Payout fails Invalid {
   Payout(found, lines) catch problem { fail Invalid { line: none, reason: "{problem}" } }
 }
 
+// Reads only as far as the deposit. If this is none, `parse` says what's wrong with the file.
+pub fn deposit_in(text: Str) -> Deposit? {
+  var rows = Rows(text) catch _ { return none }
+  loop {
+    row = try (rows.next() catch _ { none })
+    if row.kind.equals_no_case_ascii("deposit") {
+      return Deposit {
+        id: row.id,
+        date: try time.Date.parse(row.date),
+        amount: try money.parse(row.amount),
+      }
+    }
+  }
+}
+
 // csv.named_reader would refuse a heading that's repeated among the columns that are ignored.
 fn Rows.new(text: Str) -> Rows {
   var reader = csv.reader(text, ',')

@@ -94,6 +94,9 @@ pub proof fn gift_among_joined(first: [Line], second: [Line]) {
 
 pub data Deposit { id: Text, date: time.Date, amount: Money }
 
+// Nothing says which of a day's deposits came first, so they're taken by id.
+pub fn Deposit.sort_key(self) -> (time.Date, Text) { (@date, @id) }
+
 pub type Payout { pub readonly deposit: Deposit, pub readonly lines: List<Line> }
   // The lines explain the deposit, to the cent.
   claim @lines.sum(line => line.amount().units) == @deposit.amount.units
