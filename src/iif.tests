@@ -31,6 +31,11 @@ test "a fund's name keeps to its own cell" {
     == `SPL|GENERAL JOURNAL|12/31/2027|gifts|"The ""Big"" One"|-5.00|d1|Gifts`
 }
 
+test "a deposit's id isn't written as a formula" {
+  expect journal_for(["deposit,=1+1,2027-12-31,0,,,"]).lines()[3].replace("\t", "|")
+    == "TRNS|GENERAL JOURNAL|12/31/2027|bank||0.00|'=1+1|Deposit =1+1"
+}
+
 fn check_against_model(plans: Plans) {
   expected = model.payouts_for(plans)
   written =
