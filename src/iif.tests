@@ -36,6 +36,28 @@ test "a deposit's id isn't written as a formula" {
     == "TRNS|GENERAL JOURNAL|12/31/2027|bank||0.00|'=1+1|Deposit =1+1"
 }
 
+test "no text from a payout file begins a cell as a formula does" {
+  lines = """
+    deposit,DEPOSIT,2027-12-31,2,,,
+    gift,GIFT,,5,,FUND,
+    fee,FEE,,-1,UNKNOWN,,
+    refund,RETURNED,,-1,UNKNOWN,,
+    reserve,RESERVE,,-1,,,
+    """
+  place = each("DEPOSIT", "GIFT", "FUND", "FEE", "RETURNED", "UNKNOWN", "RESERVE")
+  formula = "{each("", " ")}{each("=", "+", "-", "@")}A1"
+  text = journal_for([lines.replace(place, formula)]) catch _ {
+    expect place == "FUND"
+    return
+  }
+
+  for row in csv.rows(text, '\t') {
+    for cell in row {
+      expect cell.trim().get(0) is not some('=' | '+' | '-' | '@') or cell.to_float() is not none
+    }
+  }
+}
+
 fn check_against_model(plans: Plans) {
   expected = model.payouts_for(plans)
   written =
