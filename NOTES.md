@@ -44,6 +44,7 @@
   it. The general fund is spelled as its option is. Ids have to match exactly.
 - A fund's or an account's name can't hold a control character, or begin with `=`, `+`, `-` or `@`,
   which a spreadsheet would run. In a file, a fund's name can't hold `;` or `=`.
+- A deposit's id that begins with one of those signs gets a `'` before it in DOCNUM.
 - Amounts and percentages have at most two decimal places, and percentages add up to exactly 100.
 - A deposit that's in two files counts once if they have the same lines in the same order. Otherwise
   it's a conflict.

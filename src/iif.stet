@@ -64,7 +64,7 @@ fn row(
     account,
     fund else "",
     "{debit}",
-    deposit.id,
+    if names.is_formula(deposit.id) { "'{deposit.id}" } else { deposit.id },
     memo,
   ]
 }

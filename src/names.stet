@@ -4,9 +4,12 @@ import unicode
 // Text that can't break a line of the journal, or act on a terminal.
 pub fn is_plain(text: Str) -> Bool { not text.char_list().any(char => char.is_unsafe_to_print()) }
 
-// A name has a cell of the journal to itself, where a spreadsheet mustn't take it for a formula.
+// Whether a spreadsheet would run a cell that holds this.
+pub fn is_formula(text: Str) -> Bool { text.trim().get(0) is some('=' | '+' | '-' | '@') }
+
+// A name has a cell of the journal to itself.
 fn is_name(text: Str) -> Bool {
-  is_plain(text) and text.trim().get(0) is some(first) and first is not '=' | '+' | '-' | '@'
+  is_plain(text) and not text.trim().is_empty() and not is_formula(text)
 }
 
 pub type Name = Text
