@@ -26,6 +26,7 @@ pub fn Funds.new(general: Name) -> Funds {
 pub fn Funds.designate(edit self, amount: Money, designation: Str) -> List<Share> {
   proved require amount > 0
   claim if succeeds { cents_in(result) == amount.units and are_proportions(result) }
+  claim if succeeds { result.all_distinct(share => share.fund) }
   claim if succeeds { @is_as_chosen(result, amount, designation) }
   claim @general == old @general and @spellings.extends(old @spellings)
 

@@ -13,9 +13,14 @@ pub type Gift {
   claim are_proportions(@given)
   claim every share in @cover { share.amount >= 0 }
 
+  // A fund has one share of each, so whatever is within a cent for a share is so for its fund.
+  claim @given.all_distinct(share => share.fund)
+  claim @cover.map(share => share.fund) == @given.map(share => share.fund)
+
 // The cover follows the gift, since it's the gift's funds that bear its fee.
 pub fn Gift.new(take given: List<Share>, cover: Money) -> Gift {
   proved require are_proportions(given) and cover >= 0
+  proved require given.all_distinct(share => share.fund)
   claim result.amount.units == cents_in(given) + cover.units
   claim result.given == given and is_division(result.cover, cover, given)
 
