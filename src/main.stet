@@ -147,6 +147,10 @@ fn run(options: Options) -> Exit {
     payout_file.parse never failed and History.new never failed
   }
 
+  // Gifts and fees go to the same general fund, which is the one that the user named.
+  claim before Funds.new(fund) { fund == options.general_fund }
+  claim before History.entries(_, fund) { fund == options.general_fund }
+
   // A run succeeds only if it wrote the journal, and its exit code never hides a held line.
   claim if succeeds { write_journal returned _ }
   claim if succeeds {
