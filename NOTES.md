@@ -15,6 +15,14 @@
   A run can't know what has been posted, so it names that deposit on standard error, and its exit code
   is unchanged. If a file is left out of a run there's no warning at all, and a gift can be refunded
   twice. Ruling these out would take a record that's kept between runs.
+- **Should funds be checked against a list?** Any text with no `=` or `;` is taken as one fund's name,
+  with no warning. So `Watr`, or `Water 60%, School 40%`, becomes a new fund.
+- **Should a file have to end with a line break?** CSV doesn't ask for one. A file that's cut short is
+  usually refused, but not if the cut is inside its last cell, where it can shorten a cover or a name.
+- **Should a returned fee or a released reserve be held if it's more than was taken?** Both are posted
+  in full, since the files may not go back far enough to tell.
+- **What if a held refund is settled by hand?** Later runs don't know, and still count none of its gift
+  as used up, so they'd charge a further refund to the gift's funds.
 
 ## Rules that must always hold
 1. Every journal entry balances to the cent.
@@ -51,4 +59,4 @@
 - A lone FILE gets an entry even after `--earlier`, as in `--earlier old new.csv`. Several there, with
   none before it, are refused.
 - In an `--earlier` folder, only the `.csv` files are read, and not hidden ones or those in subfolders.
-  A fault in any of them stops the run.
+  A fault in any of them stops the run, and so does a link that leads out of the folder.

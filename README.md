@@ -74,8 +74,8 @@ effect on the deposit, and the other lines have to add up to the deposit.
 
 The proofs begin with the payouts as they were read, and end with the entries that a run hands over to
 be written as text. Proved of those entries, for every input:
-- Each balances to the cent, and its header is its deposit. A payout is accepted just when its lines
-  add up to its deposit, and aren't too large to add up.
+- Each balances to the cent, and its header is its deposit. A payout whose lines don't add up to its
+  deposit, or are too large to add up, is refused.
 - Every deposit and line of a run counts exactly once, however often its file is given.
 - Each fund is credited with its shares of the gifts and their covers. An entry has no other amount
   for any account or fund than those, the reserves, and the refunds and fees below.
@@ -102,10 +102,12 @@ Only tested, by examples and by comparing the written journal with a separate, s
 - Finding the files and which of them get entries, turning their rows into lines, and that good files
   and designations are accepted.
 - The order of one day's deposits, and which fund gets an odd cent.
-- The journal's text, with its account names and the order of its lines, and the messages and exit codes.
+- The journal's text, with its account names, how each fund is spelled and the order of its lines, and
+  the messages and exit codes.
 - **That the journals of separate runs fit together.** Posting one payout in each run gives the same
   amounts as posting them all at once, if each run has every file up to its day. If a file turns up
-  late, a fund can be overdrawn until you post again the deposits that the run names. See NOTES.md.
+  late, a fund can be overdrawn, or a refund left held, until you post again the deposits that the run
+  names. If a file is left out, a fund can be overdrawn with no warning. See NOTES.md.
 - That `--out` leaves the old file or the new one whatever fails, and never replaces an input.
 
 Arithmetic that overflowed would stop the program at run time. A file whose totals could is refused
