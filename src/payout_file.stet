@@ -1,5 +1,4 @@
 // Reads the processor's CSV file for one deposit. README.md describes its columns.
-import arrays
 import csv
 import time
 import ./designations { Funds }
@@ -30,15 +29,14 @@ table Problem    | message: Str {
   not_a_gift     | "only a gift can have funds or a cover"
 }
 
-// Every column is required, or a misspelled "funds" would send each gift to the general fund.
-const columns: [Str; 7] = ["type", "id", "date", "amount", "gift", "funds", "cover"]
-
 const padding = ascii_set(" \t")
 
-data Row { kind: Text, id: Text, date: Text, amount: Text, gift: Text, funds: Text, cover: Text }
+// Something for each of the columns that are read.
+data Columns<T> { kind: T, id: T, date: T, amount: T, gift: T, funds: T, cover: T }
+type Row = Columns<Text>
 
-// `positions` says where each of `columns` is among a row's `width` cells.
-type Rows { reader: csv.Reader, positions: [Int; 7], width: Size }
+// `positions` says where those columns are among a row's `width` cells.
+type Rows { reader: csv.Reader, positions: Columns<Int>, width: Size }
 
 type Kind = deposit | gift | fee | refund | reserve
 
@@ -72,22 +70,28 @@ pub fn deposit_in(text: Str) -> Deposit? {
 // csv.named_reader would refuse a heading that's repeated among the columns that are ignored.
 fn Rows.new(text: Str) -> Rows {
   var reader = csv.reader(text, ',')
-  headings: List<Text> = if reader.next() {
-    reader.row.map(cell => cell.trim().lower_ascii())
-  } else {
-    []
+  _ = reader.next()  // An empty file leaves no headings, and is refused for that.
+  positions = Columns<Int> {
+    kind: find_column("type", reader),
+    id: find_column("id", reader),
+    date: find_column("date", reader),
+    amount: find_column("amount", reader),
+    gift: find_column("gift", reader),
+    funds: find_column("funds", reader),
+    cover: find_column("cover", reader),
   }
 
-  positions = arrays.map(columns, column => {
-    if headings.count(heading => heading == column) > 1 {
-      fail csv.ParseError { line: reader.line, kind: :duplicate_column }
-    }
+  Rows { positions, width: reader.row.size, reader }
+}
 
-    headings.find(column)
-      else fail Invalid { line: none, reason: "there's no column named {column}" }
-  })
+// Every column is required, or a misspelled "funds" would send each gift to the general fund.
+fn find_column(name: Str, reader: csv.Reader) -> Int {
+  headings = reader.row.map(cell => cell.trim().lower_ascii())
+  if headings.count(heading => heading == name) > 1 {
+    fail csv.ParseError { line: reader.line, kind: :duplicate_column }
+  }
 
-  Rows { reader, positions, width: headings.size }
+  headings.find(name) else fail Invalid { line: none, reason: "there's no column named {name}" }
 }
 
 // Skips the rows that are blank.
@@ -100,13 +104,21 @@ fn Rows.next(edit self) -> Row? {
 
     if cells.all(cell => cell.is_blank()) { continue }
 
-    [kind, id, date, amount, gift, funds, cover] =
-      arrays.map(@positions, at => cells[at].trim_chars(padding))
-    return Row { kind, id, date, amount, gift, funds, cover }
+    return Row {
+      kind: @cell(@positions.kind),
+      id: @cell(@positions.id),
+      date: @cell(@positions.date),
+      amount: @cell(@positions.amount),
+      gift: @cell(@positions.gift),
+      funds: @cell(@positions.funds),
+      cover: @cell(@positions.cover),
+    }
   }
 
   none
 }
+
+fn Rows.cell(self, at: Int) -> Str { @reader.row[at].trim_chars(padding) }
 
 fn read_rows(text: Str, edit funds: Funds) -> Draft {
   var rows = Rows(text), draft = Draft {}
