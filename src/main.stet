@@ -3,6 +3,7 @@ import cli
 import io
 import system
 import ./designations { Funds }
+import ./fund_list
 import ./history { History, Source }
 import ./iif
 import ./journal { Entry }
@@ -14,6 +15,7 @@ import ./payouts { Deposit }
 data Options {
   payouts: List<Argument>,
   out: cli.File?,  // write the journal here, and not to standard output
+  funds: cli.File?,  // a list of the funds that exist, one on each line
   general_fund: Name = "General",  // the fund for gifts that name none
   bank_account: Name = "Checking",  // where the deposit arrives
   gift_account: Name = "Donations",  // income from gifts
@@ -70,10 +72,19 @@ fn Loaded.is_before(self, other: Loaded) -> Bool {
   ours.sort_key() < theirs.sort_key()
 }
 
-fn Input.load(self) -> Loaded {
+fn Input.read(self, if_not_utf8: Exit) -> Text {
   bytes = io.read(@path) catch e { fail @failure(:file_error, "{e.reason}") }
-  text = bytes.into_text() else fail @failure(:bad_input, "the file isn't UTF-8")
+  bytes.into_text() else fail @failure(if_not_utf8, "the file isn't UTF-8")
+}
+
+fn Input.load(self) -> Loaded {
+  text = @read(if_not_utf8: :bad_input)
   Loaded { input: self, deposit: payout_file.deposit_in(text), text }
+}
+
+fn check_list(list: Input, general_fund: Name) {
+  text = list.read(if_not_utf8: :file_error)
+  _ = fund_list.parse(text, general_fund) catch e { fail list.failure(:file_error, "{e}") }
 }
 
 fn read_sources(inputs: [Input], general_fund: Name) -> List<Source> {
@@ -157,6 +168,10 @@ fn run(options: Options) -> Exit {
     last History.entries returned made and result == exit_for(made)
   }
 
+  list =
+    options.funds.map(file => Input { path: file.path(), name: file.text(), gets_entry: false })
+  if list is some(input) { check_list(input, options.general_fund) }
+
   inputs = find_inputs(options.payouts)
   sources = read_sources(inputs, options.general_fund)
   payouts = History(sources) catch conflict {
@@ -167,7 +182,7 @@ fn run(options: Options) -> Exit {
   write_journal(
     iif.render(entries, options.chart()),
     options.out?.path(),
-    inputs,
+    if list is some(input) { inputs + [input] } else { inputs },
   ) catch io.Error(e) {
     fail Failure { exit: :file_error, message: "can't write the journal: {e.reason}" }
   }

@@ -257,6 +257,50 @@ test "--out never replaces an input" with scenarios {
   })
 }
 
+const three_funds = "General\nSchool\nWater\n"
+
+// A payout with one gift of 100.00, which is on line 3.
+fn gift_to(funds_cell: Str) -> Text {
+  file_of("deposit,po_1,2027-01-04,100.00,,,\ngift,g1,,100.00,,{funds_cell},")
+}
+
+test "a bad list of funds is refused before any payout file is looked at" with scenarios {
+  command = "{each("good.csv", "typo.csv", "gone.csv", "good.csv -e gone")} --funds funds.txt"
+  with_tool(() => {
+    write_file("good.csv", gift_to("Water"))
+    write_file("typo.csv", gift_to("Watr"))
+    expect run_command(command) == refusal(2, "funds.txt: no such file or folder")
+    write_file("funds.txt", [0xe9])
+    expect run_command(command) == refusal(2, "funds.txt: the file isn't UTF-8")
+    write_file("funds.txt", "General\n=Water\n")
+    expect run_command(command) == refusal(
+      2,
+      "funds.txt: line 2: a fund's name can't be blank, hold a control character, "
+        + "or begin with =, +, - or @",
+    )
+    write_file("funds.txt", three_funds + "School\n")
+    expect run_command(command)
+      == refusal(2, "funds.txt: line 4: School is already listed, as School")
+    write_file("funds.txt", "School\nWater\n")
+    expect run_command(command)
+      == refusal(2, "funds.txt: the general fund, General, isn't listed (see --general-fund)")
+    write_file("funds.txt", three_funds)
+    expect run_command("{command} --general-fund Any -o j.iif")
+      == refusal(2, "funds.txt: the general fund, Any, isn't listed (see --general-fund)")
+    expect read_file("j.iif") is none
+  })
+}
+
+test "--out never replaces the list of funds" with scenarios {
+  with_tool(() => {
+    write_file("a.csv", gift_to("Water"))
+    write_file("funds.txt", three_funds)
+    expect run_command("a.csv --funds funds.txt --out {each("funds.txt", "./funds.txt")}")
+      == refusal(2, "funds.txt: --out would overwrite this input")
+    expect read_file("funds.txt") == three_funds
+  })
+}
+
 test "whatever fails, the saved journal is the old one or the new one" with scenarios {
   with_tool(() => {
     expect run_command("in/jan.csv -o j.iif") == CommandResult {}

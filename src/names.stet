@@ -21,7 +21,7 @@ pub type Spellings { by_key: Map<Text, Name> = Map() }
 
 pub fn Spellings.new() -> Spellings { Spellings {} }
 
-pub spec fn Spellings.of(self, name: Str) -> Name? { @by_key.get(unicode.name_key(name)) }
+pub fn Spellings.of(self, name: Str) -> Name? { @by_key.get(unicode.name_key(name)) }
 
 // Whether every name that `before` knows is still spelled as it was.
 pub spec fn Spellings.extends(self, before: Spellings) -> Bool {

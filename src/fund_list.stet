@@ -1,0 +1,34 @@
+// Reads the bookkeeper's list of the funds that exist, which has a name on each line.
+import unicode
+import ./designations
+import ./names { Name, Spellings }
+
+pub type Problem =
+  | bad_name(line: Int)
+  | repeated(line: Int, name: Text, first: Text)
+  | no_general_fund(Text)
+
+pub Problem is Shown {
+  fn text(self) -> Text {
+    match self {
+      :bad_name(line) => "line {line}: {designations.Problem.bad_name.message}"
+      :repeated(line, name, first) => "line {line}: {name} is already listed, as {first}"
+      :no_general_fund(name) => "the general fund, {name}, isn't listed (see --general-fund)"
+    }
+  }
+}
+
+pub fn parse(text: Str, general: Name) -> Spellings {
+  var spellings = Spellings()
+  for at, line in text.lines() {
+    written = unicode.trim(line)
+    if written.is_empty() { continue }
+
+    name = Name.of(written) else fail Problem.bad_name(at + 1)
+    if spellings.of(name) is some(first) { fail Problem.repeated(at + 1, name, first) }
+    _ = spellings.standardize(name)
+  }
+
+  if spellings.of(general) is none { fail Problem.no_general_fund(general) }
+  spellings
+}
