@@ -291,6 +291,22 @@ test "a bad list of funds is refused before any payout file is looked at" with s
   })
 }
 
+test "with a list, an older file that turns up late doesn't respell a fund" with scenarios {
+  with_tool(() => {
+    write_file("funds.txt", three_funds)
+    write_file("old/a.csv", gift_to("Water"))
+    write_file("old/late.csv", file_of("deposit,po_0,2027-01-02,10.00,,,\ngift,g0,,10.00,,WATER,"))
+    write_file("b.csv", file_of("deposit,po_2,2027-01-05,-80.00,,,\nrefund,r1,,-80.00,g1,,"))
+    entry = """
+      TRNS|GENERAL JOURNAL|01/05/2027|Checking||-80.00|po_2|Deposit po_2
+      SPL|GENERAL JOURNAL|01/05/2027|Donation Refunds|Water|80.00|po_2|Refunds
+      ENDTRNS
+      """
+    expect run_command("b.csv --funds funds.txt --earlier old")
+      == CommandResult { stdout: journal_of([entry]) }
+  })
+}
+
 test "--out never replaces the list of funds" with scenarios {
   with_tool(() => {
     write_file("a.csv", gift_to("Water"))
