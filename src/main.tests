@@ -3,7 +3,7 @@ import server/scenarios {
   CommandResult, check_all_or_nothing, check_concurrent, read_file, run_command, write_file,
 }
 import ./helpers { file_of }
-import ./model { Debits, Plans }
+import ./model { Debits, FundList, Plans }
 
 const january = """
   deposit,d1,2027-01-08,139.71,,,
@@ -305,6 +305,53 @@ test "with a list, an older file that turns up late doesn't respell a fund" with
     expect run_command("b.csv --funds funds.txt --earlier old")
       == CommandResult { stdout: journal_of([entry]) }
   })
+}
+
+test "every journal spells a fund as the list does, in whatever order the files arrive" (
+  listed: Typing,
+  gifts: TypedGifts,
+) with scenarios {
+  scenarios.run(main, autostart: false, () => {
+    write_file("funds.txt", "General\n{listed.text}\n")
+    for at, gift in gifts {
+      deposit = "deposit,d{at},2027-01-0{1 + gift.file % 9},5,,,"
+      write_file("in/{at}.csv", file_of("gift,g{at},,5,,{gift.spelling.text},\n{deposit}"))
+      expect run_command("in/{at}.csv -e in --funds funds.txt").stdout.contains("\t{listed.text}\t")
+    }
+  })
+}
+
+// Posts all the payouts but the first `earlier`, with the list and without it.
+fn check_with_list(plans: Plans, list: FundList, earlier: u8) {
+  payouts = model.payouts_for(plans)
+  if payouts.is_empty() { return }
+  for payout in payouts {
+    write_file("in/{payout.id}.csv", file_of(payout.lines.join("\n")))
+  }
+
+  write_file("funds.txt", list.written())
+
+  posted = payouts[Int(earlier) % payouts.size..].map(payout => "in/{payout.id}.csv").join(" ")
+  without = run_command("{posted} -e in")
+  expect without.exit_code is 0 | 3
+  expect run_command("{posted} -e in --funds funds.txt")
+    == CommandResult { ..without, stdout: list.respell(without.stdout) }
+}
+
+test "a list changes nothing in a run but how the funds are spelled" (
+  plans: Plans,
+  list: FundList,
+  earlier: u8,
+) with scenarios {
+  scenarios.run(main, autostart: false, () => check_with_list(plans, list, earlier))
+}
+
+test "a list moves no odd cent of a divided gift, or of its fees and refunds" (
+  gift: model.BusyGift,
+  list: FundList,
+  earlier: u8,
+) with scenarios {
+  scenarios.run(main, autostart: false, () => check_with_list(gift.plans(), list, earlier))
 }
 
 test "--out never replaces the list of funds" with scenarios {

@@ -265,6 +265,39 @@ pub fn BusyGift.plans(self) -> Plans {
   ]
 }
 
+// A bookkeeper's list, with a listing for each of `all_funds`. Its lines are in order of `rank`.
+pub data FundList { listings: [Listing; 5], has_mark: Bool, is_crlf: Bool }
+data Listing { is_lower: Bool, is_padded: Bool, rank: u8 }
+
+const all_funds: List<Text> = ["A", "B", "C", "GENERAL", "NEVER, NAMED"]
+
+fn FundList.spelling_of(self, fund: Str) -> Text {
+  at = all_funds.find(fund.upper_ascii()) else panic("expected one of the model's funds")
+  if @listings[at].is_lower { fund.lower_ascii() } else { fund.upper_ascii() }
+}
+
+pub fn FundList.written(self) -> Text {
+  var lines = List<Text>()
+  for at in List.filled_by(all_funds.size, i => i).sorted_by(i => @listings[i].rank) {
+    name = @spelling_of(all_funds[at])
+    if @listings[at].is_padded { lines.append([" {name}  ", ""]) } else { lines.push(name) }
+  }
+
+  (if @has_mark { "\u{feff}" } else { "" }) + lines.join(if @is_crlf { "\r\n" } else { "\n" })
+}
+
+// Returns the same journal, but with each fund spelled as the list has it.
+pub fn FundList.respell(self, journal: Str) -> Text {
+  var respelled = ""
+  for line in journal.lines() {
+    var cells: List<Text> = line.split('\t').map(cell => "{cell}")
+    if cells[0] == "SPL" and cells[4] != "" { cells[4] = @spelling_of(cells[4]) }
+    respelled.add(cells.join("\t") + "\n")
+  }
+
+  respelled
+}
+
 // Returns each entry's debits.
 pub fn read_journal(text: Str) -> List<Debits> {
   var entries = List<Debits>(), spellings = Map<Text, Text>()
