@@ -12,14 +12,19 @@ pub table Problem   | message: Str {
   wrong_amounts     | "the funds' amounts don't add up to the gift's amount less its cover"
 }
 
-// The funds that have been named so far. `general` gets the gifts that name none.
-pub type Funds { general: Name, spellings: Spellings }
+// The funds that are listed, or have been named so far. `general` gets the gifts that name none.
+pub type Funds { pub readonly general: Name, spellings: Spellings }
 
 pub fn Funds.new(general: Name) -> Funds {
   claim result.general == general
 
   var spellings = Spellings()
   Funds { general: spellings.standardize(general), spellings }
+}
+
+// Returns none if the list lacks the general fund.
+pub fn Funds.listed(general: Name, take list: Spellings) -> Funds? {
+  Funds { general: try list.of(general), spellings: list }
 }
 
 // Divides `amount` as `designation` says.

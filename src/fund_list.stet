@@ -1,6 +1,6 @@
 // Reads the bookkeeper's list of the funds that exist, which has a name on each line.
 import unicode
-import ./designations
+import ./designations { Funds }
 import ./names { Name, Spellings }
 
 pub type Problem =
@@ -18,7 +18,11 @@ pub Problem is Shown {
   }
 }
 
-pub fn parse(text: Str, general: Name) -> Spellings {
+pub fn parse(text: Str, general: Name) -> Funds {
+  claim if succeeds {
+    unicode.name_key(result.general) == unicode.name_key(general)
+  }
+
   var spellings = Spellings()
   for at, line in text.lines() {
     written = unicode.trim(line)
@@ -29,6 +33,5 @@ pub fn parse(text: Str, general: Name) -> Spellings {
     _ = spellings.standardize(name)
   }
 
-  if spellings.of(general) is none { fail Problem.no_general_fund(general) }
-  spellings
+  Funds.listed(general, spellings) else fail Problem.no_general_fund(general)
 }

@@ -2,6 +2,7 @@
 import cli
 import io
 import system
+import unicode
 import ./designations { Funds }
 import ./fund_list
 import ./history { History, Source }
@@ -82,17 +83,19 @@ fn Input.load(self) -> Loaded {
   Loaded { input: self, deposit: payout_file.deposit_in(text), text }
 }
 
-fn check_list(list: Input, general_fund: Name) {
-  text = list.read(if_not_utf8: :file_error)
-  _ = fund_list.parse(text, general_fund) catch e { fail list.failure(:file_error, "{e}") }
+fn read_funds(list: Input?, general_fund: Name) -> Funds {
+  input = list else return Funds(general_fund)
+  text = input.read(if_not_utf8: :file_error)
+  fund_list.parse(text, general_fund) catch e { fail input.failure(:file_error, "{e}") }
 }
 
-fn read_sources(inputs: [Input], general_fund: Name) -> List<Source> {
-  // The oldest is parsed first, so that a fund keeps its spelling as newer files arrive.
+fn read_sources(inputs: [Input], take funds: Funds) -> List<Source> {
+  // The oldest is parsed first, so that with no list a fund keeps its spelling as newer files
+  // arrive.
   var files = inputs.map(input => input.load())
   files.sort_with((first, second) => first.is_before(second))
 
-  var funds = Funds(general_fund), sources = List<Source>()
+  var sources = List<Source>()
   for file in take files {
     input = file.input
     payout = payout_file.parse(file.text, edit funds) catch e {
@@ -158,9 +161,16 @@ fn run(options: Options) -> Exit {
     payout_file.parse never failed and History.new never failed
   }
 
-  // Gifts and fees go to the same general fund, which is the one that the user named.
-  claim before Funds.new(fund) { fund == options.general_fund }
-  claim before History.entries(_, fund) { fund == options.general_fund }
+  // Gifts and fees go to the same general fund, which is the one that the user named. Only a list
+  // may respell it.
+  claim before History.entries(_, fund) {
+    every read_sources(_, funds) returned _ { funds.general == fund }
+  }
+
+  claim before History.entries(_, fund) {
+    unicode.name_key(fund) == unicode.name_key(options.general_fund)
+      and (options.funds is not none or fund == options.general_fund)
+  }
 
   // A run succeeds only if it wrote the journal, and its exit code never hides a held line.
   claim if succeeds { write_journal returned _ }
@@ -170,15 +180,14 @@ fn run(options: Options) -> Exit {
 
   list =
     options.funds.map(file => Input { path: file.path(), name: file.text(), gets_entry: false })
-  if list is some(input) { check_list(input, options.general_fund) }
-
+  funds = read_funds(list, options.general_fund)
   inputs = find_inputs(options.payouts)
-  sources = read_sources(inputs, options.general_fund)
+  sources = read_sources(inputs, funds)
   payouts = History(sources) catch conflict {
     fail Failure { exit: :bad_input, message: "{conflict}" }
   }
 
-  entries = payouts.entries(options.general_fund)
+  entries = payouts.entries(funds.general)
   write_journal(
     iif.render(entries, options.chart()),
     options.out?.path(),

@@ -307,6 +307,39 @@ test "with a list, an older file that turns up late doesn't respell a fund" with
   })
 }
 
+test "the journal spells each fund as the list does, the general fund too" with scenarios {
+  lines = """
+    deposit,po_1,2027-01-04,24.40,,,
+    gift,g1,,10.01,,"water=50%;ROOF, EAST=50%",
+    fee,f1,,-0.61,g1,,
+    gift,g2,,20.00,,,
+    refund,r1,,-5.00,g9,,
+    """
+  entry = """
+    TRNS|GENERAL JOURNAL|01/04/2027|Checking||24.40|po_1|Deposit po_1
+    SPL|GENERAL JOURNAL|01/04/2027|Donations|Roof, east|-5.00|po_1|Gifts
+    SPL|GENERAL JOURNAL|01/04/2027|Processing Fees|Roof, east|0.30|po_1|Processing fees
+    SPL|GENERAL JOURNAL|01/04/2027|Donations|Unrestricted|-20.00|po_1|Gifts
+    SPL|GENERAL JOURNAL|01/04/2027|Donations|Water|-5.01|po_1|Gifts
+    SPL|GENERAL JOURNAL|01/04/2027|Processing Fees|Water|0.31|po_1|Processing fees
+    SPL|GENERAL JOURNAL|01/04/2027|Held for Review||5.00|po_1|Held for review: refund r1 for gift g9 (no known gift)
+    ENDTRNS
+    """
+  with_tool(() => {
+    write_file("funds.txt", "\u{feff}Roof, east\r\n\r\n  Water \r\nSchool\r\nUnrestricted")
+    write_file("a.csv", file_of(lines))
+    expect run_command("a.csv --funds funds.txt --general-fund unrestricted") == CommandResult {
+      exit_code: 3,
+      stdout: journal_of([entry]),
+      stderr: "payout-journal: deposit po_1: -5.00 held for review: refund r1 for gift g9 (no known gift)\n",
+    }
+
+    write_file("fees.csv", file_of("deposit,po_2,2027-01-05,-1,,,\nfee,f2,,-1,,,"))
+    expect run_command("fees.csv --funds funds.txt --general-fund unrestricted").stdout
+      .contains("Processing Fees\tUnrestricted\t1.00")
+  })
+}
+
 test "every journal spells a fund as the list does, in whatever order the files arrive" (
   listed: Typing,
   gifts: TypedGifts,
