@@ -291,6 +291,31 @@ test "a bad list of funds is refused before any payout file is looked at" with s
   })
 }
 
+test "a mistyped fund is refused, and nothing is written" with scenarios {
+  name = each("Watr", "Water 60%, School 40%")
+  with_tool(() => {
+    write_file("funds.txt", three_funds)
+    write_file("a.csv", gift_to("\"{name}\""))
+    refused = refusal(1, "a.csv: line 3: \"{name}\" isn't on the list of funds")
+    expect run_command("a.csv --funds funds.txt") == refused
+    expect run_command("a.csv --funds funds.txt --out j.iif") == refused
+    expect read_file("j.iif") is none
+  })
+}
+
+test "an unlisted fund is refused even in an earlier file, and with a part of zero" with scenarios {
+  with_tool(() => {
+    write_file("funds.txt", three_funds)
+    write_file("a.csv", gift_to("Water"))
+    write_file(
+      "late.csv",
+      file_of("deposit,po_0,2027-01-02,10.00,,,\ngift,g0,,10.00,,Water=100%;Organ=0%,"),
+    )
+    expect run_command("a.csv --funds funds.txt --earlier late.csv")
+      == refusal(1, "late.csv: line 3: \"Organ\" isn't on the list of funds")
+  })
+}
+
 test "with a list, an older file that turns up late doesn't respell a fund" with scenarios {
   with_tool(() => {
     write_file("funds.txt", three_funds)
