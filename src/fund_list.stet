@@ -18,6 +18,11 @@ pub Problem is Shown {
   }
 }
 
+// Whether the list has this fund, spelled exactly so.
+pub spec fn is_listed(list: Str, fund: Str) -> Bool {
+  list.lines().any(line => unicode.trim(line) == fund)
+}
+
 pub fn parse(text: Str, general: Name) -> Funds {
   claim if succeeds {
     unicode.name_key(result.general) == unicode.name_key(general)

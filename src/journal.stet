@@ -67,6 +67,8 @@ pub type Entry {
   // The entry balances to the cent.
   claim @deposit.amount.units + debits(@splits) == 0
 
+pub spec fn Entry.has_fund(self, fund: Str) -> Bool { @splits.any(split => split.fund == fund) }
+
 pub spec fn debits(splits: [Split]) -> Int { splits.sum(split => split.debit.units) }
 
 pub spec fn debits_to(splits: [Split], account: Account, fund: Text?) -> Int {

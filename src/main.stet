@@ -172,6 +172,15 @@ fn run(options: Options) -> Exit {
       and (options.funds is not none or fund == options.general_fund)
   }
 
+  // With a list, every fund in the journal is on it, spelled exactly as it is there.
+  claim before iif.render(entries, _) {
+    options.funds is none or any fund_list.parse(list, _) returned _ {
+      every fund: Text {
+        if entries.any(entry => entry.has_fund(fund)) { fund_list.is_listed(list, fund) }
+      }
+    }
+  }
+
   // A run succeeds only if it wrote the journal, and its exit code never hides a held line.
   claim if succeeds { write_journal returned _ }
   claim if succeeds {

@@ -379,21 +379,31 @@ test "every journal spells a fund as the list does, in whatever order the files 
   })
 }
 
-// Posts all the payouts but the first `earlier`, with the list and without it.
-fn check_with_list(plans: Plans, list: FundList, earlier: u8) {
+// Posts all the payouts but the first `earlier`, with the list and without it. The list lacks the
+// fund `left_out`, if there is one.
+fn check_with_list(plans: Plans, list: FundList, earlier: u8, left_out: Text? = none) {
   payouts = model.payouts_for(plans)
   if payouts.is_empty() { return }
   for payout in payouts {
     write_file("in/{payout.id}.csv", file_of(payout.lines.join("\n")))
   }
 
-  write_file("funds.txt", list.written())
+  write_file("funds.txt", list.written(left_out))
 
   posted = payouts[Int(earlier) % payouts.size..].map(payout => "in/{payout.id}.csv").join(" ")
   without = run_command("{posted} -e in")
   expect without.exit_code is 0 | 3
+  faults = payouts.filter_map(payout => {
+    (line, name) = try payout.first_naming(try left_out)
+    "in/{payout.id}.csv: line {line}: \"{name}\" isn't on the list of funds"
+  })
+
   expect run_command("{posted} -e in --funds funds.txt")
-    == CommandResult { ..without, stdout: list.respell(without.stdout) }
+    == if faults is [first, ..] {
+      refusal(1, first)
+    } else {
+      CommandResult { ..without, stdout: list.respell(without.stdout) }
+    }
 }
 
 test "a list changes nothing in a run but how the funds are spelled" (
@@ -410,6 +420,15 @@ test "a list moves no odd cent of a divided gift, or of its fees and refunds" (
   earlier: u8,
 ) with scenarios {
   scenarios.run(main, autostart: false, () => check_with_list(gift.plans(), list, earlier))
+}
+
+test "a run is refused just if a gift in any of its files names an unlisted fund" (
+  plans: Plans,
+  list: FundList,
+  earlier: u8,
+) with scenarios {
+  left_out = each("A", "B", "C")
+  scenarios.run(main, autostart: false, () => check_with_list(plans, list, earlier, left_out))
 }
 
 test "--out never replaces the list of funds" with scenarios {

@@ -276,9 +276,10 @@ fn FundList.spelling_of(self, fund: Str) -> Text {
   if @listings[at].is_lower { fund.lower_ascii() } else { fund.upper_ascii() }
 }
 
-pub fn FundList.written(self) -> Text {
+pub fn FundList.written(self, left_out: Text?) -> Text {
   var lines = List<Text>()
   for at in List.filled_by(all_funds.size, i => i).sorted_by(i => @listings[i].rank) {
+    if all_funds[at] == left_out { continue }
     name = @spelling_of(all_funds[at])
     if @listings[at].is_padded { lines.append([" {name}  ", ""]) } else { lines.push(name) }
   }
@@ -296,6 +297,19 @@ pub fn FundList.respell(self, journal: Str) -> Text {
   }
 
   respelled
+}
+
+// Returns the line of the file where a gift first names this fund, and the name as it's typed
+// there.
+pub fn ModelPayout.first_naming(self, fund: Str) -> (Int, Text)? {
+  for at, line in @lines {
+    for part in line.split(',').list()[5].split(';') {
+      name = part.cut('=').0
+      if name.upper_ascii() == fund { return (at + 2, name) }
+    }
+  }
+
+  none
 }
 
 // Returns each entry's debits.
