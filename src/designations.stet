@@ -12,19 +12,23 @@ pub table Problem   | message: Str {
   wrong_amounts     | "the funds' amounts don't add up to the gift's amount less its cover"
 }
 
-// The funds that are listed, or have been named so far. `general` gets the gifts that name none.
-pub type Funds { pub readonly general: Name, spellings: Spellings }
+// A fund that isn't on the list, as the gift wrote it.
+pub data Unlisted { name: Text }
+
+// The funds on the list, or with no list those that have been named so far. `general` gets the
+// gifts that name none.
+pub type Funds { pub readonly general: Name, spellings: Spellings, has_list: Bool }
 
 pub fn Funds.new(general: Name) -> Funds {
   claim result.general == general
 
   var spellings = Spellings()
-  Funds { general: spellings.standardize(general), spellings }
+  Funds { general: spellings.standardize(general), spellings, has_list: false }
 }
 
 // Returns none if the list lacks the general fund.
 pub fn Funds.listed(general: Name, take list: Spellings) -> Funds? {
-  Funds { general: try list.of(general), spellings: list }
+  Funds { general: try list.of(general), spellings: list, has_list: true }
 }
 
 // Divides `amount` as `designation` says.
@@ -114,7 +118,8 @@ fn Funds.parse_part(edit self, part: Str) -> Share {
 
 fn Funds.named(edit self, text: Str) -> Name {
   name = Name.of(unicode.trim(text)) else fail Problem.bad_name
-  @spellings.standardize(name)
+  if not @has_list { return @spellings.standardize(name) }
+  @spellings.of(name) else fail Unlisted { name }
 }
 
 // Returns one share for each fund, or none if they don't add up to `total`.

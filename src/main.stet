@@ -27,7 +27,7 @@ data Options {
   review_account: Name = "Held for Review",  // what can't be traced to a gift
 }
 
-Options is cli.Cli { out as "-o --out FILE" }
+Options is cli.Cli { out as "-o --out FILE", funds as "--funds FILE" }
 
 type Argument =
   | file(cli.File)     // a payout file

@@ -124,9 +124,10 @@ fn read_rows(text: Str, edit funds: Funds) -> Draft {
   var rows = Rows(text), draft = Draft {}
   while rows.next() is some(row) {
     draft.add(row, edit funds) catch e {
-      reason = match e {
+      reason: Text = match e {
         Problem(problem) => problem.message
         designations.Problem(problem) => problem.message
+        designations.Unlisted(fund) => "\"{fund.name}\" isn't on the list of funds"
       }
 
       fail Invalid { line: rows.reader.line, reason }
