@@ -39,4 +39,16 @@ exits_with 2 "$PROGRAM" payouts/2.csv --earlier payouts --out link.iif
 grep -qF 'would overwrite this input' err
 grep -qF gift,g1 payouts/1.csv
 
+# So is the list of funds, which refuses a gift to any other fund.
+printf '%s\n' General School Water > funds.txt
+exits_with 0 "$PROGRAM" payouts/2.csv --earlier payouts --funds funds.txt
+diff expected out
+ln -s funds.txt list.iif
+exits_with 2 "$PROGRAM" payouts/1.csv --funds funds.txt --out list.iif
+grep -qF 'funds.txt: --out would overwrite this input' err
+grep -qx Water funds.txt
+sed s/Water/Watr/ payouts/1.csv > typo.csv
+exits_with 1 "$PROGRAM" typo.csv --funds funds.txt
+grep -qF 'typo.csv: line 3: "Watr"' err
+
 [ ! -c /dev/full ] || exits_with 2 sh -c '"$PROGRAM" payouts/1.csv > /dev/full'

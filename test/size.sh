@@ -43,3 +43,8 @@ awk -F '\t' '
     if (entries != 1000) fault = "there are " entries " entries"
     if (fault) { print fault; exit 1 }
   }' journal.iif
+
+# A long list of funds, nearly all of them unused, changes nothing.
+awk 'BEGIN { for (n = 99999; n >= 0; n--) print "F" n; print "B\nA\nGeneral" }' > funds.txt
+"$PROGRAM" payouts/*.csv --funds funds.txt > listed.iif
+cmp journal.iif listed.iif
