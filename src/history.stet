@@ -5,6 +5,7 @@ import ./journal { Account, Entry, debits_to }
 import ./payouts { Deposit, Line, Payout }
 import ./posting
 import ./rules { Past, Posting }
+import ./shares
 
 part proofs/history
 
@@ -80,6 +81,13 @@ pub fn History.entries(self, general_fund: Str) -> List<Entry> {
     every fund: Text { kept_by(result, fund) >= 0 }
   }
 
+  // No fund is made up: each is the general fund, or is spelled just as a gift has it.
+  claim every fund: Text {
+    if result.any(entry => entry.has_fund(fund)) {
+      fund == general_fund or payouts.name_fund(lines_in(@sources), fund)
+    }
+  }
+
   var register = GiftRegister(), wanted = List<Entry>()
 
   // The proof keeps what the code doesn't: each posting so far, by itself and by its payout.
@@ -121,6 +129,14 @@ pub fn History.entries(self, general_fund: Str) -> List<Entry> {
   }
 
   proof replay_is_a_witness(self, wanted, Replay { payouts: posted }, general_fund)
+  prove every fund: Text {
+    if fund != general_fund and not payouts.name_fund(lines_in(@sources), fund) {
+      every at in 0..wanted.size { not wanted[at].has_fund(fund) }
+    }
+  } by {
+    unnamed_fund_has_no_line(self, wanted, posted, general_fund, fund)
+  }
+
   wanted
 }
 

@@ -67,6 +67,11 @@ pub type Entry {
   // The entry balances to the cent.
   claim @deposit.amount.units + debits(@splits) == 0
 
+  // A fund that has nothing in an account gets no line there.
+  claim every split in @splits {
+    split.fund is none or debits_to(@splits, split.account, split.fund) != 0
+  }
+
 pub spec fn Entry.has_fund(self, fund: Str) -> Bool { @splits.any(split => split.fund == fund) }
 
 pub spec fn debits(splits: [Split]) -> Int { splits.sum(split => split.debit.units) }
@@ -121,6 +126,7 @@ fn fund_splits(account: Account, parts: [Share]) -> List<Split> {
     split.account == account
       and split.fund is some(fund)
       and split.debit.units == -cents_for(parts, fund)
+      and split.debit != 0
   }
 
   claim every debited: Account {

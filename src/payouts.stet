@@ -115,6 +115,11 @@ pub spec fn Line.received_by(self, fund: Str) -> Int {
   if @item is :gift(gift) { cents_for(gift.given, fund) + cents_for(gift.cover, fund) } else { 0 }
 }
 
+// Whether a gift among these lines has a share for this fund, even one of nothing.
+pub spec fn name_fund(lines: [Line], fund: Str) -> Bool {
+  lines.any(line => line.item is :gift(gift) and gift.given.any(share => share.fund == fund))
+}
+
 pub type Problem = unexplained(deposit: Money, lines: Money) | too_large
 
 pub Problem is Shown {

@@ -65,3 +65,69 @@ spec fn History.is_backed(
       == kept_by(entries, fund) + waiting.sum(source => source.payout.received_by(fund))
   }
 }
+
+proof fn unnamed_fund_has_no_line(
+  history: History,
+  entries: [Entry],
+  posted: [Posted],
+  general_fund: Str,
+  fund: Text,
+) {
+  require posted.map(each => each.source) == history.sources
+  require history.allows(posted) and are_entries_for(entries, posted, general_fund)
+  claim if fund != general_fund and not payouts.name_fund(lines_in(history.sources), fund) {
+    every entry in entries { not entry.has_fund(fund) }
+  }
+
+  if fund != general_fund and not payouts.name_fund(lines_in(history.sources), fund) {
+    prove every source in history.sources { not payouts.name_fund(source.payout.lines, fund) }
+    prove every at in 0..posted.size { pass_over(posted[at].postings, fund) } by {
+      known = lines_in(up_to(history.sources, posted[at].source.payout.deposit.date))
+      prove not payouts.name_fund(known, fund)
+      prove posted[at].source == history.sources[at]
+      prove not payouts.name_fund(posted[at].source.payout.lines, fund)
+      unnamed_fund_is_passed_over(
+        Past { known, postings: postings_in(posted[..at]) },
+        posted[at].postings,
+        fund,
+      )
+    }
+
+    wanted = posted.filter(each => each.source.gets_entry)
+    prove every at in 0..entries.size { not entries[at].has_fund(fund) } by {
+      passed_over_fund_has_no_line(entries[at], wanted[at], general_fund, fund)
+    }
+  }
+}
+
+proof fn passed_over_fund_has_no_line(entry: Entry, posted: Posted, general_fund: Str, fund: Text) {
+  require is_entry_for(entry, posted, general_fund)
+  require fund != general_fund and pass_over(posted.postings, fund)
+  claim not entry.has_fund(fund)
+
+  prove every account: Account { debits_to(entry.splits, account, fund) == 0 }
+}
+
+// Whether these postings have nothing for the fund, and give it no part in the common fees.
+spec fn pass_over(postings: [Posting], fund: Text) -> Bool {
+  shares.cents_for(rules.given_in(postings), fund) == 0
+    and every account: Account { postings.sum(posting => posting.debit(account, fund)) == 0 }
+}
+
+proof fn unnamed_fund_is_passed_over(past: Past, postings: [Posting], fund: Text) {
+  require past.allows_in_turn(postings) and not payouts.name_fund(past.known, fund)
+  require not payouts.name_fund(postings.map(posting => posting.line), fund)
+  claim pass_over(postings, fund)
+
+  prove every at in 0..postings.size {
+    every account: Account { postings[at].debit(account, fund) == 0 }
+  } by {
+    unnamed_fund_is_not_debited(past.then(postings[..at]), postings[at], fund)
+  }
+}
+
+proof fn unnamed_fund_is_not_debited(past: Past, posting: Posting, fund: Text) {
+  require past.allows(posting) and not payouts.name_fund(past.known, fund)
+  require not payouts.name_fund([posting.line], fund)
+  claim every account: Account { posting.debit(account, fund) == 0 }
+}
