@@ -18,6 +18,18 @@ pub data Unlisted { name: Text }
 // The funds on the list, or with no list those that have been named so far. `general` gets the
 // gifts that name none.
 pub type Funds { pub readonly general: Name, spellings: Spellings, has_list: Bool }
+  claim @allows(@general)
+
+// Whether a journal may have this fund, spelled exactly so.
+pub spec fn Funds.allows(self, fund: Str) -> Bool { not @has_list or @spellings.has(fund) }
+
+// Whether these are the funds of `before`, which only gain more if there's no list.
+pub spec fn Funds.extends(self, before: Funds) -> Bool {
+  @general == before.general
+    and @spellings.extends(before.spellings)
+    and @has_list == before.has_list
+    and (not @has_list or identical(@spellings, before.spellings))
+}
 
 pub fn Funds.new(general: Name) -> Funds {
   claim result.general == general
@@ -37,7 +49,8 @@ pub fn Funds.designate(edit self, amount: Money, designation: Str) -> List<Share
   claim if succeeds { cents_in(result) == amount.units and are_proportions(result) }
   claim if succeeds { result.all_distinct(share => share.fund) }
   claim if succeeds { @is_as_chosen(result, amount, designation) }
-  claim @general == old @general and @spellings.extends(old @spellings)
+  claim if succeeds { result.all(share => @allows(share.fund)) }
+  claim @extends(old self)
 
   if designation.is_empty() { return [Share { fund: @general, amount }] }
   if not designation.has(';') and not designation.has('=') {
@@ -48,6 +61,7 @@ pub fn Funds.designate(edit self, amount: Money, designation: Str) -> List<Share
   var written = List<Share>()
   for at, part in parts {
     invariant written.size == at and every i, share in written { @is_read_as(parts[i], share) }
+    invariant @extends(old self) and written.all(share => @allows(share.fund))
 
     written.push(@parse_part(part))
   }
@@ -108,7 +122,8 @@ spec fn Funds.is_read_as(self, part: Str, share: Share) -> Bool {
 // Reads "Water=60.00", or "Water=60%" as 60.00 out of every 100.00.
 fn Funds.parse_part(edit self, part: Str) -> Share {
   claim if succeeds { result.amount >= 0 and @is_read_as(part, result) }
-  claim @general == old @general and @spellings.extends(old @spellings)
+  claim if succeeds { @allows(result.fund) }
+  claim @extends(old self)
 
   (name, some(number)) = part.cut('=') else fail Problem.bad_part
   amount = money.parse(number.trim_suffix("%").trim()) else fail Problem.bad_part
@@ -129,6 +144,10 @@ fn adding_up_to(total: Money, written: [Share]) -> List<Share>? {
   claim if result is some(parts) {
     parts.all_distinct(part => part.fund)
       and every fund: Text { cents_for(parts, fund) == cents_for(written, fund) }
+  }
+
+  claim if result is some(parts) {
+    every part in parts { written.any(share => share.fund == part.fund) }
   }
 
   if written.sum(share => i128(share.amount.units)) != total.units { return none }

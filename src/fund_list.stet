@@ -28,8 +28,18 @@ pub fn parse(text: Str, general: Name) -> Funds {
     unicode.name_key(result.general) == unicode.name_key(general)
   }
 
+  claim if succeeds {
+    every fund: Text {
+      if result.allows(fund) { is_listed(text, fund) }
+    }
+  }
+
   var spellings = Spellings()
   for at, line in text.lines() {
+    invariant every fund: Text {
+      if spellings.has(fund) { is_listed(text, fund) }
+    }
+
     written = unicode.trim(line)
     if written.is_empty() { continue }
 

@@ -90,6 +90,10 @@ fn read_funds(list: Input?, general_fund: Name) -> Funds {
 }
 
 fn read_sources(inputs: [Input], take funds: Funds) -> List<Source> {
+  claim if succeeds {
+    every source in result { payout_file.are_allowed(source.payout.lines, old funds) }
+  }
+
   // The oldest is parsed first, so that with no list a fund keeps its spelling as newer files
   // arrive.
   var files = inputs.map(input => input.load())
@@ -97,6 +101,9 @@ fn read_sources(inputs: [Input], take funds: Funds) -> List<Source> {
 
   var sources = List<Source>()
   for file in take files {
+    invariant funds.extends(old funds)
+    invariant every source in sources { payout_file.are_allowed(source.payout.lines, old funds) }
+
     input = file.input
     payout = payout_file.parse(file.text, edit funds) catch e {
       fail input.failure(:bad_input, "{e}")
@@ -196,7 +203,14 @@ fn run(options: Options) -> Exit {
     fail Failure { exit: :bad_input, message: "{conflict}" }
   }
 
+  prove every source in payouts.sources { payout_file.are_allowed(source.payout.lines, funds) }
+  prove payout_file.are_allowed(history.lines_in(payouts.sources), funds)
+
   entries = payouts.entries(funds.general)
+  prove every fund: Text {
+    if entries.any(entry => entry.has_fund(fund)) { funds.allows(fund) }
+  }
+
   write_journal(
     iif.render(entries, options.chart()),
     options.out?.path(),

@@ -23,6 +23,10 @@ pub fn Spellings.new() -> Spellings { Spellings {} }
 
 pub fn Spellings.of(self, name: Str) -> Name? { @by_key.get(unicode.name_key(name)) }
 
+pub spec fn Spellings.has(self, spelling: Str) -> Bool {
+  any _, name in @by_key { name == spelling }
+}
+
 // Whether every name that `before` knows is still spelled as it was.
 pub spec fn Spellings.extends(self, before: Spellings) -> Bool {
   every key, name in before.by_key { @by_key.get(key) == name }
@@ -33,6 +37,9 @@ pub fn Spellings.standardize(edit self, name: Name) -> Name {
   claim result == ((old self).of(name) else name) and @of(name) == result
   claim unicode.name_key(result) == unicode.name_key(name)
   claim @extends(old self)
+  claim every spelling: Text {
+    if @has(spelling) { spelling == name or (old self).has(spelling) }
+  }
 
   @by_key.get_or_insert(unicode.name_key(name), name)
 }

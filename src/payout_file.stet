@@ -44,12 +44,22 @@ type Kind = deposit | gift | fee | refund | reserve
 type Draft { deposit: Deposit? = none, lines: List<Line> = [] }
 
 pub fn parse(text: Str, edit funds: Funds) -> Payout fails Invalid {
+  claim if succeeds {
+    funds.extends(old funds) and are_allowed(result.lines, funds)
+  }
+
   Draft { deposit, lines } = read_rows(text, edit funds) catch csv.ParseError(e) {
     fail Invalid { line: e.line, reason: "{e.kind.message()}" }
   }
 
   found = deposit else fail Invalid { line: none, reason: "there's no deposit line" }
   Payout(found, lines) catch problem { fail Invalid { line: none, reason: "{problem}" } }
+}
+
+pub spec fn are_allowed(lines: [Line], funds: Funds) -> Bool {
+  every fund: Text {
+    if payouts.name_fund(lines, fund) { funds.allows(fund) }
+  }
 }
 
 // Reads only as far as the deposit. If this is none, `parse` says what's wrong with the file.
@@ -121,8 +131,14 @@ fn Rows.next(edit self) -> Row? {
 fn Rows.cell(self, at: Int) -> Str { @reader.row[at].trim_chars(padding) }
 
 fn read_rows(text: Str, edit funds: Funds) -> Draft {
+  claim if succeeds {
+    funds.extends(old funds) and are_allowed(result.lines, funds)
+  }
+
   var rows = Rows(text), draft = Draft {}
   while rows.next() is some(row) {
+    invariant funds.extends(old funds) and are_allowed(draft.lines, funds)
+
     draft.add(row, edit funds) catch e {
       reason: Text = match e {
         Problem(problem) => problem.message
@@ -138,6 +154,9 @@ fn read_rows(text: Str, edit funds: Funds) -> Draft {
 }
 
 fn Draft.add(edit self, row: Row, edit funds: Funds) {
+  claim funds.extends(old funds)
+  claim if are_allowed(old @lines, old funds) { are_allowed(@lines, funds) }
+
   kind = Kind.from_name(row.kind.lower_ascii()) else fail Problem.bad_type
   id = parse_id(row.id) else fail Problem.no_id
   amount = money.parse(row.amount) else fail Problem.bad_amount
@@ -176,6 +195,9 @@ fn make_gift(amount: Money, cover: Money, designation: Str, edit funds: Funds) -
   claim if succeeds {
     funds.is_as_chosen(result.given, amount - cover, designation)
   }
+
+  claim if succeeds { result.given.all(share => funds.allows(share.fund)) }
+  claim funds.extends(old funds)
 
   if amount <= 0 { fail Problem.gift_sign }
   if not (0 <= cover < amount) { fail Problem.bad_cover }

@@ -74,6 +74,7 @@ pub fn total_by_fund(shares: [Share]) -> List<Share> {
   claim if are_proportions(shares) { are_proportions(result) }
   claim every total in result { total.amount.units == cents_for(shares, total.fund) }
   claim every share in shares { result.any(total => total.fund == share.fund) }
+  claim every total in result { shares.any(share => share.fund == total.fund) }
   claim result.all_distinct(total => total.fund)
   claim every fund: Text { cents_for(result, fund) == cents_for(shares, fund) } by {
     lone_share_is_the_total(result, fund)
@@ -87,6 +88,7 @@ pub fn total_by_fund(shares: [Share]) -> List<Share> {
     }
 
     invariant every seen in shares[..at] { totals.has(seen.fund) }
+    invariant every fund, _ in totals { shares.any(seen => seen.fund == fund) }
     invariant if are_proportions(shares) {
       every _, total in totals { total >= 0 }
     }
