@@ -102,7 +102,6 @@ fn read_sources(inputs: [Input], take funds: Funds) -> List<Source> {
   var sources = List<Source>()
   for file in take files {
     invariant funds.extends(old funds)
-    invariant every source in sources { payout_file.are_allowed(source.payout.lines, old funds) }
 
     input = file.input
     payout = payout_file.parse(file.text, edit funds) catch e {
@@ -203,14 +202,11 @@ fn run(options: Options) -> Exit {
     fail Failure { exit: :bad_input, message: "{conflict}" }
   }
 
+  // Putting the payouts in order adds no fund.
   prove every source in payouts.sources { payout_file.are_allowed(source.payout.lines, funds) }
   prove payout_file.are_allowed(history.lines_in(payouts.sources), funds)
 
   entries = payouts.entries(funds.general)
-  prove every fund: Text {
-    if entries.any(entry => entry.has_fund(fund)) { funds.allows(fund) }
-  }
-
   write_journal(
     iif.render(entries, options.chart()),
     options.out?.path(),

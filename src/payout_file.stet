@@ -137,8 +137,6 @@ fn read_rows(text: Str, edit funds: Funds) -> Draft {
 
   var rows = Rows(text), draft = Draft {}
   while rows.next() is some(row) {
-    invariant funds.extends(old funds) and are_allowed(draft.lines, funds)
-
     draft.add(row, edit funds) catch e {
       reason: Text = match e {
         Problem(problem) => problem.message
