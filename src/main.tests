@@ -365,6 +365,15 @@ test "the journal spells each fund as the list does, the general fund too" with 
   })
 }
 
+test "the funds come in order of their listed names, and not in the list's order" with scenarios {
+  with_tool(() => {
+    write_file("funds.txt", "Île\nWater\nÉcole\nGeneral\nschool\n")
+    write_file("a.csv", gift_to("école=25;Île=25;WATER=25;School=25"))
+    lines = run_command("a.csv --funds funds.txt").stdout.lines()
+    expect lines[4..8].map(line => line.split('\t').list()[4]).join(" ") == "school Water École Île"
+  })
+}
+
 test "every journal spells a fund as the list does, in whatever order the files arrive" (
   listed: Typing,
   gifts: TypedGifts,
