@@ -1,26 +1,6 @@
 # Notes
 
 ## Open questions
-- **Which processor?** SPEC.md names none, so the payout file is a CSV layout of our own, with one
-  deposit to a file and one currency. A real export has to be mapped to it.
-- **Which bookkeeping program?** "Tab-delimited, a header followed by lines" is taken to mean the IIF
-  layout of QuickBooks Desktop, with each fund as a class. It has month-first dates, and is in UTF-8.
-- **Whose is the cover?** It goes to the gift's own funds, in the gift's proportions, since they bear
-  the fee. They keep any excess. Some charities treat it as unrestricted.
-- **Is a warning enough when a payout is posted out of order?** Deposits are taken by date, and on one
-  day by id, since the files don't say which came first. If two refund the same gift, and the later is
-  posted before the other's file is at hand, each entry is worked out as if its refund came first. That
-  can break rule 4, by an odd cent or by an excess that isn't held, until the later one is posted again.
-  Likewise, a refund or a fee that's posted before its gift's file is at hand stays held until then.
-  A run can't know what has been posted, so it names that deposit on standard error, and its exit code
-  is unchanged. If a file is left out of a run there's no warning at all, and a gift can be refunded
-  twice. Ruling these out would take a record that's kept between runs.
-- **Should funds be checked against a list?** Any text with no `=` or `;` is taken as one fund's name,
-  with no warning. So `Watr`, or `Water 60%, School 40%`, becomes a new fund.
-- **Should a file have to end with a line break?** CSV doesn't ask for one. A file that's cut short is
-  usually refused, but not if the cut is inside its last cell, where it can shorten a cover or a name.
-- **Should a returned fee or a released reserve be held if it's more than was taken?** Both are posted
-  in full, since the files may not go back far enough to tell.
 - **What if a held refund is settled by hand?** Later runs don't know, and still count none of its gift
   as used up, so they'd charge a further refund to the gift's funds.
 
@@ -33,8 +13,17 @@
 5. A refund with no known gift is held for review, and touches no fund.
 6. A fee is shared out in full, and a gift's fee falls only on that gift's funds.
 7. No deposit, gift or refund is counted twice in a run.
+8. With a list of funds, every fund in the journal is on it, spelled exactly as it is there.
+9. A list never moves a cent: a run that it lets through has the same amounts, fund by fund, as that
+   run without it.
 
 ## Other rules
+- The payout file is a CSV layout of our own, in one currency, so a processor's export has to be mapped
+  to it. The journal is IIF, in UTF-8 and with month-first dates.
+- A cover goes to its gift's funds, in the gift's proportions. They keep any excess over the fee.
+- No record is kept between runs, so rule 4 holds across runs only if the user leaves no file out, and
+  posts again each deposit that a late file's run names. That warning doesn't change the exit code.
+  If a file is left out there's no warning, and a gift can be refunded twice.
 - A gift is known from its deposit's date on, wherever it stands in its file.
 - A refund uses up the gift first, and its cover last.
 - A refund for more than is left of its gift is held whole, and uses up none of the gift.
@@ -44,14 +33,20 @@
   the proportions. The general fund pays them if the deposit has no gifts.
 - The odd cents of a gift, a cover or a fee go to the funds that rounding cost the most. Those of a
   refund come from the funds that further refunds would soonest make owe them. The first named wins a tie.
-- A reserve belongs to no fund, and a release isn't checked against what was held back.
+- A reserve belongs to no fund.
+- A returned fee or a released reserve is posted in full, and isn't checked against what was taken.
 - A deposit may be zero or negative. Its date is the whole entry's, and other lines' dates are ignored.
 - Entries are in order of date. In each, a fund has one line for each account whose total isn't zero.
   The funds come in order of name, then each reserve line, then each held line.
-- Fund names that differ only in case are one fund, spelled as in the run's oldest deposit that names
-  it. The general fund is spelled as its option is. Ids have to match exactly.
+- That order goes by the journal's spelling, and ignores the case of A to Z only. So a list that spells
+  `école` as `École` can move that fund's lines.
+- Fund names that differ only in case, or in how an accent is encoded, are one fund, on a list too. With
+  no list, the general fund is spelled as its option is. Ids have to match exactly.
+- The list is checked before any payout file, and `--out` never replaces it. It may begin with a
+  byte-order mark, its lines end in LF or CRLF, and the last needn't.
+- Of several unlisted names, the run gives the first in the oldest deposit that has one.
 - A fund's or an account's name can't hold a control character, or begin with `=`, `+`, `-` or `@`,
-  which a spreadsheet would run. In a file, a fund's name can't hold `;` or `=`.
+  which a spreadsheet would run. In a payout file, a fund's name can't hold `;` or `=`.
 - A deposit's id that begins with one of those signs gets a `'` before it in DOCNUM.
 - Amounts and percentages have at most two decimal places, and percentages add up to exactly 100.
 - A deposit that's in two files counts once if they have the same lines in the same order. Otherwise

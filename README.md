@@ -4,7 +4,16 @@ Turns a donation processor's payout files into balanced journal entries, one for
 lines for the separate funds. It traces refunds to their gifts and shares out the fees.
 
     stet build -o tmp/payout-journal
-    tmp/payout-journal samples/february.csv --earlier samples/january.csv
+    tmp/payout-journal samples/february.csv --funds samples/funds.txt --earlier samples/january.csv
+
+`--funds` names the list of your funds, spelled as they are in your books:
+
+```
+Food
+General
+School
+Water
+```
 
 The journal is tab-delimited, in the IIF layout of QuickBooks Desktop. A fund is a class, and a credit
 is negative. Here one refund is traced to a gift from January, and another is held for review:
@@ -29,7 +38,7 @@ Name the files that need entries first. All those after `--earlier` are only rea
 refunds. Nothing is remembered between runs, so **give every earlier file each time.** It's easiest to
 keep them all in one folder:
 
-    tmp/payout-journal samples/february.csv --earlier samples --out tmp/february.iif
+    tmp/payout-journal samples/february.csv --funds samples/funds.txt --earlier samples --out tmp/february.iif
 
 If a file turns up late, an entry that you already have may be out of date. So when you post the late
 file, **give the later files after `--earlier` too.** On standard error, the run names each of them that
@@ -41,9 +50,23 @@ again and replace its entry.
 | Exit code | Meaning |
 |-|-|
 | 0 | The journal was written. |
-| 1 | A payout file is wrong, or conflicts with another. Nothing was written. |
-| 2 | An option is wrong, or a file couldn't be read or written. |
+| 1 | A payout file is wrong, names an unlisted fund, or conflicts with another. Nothing was written. |
+| 2 | An option or the list of funds is wrong, or a file couldn't be read or written. |
 | 3 | The journal was written, and some lines are held for review. Standard error lists them. |
+
+## The list of funds
+
+It's UTF-8 text with one fund's name on each line, commas and all, in any order. Blank lines and spaces
+around a name are ignored. It has to have the general fund, and can't have any fund twice.
+
+A gift's fund matches a listed one whatever its case, and the journal spells it as the list does. If a
+gift names any other fund, even for a part of zero, the run stops and gives the file, the line and the
+name. That goes for `--earlier` files too, so **keep a closed fund listed while any earlier file names
+it.** A fund that isn't used gets no line.
+
+**Without a list, a typo becomes a new fund,** with no warning: `Watr` does, and so does
+`Water 60%, School 40%`. Each fund is then spelled as in the oldest deposit that names it, so an older
+file that turns up late can change the spelling.
 
 ## The payout file
 
@@ -70,6 +93,12 @@ effect on the deposit, and the other lines have to add up to the deposit.
 | `refund` | All or part of the gift whose id is in `gift`. |
 | `reserve` | Money that the processor holds back (negative) or releases (positive). |
 
+The last line needn't end with a line break, so **a file that's cut short inside its last cell may be
+accepted.** The cut can shorten or drop a cover, which then counts as part of the gift. If another
+column is last, it can shorten an id, so that a refund or a fee is traced to the wrong gift or to none,
+or shorten a fund's name. A list refuses that name unless what's left is another listed fund, or is
+blank and so means the general fund.
+
 ## What's proved and what's tested
 
 The proofs begin with the payouts as they were read, and end with the entries that a run hands over to
@@ -91,19 +120,23 @@ be written as text. Proved of those entries, for every input:
   the deposit has no gifts.
 - If every payout of a run gets an entry, then over those entries no fund's refunds come to more than
   its gifts and covers.
+- Every fund that has a line is the general fund, or one that a gift names.
 
-Two things are proved about reading:
+Three things are proved about reading:
 - A gift's shares are what its `funds` cell says: the exact amounts, or within a cent of the
   percentages. A fund that's named twice gets both parts, and one that isn't named gets nothing, unless
   it's the general fund and the cell is blank. The cover follows those shares to within a cent.
+- With a list, every fund in the entries is a line of the list, spelled exactly as it is there.
 - No journal is written after a payout has been refused, or two files have conflicted.
 
 Only tested, by examples and by comparing the written journal with a separate, slow model:
 - Finding the files and which of them get entries, turning their rows into lines, and that good files
   and designations are accepted.
+- **That a list never moves a cent.** A run that it lets through is compared with the same run without
+  it. Also which lists are refused, and that just the gifts with an unlisted fund are.
 - The order of one day's deposits, and which fund gets an odd cent.
-- The journal's text, with its account names, how each fund is spelled and the order of its lines, and
-  the messages and exit codes.
+- The journal's text, with its account names, the order of its lines and how a fund is spelled with no
+  list, and the messages and exit codes.
 - **That the journals of separate runs fit together.** Posting one payout in each run gives the same
   amounts as posting them all at once, if each run has every file up to its day. If a file turns up
   late, a fund can be overdrawn, or a refund left held, until you post again the deposits that the run

@@ -1,0 +1,4 @@
+Food
+General
+School
+Water
