@@ -132,9 +132,13 @@ fn Funds.parse_part(edit self, part: Str) -> Share {
 }
 
 fn Funds.named(edit self, text: Str) -> Name {
-  name = Name.of(unicode.trim(text)) else fail Problem.bad_name
-  if not @has_list { return @spellings.standardize(name) }
-  @spellings.of(name) else fail Unlisted { name }
+  written = unicode.trim(text)
+  if @has_list {
+    return @spellings.of(written) else fail Unlisted { name: written }
+  }
+
+  name = Name.of(written) else fail Problem.bad_name
+  @spellings.standardize(name)
 }
 
 // Returns one share for each fund, or none if they don't add up to `total`.

@@ -292,7 +292,7 @@ test "a bad list of funds is refused before any payout file is looked at" with s
 }
 
 test "a mistyped fund is refused, and nothing is written" with scenarios {
-  name = each("Watr", "Water 60%, School 40%")
+  name = each("Watr", "Water 60%, School 40%", "-Water")
   with_tool(() => {
     write_file("funds.txt", three_funds)
     write_file("a.csv", gift_to("\"{name}\""))
