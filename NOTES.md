@@ -1,29 +1,33 @@
 # Notes
 
 ## Open questions
-- **What if a held refund is settled by hand?** Later runs don't know, and still count none of its gift
-  as used up, so they'd charge a further refund to the gift's funds.
+- **May a piece of a split line be zero?** A fee's may, and a refund's may not, as in a payout file. A
+  held fee of zero has only pieces of zero, so that settling it can't move money between funds.
 
 ## Rules that must always hold
 1. Every journal entry balances to the cent.
-2. Every entry agrees with its deposit. A file whose lines don't explain its deposit gets no entry.
+2. Every entry agrees with its deposit or settlement. A file whose lines don't add up to it gets no entry.
 3. Every cent of a gift goes to the funds that the donor chose.
 4. A refund comes out of the funds that received the gift, in the same proportions, however many
-   pieces it comes in. No fund gives back more than it received.
-5. A refund with no known gift is held for review, and touches no fund.
+   pieces it comes in, settled or not. No fund gives back more of a gift than it received. Only a
+   refund that's settled by `funds` may take more from a fund than the files gave it.
+5. A refund with no known gift is held for review, and touches no fund until it's settled.
 6. A fee is shared out in full, and a gift's fee falls only on that gift's funds.
-7. No deposit, gift or refund is counted twice in a run.
+7. No deposit, settlement, gift or refund is counted twice in a run.
 8. With a list of funds, every fund in the journal is on it, spelled exactly as it is there.
 9. A list never moves a cent: a run that it lets through has the same amounts, fund by fund, as that
    run without it.
+10. No held line is settled twice, and a settled one leaves exactly nothing in the review account.
+11. With every file posted, the review account's lines and the total of `--held` add up to zero.
 
 ## Other rules
 - The payout file is a CSV layout of our own, in one currency, so a processor's export has to be mapped
   to it. The journal is IIF, in UTF-8 and with month-first dates.
 - A cover goes to its gift's funds, in the gift's proportions. They keep any excess over the fee.
-- No record is kept between runs, so rule 4 holds across runs only if the user leaves no file out, and
-  posts again each deposit that a late file's run names. That warning doesn't change the exit code.
-  If a file is left out there's no warning, and a gift can be refunded twice.
+- No record is kept between runs, so rules 4, 10 and 11 hold across runs only if the user leaves no file
+  out, and posts again each deposit or settlement that a late file's run names. That warning doesn't
+  change the exit code. If a file is left out there's no warning, and a gift can be refunded twice, or
+  a line settled twice.
 - A gift is known from its deposit's date on, wherever it stands in its file.
 - A refund uses up the gift first, and its cover last.
 - A refund for more than is left of its gift is held whole, and uses up none of the gift.
@@ -33,6 +37,11 @@
   the proportions. The general fund pays them if the deposit has no gifts.
 - The odd cents of a gift, a cover or a fee go to the funds that rounding cost the most. Those of a
   refund come from the funds that further refunds would soonest make owe them. The first named wins a tie.
+- The pieces of a split line needn't be next to each other in their settlement. A `cover` of zero there
+  counts as none, and a settlement with no lines gets an entry of zero.
+- Of several settlements that don't fit what's held, the run names the oldest.
+- `--held` needs a FILE or an `--earlier`, though that may be an empty folder. `--out` saves its report,
+  and whatever would stop a journal stops the report too.
 - A reserve belongs to no fund.
 - A returned fee or a released reserve is posted in full, and isn't checked against what was taken.
 - A deposit may be zero or negative. Its date is the whole entry's, and other lines' dates are ignored.
@@ -44,14 +53,14 @@
   no list, the general fund is spelled as its option is. Ids have to match exactly.
 - The list is checked before any payout file, and `--out` never replaces it. It may begin with a
   byte-order mark, its lines end in LF or CRLF, and the last needn't.
-- Of several unlisted names, the run gives the first in the oldest deposit that has one.
+- Of several unlisted names, the run gives the first in the oldest file that has one.
 - A fund's or an account's name can't hold a control character, or begin with `=`, `+`, `-` or `@`,
   which a spreadsheet would run. In a payout file, a fund's name can't hold `;` or `=`.
-- A deposit's id that begins with one of those signs gets a `'` before it in DOCNUM.
+- A deposit's or a settlement's id that begins with one of those signs gets a `'` before it in DOCNUM.
 - Amounts and percentages have at most two decimal places, and percentages add up to exactly 100.
-- A deposit that's in two files counts once if they have the same lines in the same order. Otherwise
-  it's a conflict.
+- A deposit or a settlement that's in two files counts once if they have the same lines in the same
+  order. Otherwise it's a conflict.
 - A lone FILE gets an entry even after `--earlier`, as in `--earlier old new.csv`. Several there, with
-  none before it, are refused.
+  none before it, are refused, except with `--held`.
 - In an `--earlier` folder, only the `.csv` files are read, and not hidden ones or those in subfolders.
   A fault in any of them stops the run, and so does a link that leads out of the folder.
