@@ -2,7 +2,7 @@
 import time
 import ./gift_register { GiftRegister }
 import ./journal { Account, Entry, debits_to }
-import ./payouts { Deposit, Line, Payout }
+import ./payouts { Header, Line, Payout }
 import ./posting
 import ./rules { Past, Posting }
 import ./shares
@@ -29,7 +29,7 @@ pub Conflict is Shown {
 // The payouts of one run, by date, and within a day by the deposit's id.
 pub type History { pub readonly sources: List<Source> }
   // No deposit or line is there twice.
-  claim @sources.all_distinct(source => source.payout.deposit.id)
+  claim @sources.all_distinct(source => source.payout.header.id)
   claim lines_in(@sources).all_distinct(line => line.name())
   claim are_by_date(@sources)
 
@@ -39,7 +39,7 @@ pub spec fn lines_in(sources: [Source]) -> [Line] {
 
 spec fn are_by_date(sources: [Source]) -> Bool {
   every at, source in sources {
-    every earlier in sources[..at] { earlier.payout.deposit.date <= source.payout.deposit.date }
+    every earlier in sources[..at] { earlier.payout.header.date <= source.payout.header.date }
   }
 }
 
@@ -50,7 +50,7 @@ pub fn History.new(take sources: List<Source>) -> History {
   }
 
   var ordered = one_for_each_deposit(sources)
-  ordered.sort_by(source => source.payout.deposit.sort_key())
+  ordered.sort_by(source => source.payout.header.sort_key())
   refuse_repeated_lines(ordered)
   History { sources: ordered }
 }
@@ -93,7 +93,7 @@ pub fn History.entries(self, general_fund: Str) -> List<Entry> {
   // The proof keeps what the code doesn't: each posting so far, by itself and by its payout.
   spec var past = Past {}
   spec var posted: List<Posted> = []
-  days = @sources.chunks_by(source => source.payout.deposit.date)
+  days = @sources.chunks_by(source => source.payout.header.date)
   for done, day in days {
     invariant register.reflects(past) and past.postings == postings_in(posted)
     invariant past.known == lines_in(joined(days[..done]))
@@ -122,7 +122,7 @@ pub fn History.entries(self, general_fund: Str) -> List<Entry> {
 
       proof days_so_far_are_known(@sources, done, at)
       allocation = posting.allocate(source.payout, edit register, general_fund, proof_only(past))
-      if source.gets_entry { wanted.push(Entry(source.payout.deposit, allocation)) }
+      if source.gets_entry { wanted.push(Entry(source.payout.header, allocation)) }
       spec past = past.then(allocation.postings)
       spec posted = posted + [Posted { source, postings: allocation.postings }]
     }
@@ -154,14 +154,14 @@ spec fn kept_by(entries: [Entry], fund: Text) -> Int {
 // Each line meets the gifts up to its deposit's date, as all the postings before it left them.
 spec fn History.allows(self, posted: [Posted]) -> Bool {
   every at, each in posted {
-    known = lines_in(up_to(@sources, each.source.payout.deposit.date))
+    known = lines_in(up_to(@sources, each.source.payout.header.date))
     each.postings.map(made => made.line) == each.source.payout.lines
       and Past { known, postings: postings_in(posted[..at]) }.allows_in_turn(each.postings)
   }
 }
 
 spec fn up_to(sources: [Source], date: time.Date) -> [Source] {
-  sources.filter(source => source.payout.deposit.date <= date)
+  sources.filter(source => source.payout.header.date <= date)
 }
 
 spec fn postings_in(posted: [Posted]) -> [Posting] { posted.flat_map(each => each.postings) }
@@ -173,7 +173,7 @@ spec fn are_entries_for(entries: [Entry], posted: [Posted], general_fund: Str) -
 }
 
 spec fn is_entry_for(entry: Entry, posted: Posted, general_fund: Str) -> Bool {
-  entry.deposit == posted.source.payout.deposit
+  entry.header == posted.source.payout.header
     and entry.held == rules.held_in(posted.postings)
     and every account: Account {
       every fund: Text? {
@@ -189,7 +189,7 @@ spec fn is_entry_for(entry: Entry, posted: Posted, general_fund: Str) -> Bool {
 }
 
 // A payout that gets no entry, though what becomes of `line` depends on one that's being posted.
-pub data Dependent { deposit_id: Text, line: Line, posted_id: Text }
+pub data Dependent { id: Text, line: Line, posted_id: Text }
 
 // A fee depends on its gift, and a refund on its gift and that gift's refunds before it. So these
 // payouts' entries are out of date if they were written before the posted one's file arrived.
@@ -198,17 +198,17 @@ pub fn History.dependents(self) -> List<Dependent> {
   given_in = @deposits_of_posted_gifts()
   var refunded_in = Map<Text, Str>(), found = List<Dependent>()
   for source in @sources[..=last] {
-    deposit = source.payout.deposit
+    header = source.payout.header
     for line in source.payout.lines {
       gift_id = line.gift_id() else continue
       is_refund = line.item is :refund(_)
       if source.gets_entry {
-        if is_refund { refunded_in[gift_id] = deposit.id }
+        if is_refund { refunded_in[gift_id] = header.id }
       } else if is_refund and refunded_in.get(gift_id) is some(posted_id) {
-        found.push(Dependent { deposit_id: deposit.id, line, posted_id })
+        found.push(Dependent { id: header.id, line, posted_id })
         break
-      } else if given_in.get(gift_id) is some(posted) and posted.date <= deposit.date {
-        found.push(Dependent { deposit_id: deposit.id, line, posted_id: posted.id })
+      } else if given_in.get(gift_id) is some(posted) and posted.date <= header.date {
+        found.push(Dependent { id: header.id, line, posted_id: posted.id })
         break
       }
     }
@@ -218,12 +218,12 @@ pub fn History.dependents(self) -> List<Dependent> {
 }
 
 // The keys are the gifts' ids.
-fn History.deposits_of_posted_gifts(self) -> Map<Text, read Deposit> {
-  var deposits = Map<Text, read Deposit>()
+fn History.deposits_of_posted_gifts(self) -> Map<Text, read Header> {
+  var deposits = Map<Text, read Header>()
   for source in @sources {
     if not source.gets_entry { continue }
     for line in source.payout.lines {
-      if line.item is :gift(_) { deposits[line.id] = source.payout.deposit }
+      if line.item is :gift(_) { deposits[line.id] = source.payout.header }
     }
   }
 
@@ -232,14 +232,14 @@ fn History.deposits_of_posted_gifts(self) -> Map<Text, read Deposit> {
 
 // A folder of earlier files may well hold the new one too, or a second download of an old one.
 fn one_for_each_deposit(take sources: List<Source>) -> List<Source> {
-  claim if succeeds { result.all_distinct(source => source.payout.deposit.id) }
+  claim if succeeds { result.all_distinct(source => source.payout.header.id) }
   claim if succeeds { covers(result, sources) and covers(sources, result) }
 
   var kept = List<Source>(), positions = Map<Text, Size>()
   for source in take sources {
-    invariant every i, each in kept { positions.get(each.payout.deposit.id) == i }
+    invariant every i, each in kept { positions.get(each.payout.header.id) == i }
 
-    id = source.payout.deposit.id
+    id = source.payout.header.id
     if positions.get(id) is some(at) {
       edit first = kept[at]
       if first.payout != source.payout {

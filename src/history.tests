@@ -10,7 +10,7 @@ fn earlier(file: Str, lines: Str) -> Source { Source { ..wanted(file, lines), ge
 fn summaries(take sources: List<Source>) -> List<Text> {
   History(sources).entries("General").map(entry => {
     splits = entry.splits.map(split => "{split.fund else split.account.name} {split.debit}")
-    "{entry.deposit.id}: {splits.join(", ")}"
+    "{entry.header.id}: {splits.join(", ")}"
   })
 }
 
@@ -67,8 +67,7 @@ test "a line that comes twice is refused, but types don't share ids" {
 }
 
 fn dependencies(history: History) -> List<Text> {
-  history.dependents()
-    .map(each => "{each.deposit_id}'s {each.line.description()} on {each.posted_id}")
+  history.dependents().map(each => "{each.id}'s {each.line.description()} on {each.posted_id}")
 }
 
 test "a refund puts only later refunds of its gift out of date, in payouts with no entry" {

@@ -4,7 +4,7 @@ import time
 import ./journal { Account, Entry }
 import ./money { Money }
 import ./names { Name }
-import ./payouts { Deposit }
+import ./payouts { Header }
 
 // What the charity's books call each account.
 pub data Chart {
@@ -36,11 +36,11 @@ pub fn render(entries: [Entry], chart: Chart) -> Text {
   out.write_row(["!SPL"] + columns)
   out.write_row(["!ENDTRNS"])
   for entry in entries {
-    deposit = entry.deposit
-    out.write_row(row("TRNS", deposit, chart.bank, none, deposit.amount, "Deposit {deposit.id}"))
+    header = entry.header
+    out.write_row(row("TRNS", header, chart.bank, none, header.amount, "Deposit {header.id}"))
     for split in entry.splits {
       account = chart.name_of(split.account)
-      out.write_row(row("SPL", deposit, account, split.fund, split.debit, split.memo))
+      out.write_row(row("SPL", header, account, split.fund, split.debit, split.memo))
     }
 
     out.write_row(["ENDTRNS"])
@@ -49,22 +49,15 @@ pub fn render(entries: [Entry], chart: Chart) -> Text {
   out.take_text()
 }
 
-fn row(
-  tag: Str,
-  deposit: Deposit,
-  account: Str,
-  fund: Text?,
-  debit: Money,
-  memo: Str,
-) -> List<Text> {
+fn row(tag: Str, header: Header, account: Str, fund: Text?, debit: Money, memo: Str) -> List<Text> {
   [
     tag,
     "GENERAL JOURNAL",
-    month_first(deposit.date),
+    month_first(header.date),
     account,
     fund else "",
     "{debit}",
-    if names.is_formula(deposit.id) { "'{deposit.id}" } else { deposit.id },
+    if names.is_formula(header.id) { "'{header.id}" } else { header.id },
     memo,
   ]
 }

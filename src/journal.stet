@@ -1,7 +1,7 @@
 // Journal entries, which can only be made in balance.
 import ./gift_register { HoldReason }
 import ./money { Money }
-import ./payouts { Deposit, Line }
+import ./payouts { Header, Line }
 import ./rules { Posting }
 import ./shares { Share, cents_for, cents_in }
 
@@ -60,12 +60,12 @@ pub spec fn Allocation.debit(self, account: Account, fund: Text?) -> Int {
 // The deposit is the entry's header, and is debited to the bank account. `held` lists the lines
 // behind the splits in the review account.
 pub type Entry {
-  pub readonly deposit: Deposit,
+  pub readonly header: Header,
   pub readonly splits: List<Split>,
   pub readonly held: List<Held>,
 }
   // The entry balances to the cent.
-  claim @deposit.amount.units + debits(@splits) == 0
+  claim @header.amount.units + debits(@splits) == 0
 
   // A fund that has nothing in an account gets no line there.
   claim every split in @splits {
@@ -93,9 +93,9 @@ pub spec fn post_exactly(splits: [Split], allocation: Allocation) -> Bool {
   }
 }
 
-pub fn Entry.new(deposit: Deposit, allocation: Allocation) -> Entry {
-  proved require allocation.cents() == deposit.amount.units
-  claim result.deposit == deposit and result.held == allocation.held
+pub fn Entry.new(header: Header, allocation: Allocation) -> Entry {
+  proved require allocation.cents() == header.amount.units
+  claim result.header == header and result.held == allocation.held
   claim post_exactly(result.splits, allocation)
 
   by_account = fund_splits(:gifts, allocation.gifts)
@@ -104,7 +104,7 @@ pub fn Entry.new(deposit: Deposit, allocation: Allocation) -> Entry {
     + fund_splits(:refunds, allocation.refunds)
   spec unsorted = by_account
   prove debits(unsorted) + allocation.debit(:reserve, none) + allocation.debit(:review, none)
-    == -deposit.amount.units
+    == -header.amount.units
   prove post_just_the_funds(unsorted, allocation)
   by_fund = by_account.sorted_by(split => (split.fund else "").lower_ascii())
   reserves =
@@ -116,7 +116,7 @@ pub fn Entry.new(deposit: Deposit, allocation: Allocation) -> Entry {
   prove debits(by_fund + reserves + held) == debits(by_fund) + debits(reserves) + debits(held)
   prove post_just_the_funds(by_fund, allocation)
   proof joined_splits_post_all(allocation, by_fund, reserves, held)
-  Entry { deposit, splits: by_fund + reserves + held, held: allocation.held }
+  Entry { header, splits: by_fund + reserves + held, held: allocation.held }
 }
 
 // Credits each fund with its total, unless that's zero.

@@ -10,7 +10,7 @@ import ./iif
 import ./journal { Entry }
 import ./names { Name }
 import ./payout_file
-import ./payouts { Deposit }
+import ./payouts { Header }
 
 // Writes a balanced journal entry, in IIF, for each payout file from a donation processor.
 data Options {
@@ -64,12 +64,12 @@ fn Input.failure(self, exit: Exit, reason: Str) -> Failure {
 }
 
 // A file that hasn't been parsed yet.
-data Loaded { input: Input, text: Text, deposit: Deposit? }
+data Loaded { input: Input, text: Text, header: Header? }
 
-// One with no deposit comes first, since it's about to be refused.
+// One with no header comes first, since it's about to be refused.
 fn Loaded.is_before(self, other: Loaded) -> Bool {
-  theirs = other.deposit else return false
-  ours = @deposit else return true
+  theirs = other.header else return false
+  ours = @header else return true
   ours.sort_key() < theirs.sort_key()
 }
 
@@ -80,7 +80,7 @@ fn Input.read(self, if_not_utf8: Exit) -> Text {
 
 fn Input.load(self) -> Loaded {
   text = @read(if_not_utf8: :bad_input)
-  Loaded { input: self, deposit: payout_file.deposit_in(text), text }
+  Loaded { input: self, header: payout_file.header_in(text), text }
 }
 
 fn read_funds(list: Input?, general_fund: Name) -> Funds {
@@ -232,7 +232,7 @@ fn write_journal(text: Str, out: Path?, inputs: [Input]) {
 // Nothing is remembered between runs, so only the user knows whether these have been posted.
 fn report_dependents(payouts: History) {
   for dependent in payouts.dependents() {
-    (id, posted) = (dependent.deposit_id, dependent.posted_id)
+    (id, posted) = (dependent.id, dependent.posted_id)
     warn(
       "deposit {id}: {dependent.line.description()} depends on {posted}. "
         + "If it was posted without {posted}'s file, post {id} again and replace its entry"
@@ -249,7 +249,7 @@ fn report_held(entries: [Entry]) -> Exit {
 
   for entry in entries {
     for held in entry.held {
-      warn("deposit {entry.deposit.id}: {held.line.amount()} held for review: {held.description()}")
+      warn("deposit {entry.header.id}: {held.line.amount()} held for review: {held.description()}")
     }
   }
 

@@ -4,7 +4,7 @@ import time
 import ./designations { Funds }
 import ./money { Money }
 import ./names
-import ./payouts { Deposit, Fee, Gift, Item, Line, Outgoing, Payout, Refund }
+import ./payouts { Header, Fee, Gift, Item, Line, Outgoing, Payout, Refund }
 import ./shares { is_division }
 
 // `line` is none if the fault isn't in any one line.
@@ -41,18 +41,18 @@ type Rows { reader: csv.Reader, positions: Columns<Int>, width: Size }
 type Kind = deposit | gift | fee | refund | reserve
 
 // What has been read of a file so far.
-type Draft { deposit: Deposit? = none, lines: List<Line> = [] }
+type Draft { header: Header? = none, lines: List<Line> = [] }
 
 pub fn parse(text: Str, edit funds: Funds) -> Payout fails Invalid {
   claim if succeeds {
     funds.extends(old funds) and are_allowed(result.lines, funds)
   }
 
-  Draft { deposit, lines } = read_rows(text, edit funds) catch csv.ParseError(e) {
+  Draft { header, lines } = read_rows(text, edit funds) catch csv.ParseError(e) {
     fail Invalid { line: e.line, reason: "{e.kind.message()}" }
   }
 
-  found = deposit else fail Invalid { line: none, reason: "there's no deposit line" }
+  found = header else fail Invalid { line: none, reason: "there's no deposit line" }
   Payout(found, lines) catch problem { fail Invalid { line: none, reason: "{problem}" } }
 }
 
@@ -62,13 +62,13 @@ pub spec fn are_allowed(lines: [Line], funds: Funds) -> Bool {
   }
 }
 
-// Reads only as far as the deposit. If this is none, `parse` says what's wrong with the file.
-pub fn deposit_in(text: Str) -> Deposit? {
+// Reads only as far as the header. If this is none, `parse` says what's wrong with the file.
+pub fn header_in(text: Str) -> Header? {
   var rows = Rows(text) catch _ { return none }
   loop {
     row = try (rows.next() catch _ { none })
     if row.kind.equals_no_case_ascii("deposit") {
-      return Deposit {
+      return Header {
         id: row.id,
         date: try time.Date.parse(row.date),
         amount: try money.parse(row.amount),
@@ -168,9 +168,9 @@ fn Draft.add(edit self, row: Row, edit funds: Funds) {
 
   item: Item = match kind {
     :deposit => {
-      if @deposit is not none { fail Problem.second_deposit }
+      if @header is not none { fail Problem.second_deposit }
       date = time.Date.parse(row.date) else fail Problem.bad_date
-      @deposit = Deposit { id, date, amount }
+      @header = Header { id, date, amount }
       return
     }
     :gift => :gift(make_gift(amount, cover, row.funds, edit funds))

@@ -22,8 +22,7 @@ test "reads each type of line" {
       reserve,h1,,-10,,,0.00
       """
   )
-  expect "{payout.deposit.id} {payout.deposit.date} {payout.deposit.amount}"
-    == "d1 2027-01-08 64.71"
+  expect "{payout.header.id} {payout.header.date} {payout.header.amount}" == "d1 2027-01-08 64.71"
   :gift(gift) = payout.lines[0].item else panic("expected a gift")
   expect listed(gift.given) == "Water 60.00, School 40.00"
   expect listed(gift.cover) == "Water 1.80, School 1.20"

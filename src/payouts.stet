@@ -97,14 +97,14 @@ pub proof fn gift_among_joined(first: [Line], second: [Line]) {
   }
 }
 
-pub data Deposit { id: Text, date: time.Date, amount: Money }
+pub data Header { id: Text, date: time.Date, amount: Money }
 
 // Nothing says which of a day's deposits came first, so they're taken by id.
-pub fn Deposit.sort_key(self) -> (time.Date, Text) { (@date, @id) }
+pub fn Header.sort_key(self) -> (time.Date, Text) { (@date, @id) }
 
-pub type Payout { pub readonly deposit: Deposit, pub readonly lines: List<Line> }
+pub type Payout { pub readonly header: Header, pub readonly lines: List<Line> }
   // The lines explain the deposit, to the cent.
-  claim @lines.sum(line => line.amount().units) == @deposit.amount.units
+  claim @lines.sum(line => line.amount().units) == @header.amount.units
 
 // The cents that this payout's gifts and their covers bring to a fund.
 pub spec fn Payout.received_by(self, fund: Str) -> Int {
@@ -131,10 +131,10 @@ pub Problem is Shown {
   }
 }
 
-pub fn Payout.new(take deposit: Deposit, take lines: List<Line>) -> Payout {
-  claim if succeeds { result.deposit == deposit and result.lines == lines }
+pub fn Payout.new(take header: Header, take lines: List<Line>) -> Payout {
+  claim if succeeds { result.header == header and result.lines == lines }
   claim if lines.sum(line => line.amount().units.abs()) <= Int.max_value() {
-    succeeds == (lines.sum(line => line.amount().units) == deposit.amount.units)
+    succeeds == (lines.sum(line => line.amount().units) == header.amount.units)
   } else {
     fails :too_large
   }
@@ -143,6 +143,6 @@ pub fn Payout.new(take deposit: Deposit, take lines: List<Line>) -> Payout {
   if lines.sum(line => i128(line.amount().units).abs()) > Int.max_value() { fail Problem.too_large }
 
   total = lines.sum(line => line.amount())
-  if total != deposit.amount { fail Problem.unexplained(deposit.amount, total) }
-  Payout { deposit, lines }
+  if total != header.amount { fail Problem.unexplained(header.amount, total) }
+  Payout { header, lines }
 }

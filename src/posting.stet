@@ -18,7 +18,7 @@ pub fn allocate(
   proved require register.reflects(past)
 
   // No money is lost or made up.
-  claim result.cents() == payout.deposit.amount.units
+  claim result.cents() == payout.header.amount.units
 
   // Each line is posted once, by the rules, and the allocation is just what those postings come to.
   claim result.postings.map(posting => posting.line) == payout.lines

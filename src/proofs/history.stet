@@ -3,11 +3,11 @@ part of history
 spec fn joined(days: [List<Source>]) -> [Source] { days.flat_map(day => day) }
 
 spec fn days_in(sources: [Source]) -> [List<Source>] {
-  sources.chunks_by(source => source.payout.deposit.date)
+  sources.chunks_by(source => source.payout.header.date)
 }
 
 proof fn first_day_is_known(first: [Source], rest: [Source], date: time.Date) {
-  require every source in first { source.payout.deposit.date <= date }
+  require every source in first { source.payout.header.date <= date }
   claim up_to(first + rest, date) == first + up_to(rest, date)
 }
 
@@ -17,16 +17,16 @@ proof fn days_so_far_are_known(sources: [Source], day: Int, at: Int) {
     and 0 <= day < days_in(sources).size
     and 0 <= at < days_in(sources)[day].size
   decreases day
-  claim sources[0].payout.deposit.date <= days_in(sources)[day][at].payout.deposit.date
-  claim up_to(sources, days_in(sources)[day][at].payout.deposit.date)
+  claim sources[0].payout.header.date <= days_in(sources)[day][at].payout.header.date
+  claim up_to(sources, days_in(sources)[day][at].payout.header.date)
     == joined(days_in(sources)[..=day])
 
   first = days_in(sources)[0]
   rest = sources[first.size..]
-  first_date = sources[0].payout.deposit.date
+  first_date = sources[0].payout.header.date
   prove sources == first + rest and days_in(sources) == [first] + days_in(rest)
-  prove every source in first { source.payout.deposit.date == first_date }
-  prove every source in rest { source.payout.deposit.date > first_date }
+  prove every source in first { source.payout.header.date == first_date }
+  prove every source in rest { source.payout.header.date > first_date }
   if day > 0 {
     days_so_far_are_known(rest, day - 1, at)
     prove joined(days_in(sources)[..=day]) == first + joined(days_in(rest)[..day])
@@ -34,7 +34,7 @@ proof fn days_so_far_are_known(sources: [Source], day: Int, at: Int) {
     prove up_to(rest, first_date).size == 0
   }
 
-  first_day_is_known(first, rest, days_in(sources)[day][at].payout.deposit.date)
+  first_day_is_known(first, rest, days_in(sources)[day][at].payout.header.date)
 }
 
 proof fn replay_is_a_witness(
@@ -82,7 +82,7 @@ proof fn unnamed_fund_has_no_line(
   if fund != general_fund and not payouts.name_fund(lines_in(history.sources), fund) {
     prove every source in history.sources { not payouts.name_fund(source.payout.lines, fund) }
     prove every at in 0..posted.size { pass_over(posted[at].postings, fund) } by {
-      known = lines_in(up_to(history.sources, posted[at].source.payout.deposit.date))
+      known = lines_in(up_to(history.sources, posted[at].source.payout.header.date))
       prove not payouts.name_fund(known, fund)
       prove posted[at].source == history.sources[at]
       prove not payouts.name_fund(posted[at].source.payout.lines, fund)
