@@ -1,9 +1,10 @@
 // Replays payouts in order, so that each refund meets its gift as earlier refunds left it.
 import time
 import ./gift_register { GiftRegister }
-import ./journal { Account, Entry, debits_to }
+import ./journal { Account, Entry, Held, debits_to }
 import ./payouts { Header, Line, Payout }
 import ./posting
+import ./review { HeldLine }
 import ./rules { Past, Posting }
 import ./shares
 
@@ -68,27 +69,30 @@ pub spec fn covers(sources: [Source], others: [Source]) -> Bool {
 pub spec data Replay { payouts: List<Posted> }
 pub spec data Posted { source: Source, postings: List<Posting> }
 
-pub fn History.entries(self, general_fund: Str) -> List<Entry> {
+// `waiting` has the held lines of every deposit, with an entry or not, in the journal's order.
+pub data Books { entries: List<Entry>, waiting: List<HeldLine> }
+
+pub fn History.books(self, general_fund: Str) -> Books {
   // Every line is posted once, by the rules, and each entry is what its payout's postings come to.
   claim any replay: Replay {
     replay.payouts.map(each => each.source) == @sources
       and @allows(replay.payouts)
-      and are_entries_for(result, replay.payouts, general_fund)
+      and are_entries_for(result.entries, replay.payouts, general_fund)
   }
 
   // Whatever those rules say, the books never have a fund give back more than it has received.
   claim if @is_posted_whole() {
-    every fund: Text { kept_by(result, fund) >= 0 }
+    every fund: Text { kept_by(result.entries, fund) >= 0 }
   }
 
   // No fund is made up: each is the general fund, or is spelled just as a gift has it.
   claim every fund: Text {
-    if result.any(entry => entry.has_fund(fund)) {
+    if result.entries.any(entry => entry.has_fund(fund)) {
       fund == general_fund or payouts.name_fund(lines_in(@sources), fund)
     }
   }
 
-  var register = GiftRegister(), wanted = List<Entry>()
+  var register = GiftRegister(), wanted = List<Entry>(), waiting = List<HeldLine>()
 
   // The proof keeps what the code doesn't: each posting so far, by itself and by its payout.
   spec var past = Past {}
@@ -122,6 +126,7 @@ pub fn History.entries(self, general_fund: Str) -> List<Entry> {
 
       proof days_so_far_are_known(@sources, done, at)
       allocation = posting.allocate(source.payout, edit register, general_fund, proof_only(past))
+      waiting.append(source.held_lines(allocation.held))
       if source.gets_entry { wanted.push(Entry(source.payout.header, allocation)) }
       spec past = past.then(allocation.postings)
       spec posted = posted + [Posted { source, postings: allocation.postings }]
@@ -137,7 +142,11 @@ pub fn History.entries(self, general_fund: Str) -> List<Entry> {
     unnamed_fund_has_no_line(self, wanted, posted, general_fund, fund)
   }
 
-  wanted
+  Books { entries: wanted, waiting }
+}
+
+fn Source.held_lines(self, lines: [Held]) -> List<HeldLine> {
+  lines.map(held => HeldLine { deposit_id: @payout.header.id, held, has_entry: @gets_entry })
 }
 
 spec fn History.is_posted_whole(self) -> Bool { @sources.all(source => source.gets_entry) }

@@ -8,7 +8,7 @@ fn earlier(file: Str, lines: Str) -> Source { Source { ..wanted(file, lines), ge
 
 // Describes each entry as in "d2: A 0.01, review 5.00".
 fn summaries(take sources: List<Source>) -> List<Text> {
-  History(sources).entries("General").map(entry => {
+  History(sources).books("General").entries.map(entry => {
     splits = entry.splits.map(split => "{split.fund else split.account.name} {split.debit}")
     "{entry.header.id}: {splits.join(", ")}"
   })

@@ -22,7 +22,7 @@ fn journal_for(files: [Text]) -> Text {
     review: "review",
   }
 
-  render(History(sources).entries("General"), chart)
+  render(History(sources).books("General").entries, chart)
 }
 
 test "a fund's name keeps to its own cell" {

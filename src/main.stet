@@ -7,15 +7,16 @@ import ./designations { Funds }
 import ./fund_list
 import ./history { History, Source }
 import ./iif
-import ./journal { Entry }
 import ./names { Name }
 import ./payout_file
 import ./payouts { Header }
+import ./review { HeldLine }
 
 // Writes a balanced journal entry, in IIF, for each payout file from a donation processor.
 data Options {
   payouts: List<Argument>,
   out: cli.File?,  // write the journal here, and not to standard output
+  held: Bool,  // list the held lines that are still waiting, in place of the journal
   funds: cli.File?,  // a list of the funds that exist, one on each line
   general_fund: Name = "General",  // the fund for gifts that name none
   bank_account: Name = "Checking",  // where the deposit arrives
@@ -114,7 +115,7 @@ fn read_sources(inputs: [Input], take funds: Funds) -> List<Source> {
   sources
 }
 
-fn find_inputs(arguments: [Argument]) -> List<Input> {
+fn find_inputs(arguments: [Argument], wants_entries: Bool) -> List<Input> {
   // A shell turns `--earlier old/*.csv` into one option and many FILEs, which mustn't be posted
   // again. But a run needs something to post, so a lone FILE may stand anywhere.
   first_earlier = arguments.find_where(argument => argument is :earlier(_)) else arguments.size
@@ -124,7 +125,7 @@ fn find_inputs(arguments: [Argument]) -> List<Input> {
   for at, argument in arguments {
     match argument {
       :file(file) if at < first_earlier or has_lone_file =>
-        inputs.push(Input { path: file.path(), name: file.text(), gets_entry: true })
+        inputs.push(Input { path: file.path(), name: file.text(), gets_entry: wants_entries })
       :file(file) | :earlier(file) => {
         found = earlier_inputs(file.path(), file.text()) catch e {
           fail Failure { exit: :file_error, message: "{file.text()}: {e.reason}" }
@@ -135,7 +136,11 @@ fn find_inputs(arguments: [Argument]) -> List<Input> {
     }
   }
 
-  if not inputs.any(input => input.gets_entry) {
+  if not wants_entries and arguments.is_empty() {
+    fail Failure { exit: :file_error, message: "name the payout files to report on (see --help)" }
+  }
+
+  if wants_entries and not inputs.any(input => input.gets_entry) {
     fail Failure {
       exit: :file_error,
       message: "name the payout files to post, before any --earlier (see --help)",
@@ -160,20 +165,29 @@ fn earlier_inputs(path: Path, name: Str) -> List<Input> {
 fn warn(message: Str) { Log.line("payout-journal: {system.unquoted_line(message)}") }
 
 fn run(options: Options) -> Exit {
-  // The journal is made from the entries that were proved, and only if no file was refused.
-  claim before iif.render(rendered, _) { last History.entries returned made and made == rendered }
-  claim before write_journal(text, _, _) { last iif.render returned made and made == text }
-  claim before write_journal(_, _, _) {
-    payout_file.parse never failed and History.new never failed
+  // The output is made from the books that were proved, and only if no file was refused.
+  claim before iif.render(rendered, _) {
+    last History.books returned made and made.entries == rendered
   }
+
+  claim before review.report(listed) { last History.books returned made and made.waiting == listed }
+  claim before write_output(text, _, _) {
+    if options.held {
+      last review.report returned made and made == text
+    } else {
+      last iif.render returned made and made == text
+    }
+  }
+
+  claim before write_output(_, _, _) { payout_file.parse never failed and History.new never failed }
 
   // Gifts and fees go to the same general fund, which is the one that the user named. Only a list
   // may respell it.
-  claim before History.entries(_, fund) {
+  claim before History.books(_, fund) {
     every read_sources(_, funds) returned _ { funds.general == fund }
   }
 
-  claim before History.entries(_, fund) {
+  claim before History.books(_, fund) {
     unicode.name_key(fund) == unicode.name_key(options.general_fund)
       and (options.funds is not none or fund == options.general_fund)
   }
@@ -187,16 +201,16 @@ fn run(options: Options) -> Exit {
     }
   }
 
-  // A run succeeds only if it wrote the journal, and its exit code never hides a held line.
-  claim if succeeds { write_journal returned _ }
+  // A run succeeds only if it wrote its output, and its exit code never hides a held line.
+  claim if succeeds { write_output returned _ }
   claim if succeeds {
-    last History.entries returned made and result == exit_for(made)
+    last History.books returned made and result == exit_for(made.waiting, options.held)
   }
 
   list =
     options.funds.map(file => Input { path: file.path(), name: file.text(), gets_entry: false })
   funds = read_funds(list, options.general_fund)
-  inputs = find_inputs(options.payouts)
+  inputs = find_inputs(options.payouts, wants_entries: not options.held)
   sources = read_sources(inputs, funds)
   payouts = History(sources) catch conflict {
     fail Failure { exit: :bad_input, message: "{conflict}" }
@@ -206,20 +220,29 @@ fn run(options: Options) -> Exit {
   prove every source in payouts.sources { payout_file.are_allowed(source.payout.lines, funds) }
   prove payout_file.are_allowed(history.lines_in(payouts.sources), funds)
 
-  entries = payouts.entries(funds.general)
-  write_journal(
-    iif.render(entries, options.chart()),
+  books = payouts.books(funds.general)
+  write_output(
+    if options.held {
+      review.report(books.waiting)
+    } else {
+      iif.render(books.entries, options.chart())
+    },
     options.out?.path(),
     if list is some(input) { inputs + [input] } else { inputs },
   ) catch io.Error(e) {
-    fail Failure { exit: :file_error, message: "can't write the journal: {e.reason}" }
+    output = if options.held { "report" } else { "journal" }
+    fail Failure { exit: :file_error, message: "can't write the {output}: {e.reason}" }
+  }
+
+  if options.held {
+    return if books.waiting.is_empty() { :done } else { :needs_review }
   }
 
   report_dependents(payouts)
-  report_held(entries)
+  report_held(books.waiting)
 }
 
-fn write_journal(text: Str, out: Path?, inputs: [Input]) {
+fn write_output(text: Str, out: Path?, inputs: [Input]) {
   for input in inputs {
     if out is some(path) and io.is_same_file(path, input.path) {
       fail input.failure(:file_error, "--out would overwrite this input")
@@ -240,20 +263,19 @@ fn report_dependents(payouts: History) {
   }
 }
 
-spec fn exit_for(entries: [Entry]) -> Exit {
-  if entries.any(entry => entry.held.size > 0) { :needs_review } else { :done }
+// A report covers every deposit, and a journal just those that it has entries for.
+spec fn exit_for(waiting: [HeldLine], is_report: Bool) -> Exit {
+  if waiting.any(each => is_report or each.has_entry) { :needs_review } else { :done }
 }
 
-fn report_held(entries: [Entry]) -> Exit {
-  claim result == exit_for(entries)
+fn report_held(waiting: [HeldLine]) -> Exit {
+  claim result == exit_for(waiting, is_report: false)
 
-  for entry in entries {
-    for held in entry.held {
-      warn("deposit {entry.header.id}: {held.line.amount()} held for review: {held.description()}")
-    }
+  for each in waiting {
+    if each.has_entry { warn(each.description()) }
   }
 
-  if entries.all(entry => entry.held.is_empty()) { :done } else { :needs_review }
+  if waiting.any(each => each.has_entry) { :needs_review } else { :done }
 }
 
 fn main() -> u8 {

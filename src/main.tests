@@ -598,3 +598,64 @@ test "a divided gift ends with the right books, even if its fees and refunds arr
 ) with scenarios {
   scenarios.run(main, autostart: false, () => check_books_in_any_order(gift.plans(), arrivals))
 }
+
+const first_gift = "deposit,po_1,2027-01-04,103.00,,,\ngift,g1,,103.00,,Water=60%;School=40%,3.00"
+const mistyped = "deposit,po_2,2027-02-01,-45.01,,,\nrefund,r1,,-30.00,G1,,\nfee,f7,,-15.01,G1,,"
+const full_refund = "deposit,po_3,2027-03-01,-103.00,,,\nrefund,r2,,-103.00,g1,,"
+
+const r1_is_held = "deposit po_2: -30.00 held for review: refund r1 for gift G1 (no known gift)\n"
+const f7_is_held = "deposit po_2: -15.01 held for review: fee f7 for gift G1 (no known gift)\n"
+
+// The folder `old` has a gift, and a refund and a fee that are held since they mistype its id.
+fn with_held_lines(scene: fn()) {
+  (first, second) = (file_of(first_gift), file_of(mistyped))
+  files: [(Str, [u8])] = [("old/a.csv", first), ("old/b.csv", second)]
+  scenarios.run(main, autostart: false, files: files, scene)
+}
+
+test "--held lists the held lines of every file, and gives no warnings" with scenarios {
+  files = each("-e old", "old/a.csv -e old", "old/b.csv", "-e old/a.csv old/a.csv old/b.csv")
+  with_held_lines(() => {
+    expect run_command("--held {files}")
+      == CommandResult { exit_code: 3, stdout: "{r1_is_held}{f7_is_held}total: -45.01\n" }
+  })
+}
+
+test "--held exits with 0 just if it lists no line" with scenarios {
+  with_held_lines(() => {
+    write_file("empty/notes.txt", "")
+    expect run_command("--held old/a.csv") == CommandResult { stdout: "total: 0.00\n" }
+    expect run_command("--held -e empty") == CommandResult { stdout: "total: 0.00\n" }
+    expect run_command("--held") == refusal(2, "name the payout files to report on (see --help)")
+    write_file("zero.csv", file_of("deposit,d,2027-01-01,0,,,\nfee,f,,0,x,,"))
+    expect run_command("--held zero.csv") == CommandResult {
+      exit_code: 3,
+      stdout: "deposit d: 0.00 held for review: fee f for gift x (no known gift)\ntotal: 0.00\n",
+    }
+  })
+}
+
+test "the report's total may be larger than any one file's" with scenarios {
+  most = "-92233720368547758.07"
+  with_held_lines(() => {
+    for n in 1..=2 {
+      write_file(
+        "big/{n}.csv",
+        file_of("deposit,d{n},2027-01-01,{most},,,\nrefund,r{n},,{most},,,"),
+      )
+    }
+
+    expect run_command("--held -e big").stdout.lines()[2] == "total: -184467440737095516.14"
+  })
+}
+
+test "--out saves the report, but never over an input" with scenarios {
+  with_held_lines(() => {
+    expect run_command("--held -e old -o held.txt") == CommandResult { exit_code: 3 }
+    expect read_file("held.txt") == "{r1_is_held}{f7_is_held}total: -45.01\n"
+    expect run_command("--held -e old -o old/a.csv")
+      == refusal(2, "old/a.csv: --out would overwrite this input")
+    expect run_command("--held -e old -o gone/held.txt")
+      == refusal(2, "can't write the report: no such file or folder")
+  })
+}

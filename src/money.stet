@@ -14,3 +14,9 @@ pub fn parse(text: Str) -> Money? {
   // Posting changes an amount's sign, and the lowest one has no opposite.
   if amount.units == Int.min_value() { none } else { amount }
 }
+
+// Writes a total as a Money is written, even if it's too large to be one.
+pub fn format_cents(cents: i128) -> Text {
+  sign = if cents < 0 { "-" } else { "" }
+  "{sign}{(cents / 100).abs()}.{Int(cents % 100).abs().zero_pad(2)}"
+}

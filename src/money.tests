@@ -12,3 +12,7 @@ test "an amount reads back as it prints" (cents: i32) {
   amount = Money.units(cents)
   expect parse("{amount}") == amount
 }
+
+test "a total is written as any other amount is" (amount: Money) {
+  expect format_cents(amount.units) == "{amount}"
+}
