@@ -1,7 +1,7 @@
 // Helpers that the other tests share.
 import ./designations { Funds }
 import ./money { Money }
-import ./payout_file
+import ./payout_file { Unparsed }
 import ./payouts { Payout }
 import ./shares { Share }
 
@@ -18,5 +18,5 @@ pub fn file_of(lines: Str) -> Text { "type,id,date,amount,gift,funds,cover\n{lin
 
 pub fn payout_of(lines: Str) -> Payout {
   var funds = Funds("General")
-  payout_file.parse(file_of(lines), edit funds)
+  payout_file.parse(Unparsed(file_of(lines)), edit funds)
 }

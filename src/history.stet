@@ -4,7 +4,7 @@ import ./gift_register { GiftRegister }
 import ./journal { Account, Entry, Held, debits_to }
 import ./payouts { Header, Line, Payout }
 import ./posting
-import ./review { HeldLine }
+import ./review { Fault, HeldLine, Review }
 import ./rules { Past, Posting }
 import ./shares
 
@@ -15,6 +15,8 @@ pub data Source { file: Text, payout: Payout, gets_entry: Bool }
 
 pub type Conflict =
   | changed_deposit(id: Text, first_file: Text, second_file: Text)
+  | changed_settlement(id: Text, first_file: Text, second_file: Text)
+  | shared_id(id: Text, deposit_file: Text, settlement_file: Text)
   | repeated_line(line: Text, first_file: Text, second_file: Text)
 
 pub Conflict is Shown {
@@ -22,20 +24,28 @@ pub Conflict is Shown {
     match self {
       :changed_deposit(id, first, second) =>
         "{second}: deposit {id} differs from the one in {first}"
+      :changed_settlement(id, first, second) =>
+        "{second}: settlement {id} differs from the one in {first}"
+      :shared_id(id, deposit, settlement) =>
+        "{settlement}: settlement {id} has the id of the deposit in {deposit}"
       :repeated_line(line, first, second) => "{second}: {line} is already in {first}"
     }
   }
 }
 
-// The payouts of one run, by date, and within a day by the deposit's id.
+// The deposits and settlements of one run, in the journal's order.
 pub type History { pub readonly sources: List<Source> }
-  // No deposit or line is there twice.
+  // No deposit or settlement is there twice, and nor is a deposit's line.
   claim @sources.all_distinct(source => source.payout.header.id)
-  claim lines_in(@sources).all_distinct(line => line.name())
+  claim deposited_in(@sources).all_distinct(line => line.name())
   claim are_by_date(@sources)
 
 pub spec fn lines_in(sources: [Source]) -> [Line] {
   sources.flat_map(source => source.payout.lines)
+}
+
+spec fn deposited_in(sources: [Source]) -> [Line] {
+  lines_in(sources.filter(source => not source.payout.header.is_settlement()))
 }
 
 spec fn are_by_date(sources: [Source]) -> Bool {
@@ -50,7 +60,7 @@ pub fn History.new(take sources: List<Source>) -> History {
     covers(result.sources, sources) and covers(sources, result.sources)
   }
 
-  var ordered = one_for_each_deposit(sources)
+  var ordered = one_for_each_id(sources)
   ordered.sort_by(source => source.payout.header.sort_key())
   refuse_repeated_lines(ordered)
   History { sources: ordered }
@@ -69,30 +79,36 @@ pub spec fn covers(sources: [Source], others: [Source]) -> Bool {
 pub spec data Replay { payouts: List<Posted> }
 pub spec data Posted { source: Source, postings: List<Posting> }
 
-// `waiting` has the held lines of every deposit, with an entry or not, in the journal's order.
+// `waiting` has the held lines that no file settles, in the journal's order.
 pub data Books { entries: List<Entry>, waiting: List<HeldLine> }
 
+// A settlement that doesn't fit what's held.
+pub data Refusal { file: Text, reason: Text }
+
 pub fn History.books(self, general_fund: Str) -> Books {
+  // Only a settlement can be refused.
+  claim succeeds or @sources.any(source => source.payout.header.is_settlement())
+
   // Every line is posted once, by the rules, and each entry is what its payout's postings come to.
-  claim any replay: Replay {
+  claim fails or any replay: Replay {
     replay.payouts.map(each => each.source) == @sources
       and @allows(replay.payouts)
       and are_entries_for(result.entries, replay.payouts, general_fund)
   }
 
   // Whatever those rules say, the books never have a fund give back more than it has received.
-  claim if @is_posted_whole() {
+  claim if succeeds and @is_posted_whole() {
     every fund: Text { kept_by(result.entries, fund) >= 0 }
   }
 
   // No fund is made up: each is the general fund, or is spelled just as a gift has it.
-  claim every fund: Text {
+  claim fails or every fund: Text {
     if result.entries.any(entry => entry.has_fund(fund)) {
       fund == general_fund or payouts.name_fund(lines_in(@sources), fund)
     }
   }
 
-  var register = GiftRegister(), wanted = List<Entry>(), waiting = List<HeldLine>()
+  var register = GiftRegister(), review = Review(), wanted = List<Entry>()
 
   // The proof keeps what the code doesn't: each posting so far, by itself and by its payout.
   spec var past = Past {}
@@ -126,7 +142,14 @@ pub fn History.books(self, general_fund: Str) -> Books {
 
       proof days_so_far_are_known(@sources, done, at)
       allocation = posting.allocate(source.payout, edit register, general_fund, proof_only(past))
-      waiting.append(source.held_lines(allocation.held))
+      if source.payout.header.is_settlement() {
+        review.settle(source.payout, allocation.held) catch fault {
+          fail Refusal { file: source.file, reason: @explain(fault, source.payout.header) }
+        }
+      } else {
+        review.hold(source.held_lines(allocation.held))
+      }
+
       if source.gets_entry { wanted.push(Entry(source.payout.header, allocation)) }
       spec past = past.then(allocation.postings)
       spec posted = posted + [Posted { source, postings: allocation.postings }]
@@ -142,11 +165,28 @@ pub fn History.books(self, general_fund: Str) -> Books {
     unnamed_fund_has_no_line(self, wanted, posted, general_fund, fund)
   }
 
-  Books { entries: wanted, waiting }
+  Books { entries: wanted, waiting: review.waiting() }
 }
 
 fn Source.held_lines(self, lines: [Held]) -> List<HeldLine> {
   lines.map(held => HeldLine { deposit_id: @payout.header.id, held, has_entry: @gets_entry })
+}
+
+// Review sees only the lines that have been held, so it can't say why another wasn't.
+fn History.explain(self, fault: Fault, settlement: Header) -> Text {
+  :not_held(name) = fault else return "{fault}"
+  source = @sources.first_where(
+    each => not each.payout.header.is_settlement()
+      and each.payout.lines.any(line => line.name() == name)
+  ) else return "{fault}: no deposit has it"
+
+  deposit = source.payout.header
+  if deposit.date > settlement.date {
+    return "{fault}: {deposit.name()} has it, but is dated after the settlement"
+  }
+
+  "{fault}: {deposit.name()} posts it to the funds. "
+    + "If a late file has brought its gift, README.md says how to put the books right"
 }
 
 spec fn History.is_posted_whole(self) -> Bool { @sources.all(source => source.gets_entry) }
@@ -240,7 +280,7 @@ fn History.deposits_of_posted_gifts(self) -> Map<Text, read Header> {
 }
 
 // A folder of earlier files may well hold the new one too, or a second download of an old one.
-fn one_for_each_deposit(take sources: List<Source>) -> List<Source> {
+fn one_for_each_id(take sources: List<Source>) -> List<Source> {
   claim if succeeds { result.all_distinct(source => source.payout.header.id) }
   claim if succeeds { covers(result, sources) and covers(sources, result) }
 
@@ -251,10 +291,7 @@ fn one_for_each_deposit(take sources: List<Source>) -> List<Source> {
     id = source.payout.header.id
     if positions.get(id) is some(at) {
       edit first = kept[at]
-      if first.payout != source.payout {
-        fail Conflict.changed_deposit(id, first.file, source.file)
-      }
-
+      if first.payout != source.payout { fail conflict_between(first, source) }
       if source.gets_entry { first.gets_entry = true }
     } else {
       positions[id] = kept.size
@@ -265,16 +302,29 @@ fn one_for_each_deposit(take sources: List<Source>) -> List<Source> {
   kept
 }
 
+// These have the same id.
+fn conflict_between(first: Source, second: Source) -> Conflict {
+  id = first.payout.header.id
+  match (first.payout.header.kind, second.payout.header.kind) {
+    (:deposit, :deposit) => :changed_deposit(id, first.file, second.file)
+    (:settlement, :settlement) => :changed_settlement(id, first.file, second.file)
+    (:deposit, :settlement) => :shared_id(id, first.file, second.file)
+    (:settlement, :deposit) => :shared_id(id, second.file, first.file)
+  }
+}
+
+// A settlement's lines have the names of those that they settle, so Review checks them.
 fn refuse_repeated_lines(sources: [Source]) {
-  claim succeeds == lines_in(sources).all_distinct(line => line.name())
+  claim succeeds == deposited_in(sources).all_distinct(line => line.name())
 
   var files = Map<Text, Str>()
   for done, source in sources {
-    invariant files.keys() == lines_in(sources[..done]).map(each => each.name())
+    invariant files.keys() == deposited_in(sources[..done]).map(each => each.name())
 
+    if source.payout.header.is_settlement() { continue }
     for at, line in source.payout.lines {
       invariant files.keys()
-        == (lines_in(sources[..done]) + source.payout.lines[..at]).map(each => each.name())
+        == (deposited_in(sources[..done]) + source.payout.lines[..at]).map(each => each.name())
 
       name = line.name()
       if files.get(name) is some(first) { fail Conflict.repeated_line(name, first, source.file) }

@@ -37,7 +37,9 @@ pub fn render(entries: [Entry], chart: Chart) -> Text {
   out.write_row(["!ENDTRNS"])
   for entry in entries {
     header = entry.header
-    out.write_row(row("TRNS", header, chart.bank, none, header.amount, "Deposit {header.id}"))
+    debited = if header.is_settlement() { chart.review } else { chart.bank }
+    memo = "{header.kind.title} {header.id}"
+    out.write_row(row("TRNS", header, debited, none, header.amount, memo))
     for split in entry.splits {
       account = chart.name_of(split.account)
       out.write_row(row("SPL", header, account, split.fund, split.debit, split.memo))

@@ -3,12 +3,12 @@ import ./designations { Funds }
 import ./helpers { file_of }
 import ./history { History, Source }
 import ./model { BusyGift, Plans }
-import ./payout_file
+import ./payout_file { Unparsed }
 
 fn journal_for(files: [Text]) -> Text {
   var funds = Funds("General"), sources = List<Source>()
   for lines in files {
-    payout = payout_file.parse(file_of(lines), edit funds)
+    payout = payout_file.parse(Unparsed(file_of(lines)), edit funds)
     sources.push(Source { file: "payout.csv", payout, gets_entry: true })
   }
 

@@ -57,8 +57,8 @@ pub spec fn Allocation.debit(self, account: Account, fund: Text?) -> Int {
   }
 }
 
-// The deposit is the entry's header, and is debited to the bank account. `held` lists the lines
-// behind the splits in the review account.
+// A deposit's header is debited to the bank account, and a settlement's to the review account.
+// `held` lists the lines behind the splits in the review account.
 pub type Entry {
   pub readonly header: Header,
   pub readonly splits: List<Split>,

@@ -13,7 +13,13 @@ test "each fund's totals come together, and then what belongs to no fund" {
     held: [Held { line: refund, reason: :unknown_gift }],
   }
 
-  header = Header { id: "d1", date: time.Date { year: 2027, month: 1, day: 8 }, amount: 90 }
+  header = Header {
+    kind: :deposit,
+    id: "d1",
+    date: time.Date { year: 2027, month: 1, day: 8 },
+    amount: 90,
+  }
+
   splits = Entry(header, allocation).splits
   expect splits.map(split => "{split.account.name}|{split.fund else ""}|{split.debit}|{split.memo}")
     == [

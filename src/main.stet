@@ -8,8 +8,7 @@ import ./fund_list
 import ./history { History, Source }
 import ./iif
 import ./names { Name }
-import ./payout_file
-import ./payouts { Header }
+import ./payout_file { Unparsed }
 import ./review { HeldLine }
 
 // Writes a balanced journal entry, in IIF, for each payout file from a donation processor.
@@ -31,8 +30,8 @@ data Options {
 Options is cli.Cli { out as "-o --out FILE", funds as "--funds FILE" }
 
 type Argument =
-  | file(cli.File)     // a payout file
-  | earlier(cli.File)  // an earlier payout file, or a folder of them. More may follow
+  | file(cli.File)     // a payout file, or a settlement of held lines
+  | earlier(cli.File)  // an earlier file, or a folder of them. More may follow
 
 Argument is cli.Cli { file as "FILE", earlier as "-e --earlier PATH" }
 
@@ -64,13 +63,12 @@ fn Input.failure(self, exit: Exit, reason: Str) -> Failure {
   Failure { exit, message: "{@name}: {reason}" }
 }
 
-// A file that hasn't been parsed yet.
-data Loaded { input: Input, text: Text, header: Header? }
+data Loaded { input: Input, contents: Unparsed }
 
 // One with no header comes first, since it's about to be refused.
 fn Loaded.is_before(self, other: Loaded) -> Bool {
-  theirs = other.header else return false
-  ours = @header else return true
+  theirs = other.contents.header else return false
+  ours = @contents.header else return true
   ours.sort_key() < theirs.sort_key()
 }
 
@@ -80,8 +78,7 @@ fn Input.read(self, if_not_utf8: Exit) -> Text {
 }
 
 fn Input.load(self) -> Loaded {
-  text = @read(if_not_utf8: :bad_input)
-  Loaded { input: self, header: payout_file.header_in(text), text }
+  Loaded { input: self, contents: Unparsed(@read(if_not_utf8: :bad_input)) }
 }
 
 fn read_funds(list: Input?, general_fund: Name) -> Funds {
@@ -105,7 +102,7 @@ fn read_sources(inputs: [Input], take funds: Funds) -> List<Source> {
     invariant funds.extends(old funds)
 
     input = file.input
-    payout = payout_file.parse(file.text, edit funds) catch e {
+    payout = payout_file.parse(file.contents, edit funds) catch e {
       fail input.failure(:bad_input, "{e}")
     }
 
@@ -179,7 +176,9 @@ fn run(options: Options) -> Exit {
     }
   }
 
-  claim before write_output(_, _, _) { payout_file.parse never failed and History.new never failed }
+  claim before write_output(_, _, _) {
+    payout_file.parse never failed and History.new never failed and History.books never failed
+  }
 
   // Gifts and fees go to the same general fund, which is the one that the user named. Only a list
   // may respell it.
@@ -220,7 +219,10 @@ fn run(options: Options) -> Exit {
   prove every source in payouts.sources { payout_file.are_allowed(source.payout.lines, funds) }
   prove payout_file.are_allowed(history.lines_in(payouts.sources), funds)
 
-  books = payouts.books(funds.general)
+  books = payouts.books(funds.general) catch refusal {
+    fail Failure { exit: :bad_input, message: "{refusal.file}: {refusal.reason}" }
+  }
+
   write_output(
     if options.held {
       review.report(books.waiting)

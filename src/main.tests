@@ -659,3 +659,176 @@ test "--out saves the report, but never over an input" with scenarios {
       == refusal(2, "can't write the report: no such file or folder")
   })
 }
+
+const both_settled =
+  "settlement,s1,2027-02-10,-45.01,,,\nrefund,r1,,-30.00,g1,,\nfee,f7,,-15.01,g1,,"
+
+const r1_settled = "settlement,s1,2027-02-10,-30.00,,,\nrefund,r1,,-30.00,g1,,"
+
+const both_settled_entry = """
+  TRNS|GENERAL JOURNAL|02/10/2027|Held for Review||-45.01|s1|Settlement s1
+  SPL|GENERAL JOURNAL|02/10/2027|Processing Fees|School|6.00|s1|Processing fees
+  SPL|GENERAL JOURNAL|02/10/2027|Donation Refunds|School|12.00|s1|Refunds
+  SPL|GENERAL JOURNAL|02/10/2027|Processing Fees|Water|9.01|s1|Processing fees
+  SPL|GENERAL JOURNAL|02/10/2027|Donation Refunds|Water|18.00|s1|Refunds
+  ENDTRNS
+  """
+
+const r2_is_held =
+  "deposit po_3: -103.00 held for review: refund r2 for gift g1 (more than is left of the gift)\n"
+
+test "a settlement moves held lines from the review account to a gift's funds" with scenarios {
+  with_held_lines(() => {
+    write_file("old/c.csv", file_of(full_refund))
+    write_file("s.csv", file_of(both_settled))
+    expect run_command("s.csv --earlier old") == CommandResult {
+      stdout: journal_of([both_settled_entry]),
+      stderr: "payout-journal: deposit po_3: refund r2 for gift g1 depends on s1. "
+        + "If it was posted without s1's file, post po_3 again and replace its entry\n",
+    }
+
+    expect run_command("s.csv -e old --review-account Suspense").stdout
+      == journal_of([both_settled_entry.replace("Held for Review", "Suspense")])
+  })
+}
+
+test "a settled refund uses up its gift, and later refunds know it" with scenarios {
+  entry = """
+    TRNS|GENERAL JOURNAL|03/01/2027|Checking||-103.00|po_3|Deposit po_3
+    SPL|GENERAL JOURNAL|03/01/2027|Held for Review||103.00|po_3|Held for review: refund r2 for gift g1 (more than is left of the gift)
+    ENDTRNS
+    """
+  with_held_lines(() => {
+    write_file("old/s.csv", file_of(both_settled))
+    write_file("c.csv", file_of(full_refund))
+    expect run_command("c.csv --earlier old") == CommandResult {
+      exit_code: 3,
+      stdout: journal_of([entry]),
+      stderr: "payout-journal: {r2_is_held}",
+    }
+  })
+}
+
+test "a settled line stays in its deposit's entry, but no longer needs review" with scenarios {
+  with_held_lines(() => {
+    stdout = run_command("old/b.csv -e old").stdout
+    write_file("old/s.csv", file_of(r1_settled))
+    expect run_command("old/b.csv -e old")
+      == CommandResult { exit_code: 3, stdout, stderr: "payout-journal: {f7_is_held}" }
+    write_file("old/s.csv", file_of(both_settled))
+    expect run_command("old/b.csv -e old") == CommandResult { stdout }
+  })
+}
+
+test "--held leaves out the lines that are settled" with scenarios {
+  with_held_lines(() => {
+    write_file("old/s.csv", file_of(r1_settled))
+    write_file("old/c.csv", file_of(full_refund))
+    expect run_command("--held --earlier old")
+      == CommandResult { exit_code: 3, stdout: "{f7_is_held}{r2_is_held}total: -118.01\n" }
+  })
+}
+
+test "a settlement that doesn't fit what's held stops the run, even after --earlier"
+    with scenarios {
+  // Each has a settlement's date, its amount, its lines, and why it's refused.
+  cases: [(Str, Str, Str, Str)] = [
+    (
+      "02-10",
+      "-29.99",
+      "refund,r1,,-29.99,g1,,",
+      "refund r1 is held for -30.00, but is settled for -29.99",
+    ),
+    (
+      "02-10",
+      "-60",
+      "refund,r1,,-30,g1,,\nrefund,r1,,-30,g1,,",
+      "refund r1 is held for -30.00, but is settled for -60.00",
+    ),
+    (
+      "02-10",
+      "-45.01",
+      "fee,f7,,-15,g1,,\nrefund,r1,,-30.01,g1,,",
+      "fee f7 is held for -15.01, but is settled for -15.00",
+    ),
+    (
+      "02-10",
+      "-15.01",
+      "fee,f7,,-16.01,g1,,\nfee,f7,,1,g1,,",
+      "fee f7 is held for -15.01, so 1.00 has the wrong sign",
+    ),
+    ("02-10", "-30", "fee,r1,,-30,g1,,", "fee r1 isn't held: no deposit has it"),
+    (
+      "01-31",
+      "-30",
+      "refund,r1,,-30,g1,,",
+      "refund r1 isn't held: deposit po_2 has it, but is dated after the settlement",
+    ),
+    ("02-28", "-30", "refund,r1,,-30,g2,,", "refund r1 for gift g2 can't be posted: no known gift"),
+    ("02-28", "-15.01", "fee,f7,,-15.01,g2,,", "fee f7 for gift g2 can't be posted: no known gift"),
+    (
+      "03-01",
+      "-30",
+      "refund,r1,,-30,g1,,",
+      "refund r1 for gift g1 can't be posted: more than is left of the gift",
+    ),
+    (
+      "03-01",
+      "-30",
+      "refund,r1,,-15,g2,,\nrefund,r1,,-15,g2,,",
+      "refund r1 for gift g2 can't be posted: more than is left of the gift",
+    ),
+  ]
+
+  command = each("s.csv -e old", "old/a.csv -e old -e s.csv", "--held -e old s.csv")
+  with_held_lines(() => {
+    write_file("old/c.csv", file_of(full_refund))
+    write_file("old/d.csv", file_of("deposit,po_4,2027-03-01,29.99,,,\ngift,g2,,29.99,,,"))
+    for (date, amount, lines, reason) in cases {
+      write_file("s.csv", file_of("settlement,a1,2027-{date},{amount},,,\n{lines}"))
+      expect run_command("{command} -o j.iif") == refusal(1, "s.csv: {reason}")
+      expect read_file("j.iif") is none
+    }
+  })
+}
+
+test "no line is settled twice" with scenarios {
+  with_held_lines(() => {
+    write_file("old/s.csv", file_of(r1_settled))
+    write_file("t.csv", file_of("settlement,s2,2027-02-11,-30.00,,,\nrefund,r1,,-30.00,g1,,"))
+    expect run_command("t.csv --earlier old")
+      == refusal(1, "t.csv: refund r1 is already settled by s1")
+  })
+}
+
+const late_gift = "deposit,po_0,2027-01-02,50.00,,,\ngift,G1,,50.00,,Food,"
+
+test "a settlement is refused once a late file has brought its line's gift" with scenarios {
+  with_held_lines(() => {
+    write_file("old/s.csv", file_of(r1_settled))
+    write_file("late.csv", file_of(late_gift))
+    expect run_command("late.csv --earlier old") == refusal(
+      1,
+      "old/s.csv: refund r1 isn't held: deposit po_2 posts it to the funds. "
+        + "If a late file has brought its gift, README.md says how to put the books right",
+    )
+  })
+}
+
+test "a settlement's copies count once or conflict, and its id can't be a deposit's"
+    with scenarios {
+  with_held_lines(() => {
+    write_file("s.csv", file_of(both_settled))
+    write_file("old/s.csv", file_of(both_settled))
+    expect run_command("s.csv s.csv -e old")
+      == CommandResult { stdout: journal_of([both_settled_entry]) }
+    write_file("old/s.csv", file_of(r1_settled))
+    expect run_command("s.csv -e old")
+      == refusal(1, "old/s.csv: settlement s1 differs from the one in s.csv")
+    for date in ["2027-01-31", "2027-02-01"] {
+      write_file("s.csv", file_of("settlement,po_2,{date},0,,,"))
+      expect run_command("s.csv -e old")
+        == refusal(1, "s.csv: settlement po_2 has the id of the deposit in old/b.csv")
+    }
+  })
+}

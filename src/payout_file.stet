@@ -1,10 +1,10 @@
-// Reads the processor's CSV file for one deposit. README.md describes its columns.
+// Reads the CSV file for one deposit or one settlement. README.md describes its columns.
 import csv
 import time
 import ./designations { Funds }
 import ./money { Money }
 import ./names
-import ./payouts { Header, Fee, Gift, Item, Line, Outgoing, Payout, Refund }
+import ./payouts { Header, HeaderKind, Fee, Gift, Item, Line, Outgoing, Payout, Refund }
 import ./shares { is_division }
 
 // `line` is none if the fault isn't in any one line.
@@ -23,6 +23,10 @@ table Problem    | message: Str {
   bad_amount     | "the amount must be a number such as 12.50 or -12.50"
   bad_date       | "a deposit needs a date such as 2027-01-31"
   second_deposit | "a file can have only one deposit"
+  undated        | "a settlement needs a date such as 2027-01-31"
+  second_header  | "a settlement needs a file of its own"
+  cannot_be_held | "a settlement's lines must be refunds or fees"
+  gift_or_funds  | "a settlement's line needs either a gift or funds, and no cover"
   gift_sign      | "a gift's amount must be more than zero"
   refund_sign    | "a refund's amount must be less than zero"
   bad_cover      | "the cover must be a number from zero up to less than the gift's amount"
@@ -38,22 +42,33 @@ type Row = Columns<Text>
 // `positions` says where those columns are among a row's `width` cells.
 type Rows { reader: csv.Reader, positions: Columns<Int>, width: Size }
 
-type Kind = deposit | gift | fee | refund | reserve
+type Kind = deposit | settlement | gift | fee | refund | reserve
 
 // What has been read of a file so far.
-type Draft { header: Header? = none, lines: List<Line> = [] }
+type Draft { kind: HeaderKind, header: Header? = none, lines: List<Line> = [] }
 
-pub fn parse(text: Str, edit funds: Funds) -> Payout fails Invalid {
+// A file that has been read only as far as its header, which says how to read the other lines even
+// if it comes last. If `header` is none, `parse` says what's wrong with the file.
+pub type Unparsed { text: Text, kind: HeaderKind, pub readonly header: Header? }
+
+pub fn Unparsed.new(take text: Text) -> Unparsed {
+  (kind, row) = header_row(text) else return Unparsed { text, kind: :deposit, header: none }
+  Unparsed { text, kind, header: header_of(row, kind) }
+}
+
+pub fn parse(file: Unparsed, edit funds: Funds) -> Payout fails Invalid {
   claim if succeeds {
     funds.extends(old funds) and are_allowed(result.lines, funds)
   }
 
-  Draft { header, lines } = read_rows(text, edit funds) catch csv.ParseError(e) {
+  Draft { kind, header, lines } = read_rows(file, edit funds) catch csv.ParseError(e) {
     fail Invalid { line: e.line, reason: "{e.kind.message()}" }
   }
 
   found = header else fail Invalid { line: none, reason: "there's no deposit line" }
-  Payout(found, lines) catch problem { fail Invalid { line: none, reason: "{problem}" } }
+  Payout(found, lines) catch problem {
+    fail Invalid { line: none, reason: blame(kind, found.id, "{problem}") }
+  }
 }
 
 pub spec fn are_allowed(lines: [Line], funds: Funds) -> Bool {
@@ -62,19 +77,28 @@ pub spec fn are_allowed(lines: [Line], funds: Funds) -> Bool {
   }
 }
 
-// Reads only as far as the header. If this is none, `parse` says what's wrong with the file.
-pub fn header_in(text: Str) -> Header? {
+fn header_row(text: Str) -> (HeaderKind, Row)? {
   var rows = Rows(text) catch _ { return none }
   loop {
     row = try (rows.next() catch _ { none })
-    if row.kind.equals_no_case_ascii("deposit") {
-      return Header {
-        id: row.id,
-        date: try time.Date.parse(row.date),
-        amount: try money.parse(row.amount),
-      }
+    for kind in HeaderKind.all {
+      if row.kind.equals_no_case_ascii(kind.name) { return (kind, row) }
     }
   }
+}
+
+fn header_of(row: Row, kind: HeaderKind) -> Header? {
+  Header {
+    kind,
+    id: row.id,
+    date: try time.Date.parse(row.date),
+    amount: try money.parse(row.amount),
+  }
+}
+
+// A settlement's refusal gives the id at fault.
+fn blame(kind: HeaderKind, id: Str, reason: Str) -> Text {
+  if kind is :deposit or id.is_empty() { reason } else { "{id}: {reason}" }
 }
 
 // csv.named_reader would refuse a heading that's repeated among the columns that are ignored.
@@ -130,12 +154,12 @@ fn Rows.next(edit self) -> Row? {
 
 fn Rows.cell(self, at: Int) -> Str { @reader.row[at].trim_chars(padding) }
 
-fn read_rows(text: Str, edit funds: Funds) -> Draft {
+fn read_rows(file: Unparsed, edit funds: Funds) -> Draft {
   claim if succeeds {
     funds.extends(old funds) and are_allowed(result.lines, funds)
   }
 
-  var rows = Rows(text), draft = Draft {}
+  var rows = Rows(file.text), draft = Draft { kind: file.kind }
   while rows.next() is some(row) {
     draft.add(row, edit funds) catch e {
       reason: Text = match e {
@@ -144,7 +168,7 @@ fn read_rows(text: Str, edit funds: Funds) -> Draft {
         designations.Unlisted(fund) => "\"{fund.name}\" isn't on the list of funds"
       }
 
-      fail Invalid { line: rows.reader.line, reason }
+      fail Invalid { line: rows.reader.line, reason: blame(draft.kind, row.id, reason) }
     }
   }
 
@@ -155,7 +179,8 @@ fn Draft.add(edit self, row: Row, edit funds: Funds) {
   claim funds.extends(old funds)
   claim if are_allowed(old @lines, old funds) { are_allowed(@lines, funds) }
 
-  kind = Kind.from_name(row.kind.lower_ascii()) else fail Problem.bad_type
+  kind = Kind.from_name(row.kind.lower_ascii())
+    else fail if @kind is :settlement { Problem.cannot_be_held } else { Problem.bad_type }
   id = parse_id(row.id) else fail Problem.no_id
   amount = money.parse(row.amount) else fail Problem.bad_amount
   cover: Money = if row.cover.is_empty() {
@@ -164,13 +189,24 @@ fn Draft.add(edit self, row: Row, edit funds: Funds) {
     money.parse(row.cover) else fail Problem.bad_cover
   }
 
-  if kind is not :gift and (cover != 0 or not row.funds.is_empty()) { fail Problem.not_a_gift }
+  if @kind is :settlement and kind is not :deposit | :settlement {
+    if kind is not :fee | :refund { fail Problem.cannot_be_held }
+    if cover != 0 or row.gift.is_empty() or not row.funds.is_empty() { fail Problem.gift_or_funds }
+  } else if kind is not :gift and (cover != 0 or not row.funds.is_empty()) {
+    fail Problem.not_a_gift
+  }
 
   item: Item = match kind {
-    :deposit => {
+    :deposit if @kind is :deposit => {
       if @header is not none { fail Problem.second_deposit }
-      date = time.Date.parse(row.date) else fail Problem.bad_date
-      @header = Header { id, date, amount }
+      @header = header_of(row, :deposit) else fail Problem.bad_date
+      return
+    }
+    :deposit => fail Problem.second_header
+    :settlement => {
+      @kind = :settlement  // A deposit's file that has one too is refused as a bad settlement.
+      if @header is not none { fail Problem.second_header }
+      @header = header_of(row, :settlement) else fail Problem.undated
       return
     }
     :gift => :gift(make_gift(amount, cover, row.funds, edit funds))

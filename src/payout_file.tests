@@ -4,7 +4,7 @@ const header = "type,id,date,amount,gift,funds,cover\n"
 
 fn parsed(text: Str) -> Payout {
   var funds = Funds("General")
-  parse(text, edit funds)
+  parse(Unparsed(text), edit funds)
 }
 
 fn refusal(text: Str) -> Text {
@@ -125,4 +125,36 @@ test "a bad line is refused, with its number" {
     line: 2,
     ..,
   }
+}
+
+test "a bad settlement is refused, with the id at fault, wherever its header is" {
+  cases: [(Str, Problem)] = [
+    ("payment,x,,-5,g1,,", :cannot_be_held),
+    ("gift,x,,5,,Water,", :cannot_be_held),
+    ("reserve,x,,-5,,,", :cannot_be_held),
+    ("refund,x,,-5,,,", :gift_or_funds),
+    ("fee,x,,-5,,,", :gift_or_funds),
+    ("refund,x,,-5,g1,Water,", :gift_or_funds),
+    ("fee,x,,-5,g1,,1", :gift_or_funds),
+    ("refund,x,,5,g1,,", :refund_sign),
+    ("refund,x,,0,g1,,", :refund_sign),
+    ("refund,x,,,g1,,", :bad_amount),
+  ]
+
+  settlement = "Settlement,s1,2027-02-10,-5,,,"
+  for (line, problem) in cases {
+    expect refusal("{header}{settlement}\n{line}") == "line 3: x: {problem.message}"
+    expect refusal("{header}{line}\n{settlement}") == "line 2: x: {problem.message}"
+  }
+
+  expect refusal("{header}{settlement}\nfee,f1,,-4,g1,,0.00")
+    == "s1: the settlement is -5.00, but its lines add up to -4.00"
+  expect refusal(header + "settlement,s1,,0,,,") == "line 2: s1: {Problem.undated.message}"
+}
+
+test "a settlement shares its file with no deposit or other settlement" {
+  (deposit, settlement) = ("deposit,d1,2027-02-10,0,,,\n", "settlement,s1,2027-02-10,0,,,\n")
+  reason = "a settlement needs a file of its own"
+  expect refusal(header + settlement + deposit) == "line 3: d1: {reason}"
+  expect refusal(header + each(deposit, settlement) + settlement) == "line 3: s1: {reason}"
 }

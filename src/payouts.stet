@@ -1,4 +1,5 @@
-// A deposit, and the lines that explain it. Every amount is signed by its effect on the deposit.
+// A deposit or a settlement, and the lines that explain it. Every amount is signed by its effect on
+// the deposit, which in a settlement is the one that held the line.
 import time
 import ./money { Money }
 import ./shares { Share, are_proportions, cents_for, cents_in, is_division }
@@ -97,10 +98,21 @@ pub proof fn gift_among_joined(first: [Line], second: [Line]) {
   }
 }
 
-pub data Header { id: Text, date: time.Date, amount: Money }
+// A settlement is laid out and posted as a deposit is, but its money is in the review account.
+pub table HeaderKind | title: Str {
+  deposit            | "Deposit"
+  settlement         | "Settlement"
+}
 
-// Nothing says which of a day's deposits came first, so they're taken by id.
-pub fn Header.sort_key(self) -> (time.Date, Text) { (@date, @id) }
+pub data Header { kind: HeaderKind, id: Text, date: time.Date, amount: Money }
+
+pub fn Header.is_settlement(self) -> Bool { @kind is :settlement }
+
+pub fn Header.name(self) -> Text { "{@kind.name} {@id}" }
+
+// Nothing says which of a day's deposits came first, so they're taken by id. Its settlements
+// follow.
+pub fn Header.sort_key(self) -> (time.Date, Bool, Text) { (@date, @is_settlement(), @id) }
 
 pub type Payout { pub readonly header: Header, pub readonly lines: List<Line> }
   // The lines explain the deposit, to the cent.
@@ -120,12 +132,13 @@ pub spec fn name_fund(lines: [Line], fund: Str) -> Bool {
   lines.any(line => line.item is :gift(gift) and gift.given.any(share => share.fund == fund))
 }
 
-pub type Problem = unexplained(deposit: Money, lines: Money) | too_large
+pub type Problem = unexplained(header: Header, lines: Money) | too_large
 
 pub Problem is Shown {
   fn text(self) -> Text {
     match self {
-      :unexplained(deposit, lines) => "the deposit is {deposit}, but its lines add up to {lines}"
+      :unexplained(header, lines) =>
+        "the {header.kind.name} is {header.amount}, but its lines add up to {lines}"
       :too_large => "the amounts are too large to add up"
     }
   }
@@ -143,6 +156,6 @@ pub fn Payout.new(take header: Header, take lines: List<Line>) -> Payout {
   if lines.sum(line => i128(line.amount().units).abs()) > Int.max_value() { fail Problem.too_large }
 
   total = lines.sum(line => line.amount())
-  if total != header.amount { fail Problem.unexplained(header.amount, total) }
+  if total != header.amount { fail Problem.unexplained(header, total) }
   Payout { header, lines }
 }
