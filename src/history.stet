@@ -238,7 +238,7 @@ spec fn is_entry_for(entry: Entry, posted: Posted, general_fund: Str) -> Bool {
 }
 
 // A payout that gets no entry, though what becomes of `line` depends on one that's being posted.
-pub data Dependent { id: Text, line: Line, posted_id: Text }
+pub data Dependent { header: Header, line: Line, posted_id: Text }
 
 // A fee depends on its gift, and a refund on its gift and that gift's refunds before it. So these
 // payouts' entries are out of date if they were written before the posted one's file arrived.
@@ -254,10 +254,10 @@ pub fn History.dependents(self) -> List<Dependent> {
       if source.gets_entry {
         if is_refund { refunded_in[gift_id] = header.id }
       } else if is_refund and refunded_in.get(gift_id) is some(posted_id) {
-        found.push(Dependent { id: header.id, line, posted_id })
+        found.push(Dependent { header, line, posted_id })
         break
       } else if given_in.get(gift_id) is some(posted) and posted.date <= header.date {
-        found.push(Dependent { id: header.id, line, posted_id: posted.id })
+        found.push(Dependent { header, line, posted_id: posted.id })
         break
       }
     }

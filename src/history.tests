@@ -67,7 +67,8 @@ test "a line that comes twice is refused, but types don't share ids" {
 }
 
 fn dependencies(history: History) -> List<Text> {
-  history.dependents().map(each => "{each.id}'s {each.line.description()} on {each.posted_id}")
+  history.dependents()
+    .map(each => "{each.header.id}'s {each.line.description()} on {each.posted_id}")
 }
 
 test "a refund puts only later refunds of its gift out of date, in payouts with no entry" {
@@ -96,4 +97,23 @@ test "a gift puts its refunds and fees out of date, from its own day on" {
 
   expect dependencies(history)
     == ["d1's refund d1 for gift g1 on d5", "d7's fee d7 for gift g1 on d5"]
+}
+
+fn settlement(id: Str, date: Str, kind: Str) -> Text {
+  "settlement,{id},{date},-0.10,,,\n{kind},{id},,-0.10,g1,,"
+}
+
+test "a settled refund puts later refunds out of date, but not those of its day's deposits" {
+  history = History([
+    earlier("a", gift),
+    earlier("same day", refund("z", "2027-01-06", "0.10")),
+    earlier("before", settlement("s1", "2027-01-06", "refund")),
+    wanted("posted", settlement("s2", "2027-01-06", "refund")),
+    earlier("after", settlement("s3", "2027-01-06", "refund")),
+    earlier("fee", settlement("s4", "2027-01-06", "fee")),
+    earlier("next day", refund("d1", "2027-01-07", "0.10")),
+  ])
+
+  expect dependencies(history)
+    == ["s3's refund s3 for gift g1 on s2", "d1's refund d1 for gift g1 on s2"]
 }

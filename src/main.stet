@@ -257,9 +257,9 @@ fn write_output(text: Str, out: Path?, inputs: [Input]) {
 // Nothing is remembered between runs, so only the user knows whether these have been posted.
 fn report_dependents(payouts: History) {
   for dependent in payouts.dependents() {
-    (id, posted) = (dependent.id, dependent.posted_id)
+    (id, posted) = (dependent.header.id, dependent.posted_id)
     warn(
-      "deposit {id}: {dependent.line.description()} depends on {posted}. "
+      "{dependent.header.name()}: {dependent.line.description()} depends on {posted}. "
         + "If it was posted without {posted}'s file, post {id} again and replace its entry"
     )
   }

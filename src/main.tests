@@ -832,3 +832,14 @@ test "a settlement's copies count once or conflict, and its id can't be a deposi
     }
   })
 }
+
+test "a payout that turns up late names the settlement that it puts out of date" with scenarios {
+  with_held_lines(() => {
+    write_file("old/s.csv", file_of(both_settled))
+    write_file("late.csv", file_of("deposit,z,2027-02-10,-0.01,,,\nrefund,r0,,-0.01,g1,,"))
+    expect run_command("late.csv -e old -o j.iif") == CommandResult {
+      stderr: "payout-journal: settlement s1: refund r1 for gift g1 depends on z. "
+        + "If it was posted without z's file, post s1 again and replace its entry\n",
+    }
+  })
+}
