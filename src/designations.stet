@@ -12,7 +12,7 @@ pub table Problem   | message: Str {
   wrong_amounts     | "the funds' amounts don't add up to the gift's amount less its cover"
 }
 
-// A fund that isn't on the list, as the gift wrote it.
+// A fund that isn't on the list, as the file wrote it.
 pub data Unlisted { name: Text }
 
 // The funds on the list, or with no list those that have been named so far. `general` gets the
@@ -45,8 +45,11 @@ pub fn Funds.listed(general: Name, take list: Spellings) -> Funds? {
 
 // Divides `amount` as `designation` says.
 pub fn Funds.designate(edit self, amount: Money, designation: Str) -> List<Share> {
-  proved require amount > 0
-  claim if succeeds { cents_in(result) == amount.units and are_proportions(result) }
+  proved require amount >= 0
+  claim if succeeds {
+    cents_in(result) == amount.units and (amount == 0 or are_proportions(result))
+  }
+
   claim if succeeds { result.all_distinct(share => share.fund) }
   claim if succeeds { @is_as_chosen(result, amount, designation) }
   claim if succeeds { result.all(share => @allows(share.fund)) }
@@ -143,8 +146,11 @@ fn Funds.named(edit self, text: Str) -> Name {
 
 // Returns one share for each fund, or none if they don't add up to `total`.
 fn adding_up_to(total: Money, written: [Share]) -> List<Share>? {
-  proved require total > 0 and every share in written { share.amount >= 0 }
-  claim if result is some(parts) { cents_in(parts) == total.units and are_proportions(parts) }
+  proved require total >= 0 and every share in written { share.amount >= 0 }
+  claim if result is some(parts) {
+    cents_in(parts) == total.units and (total == 0 or are_proportions(parts))
+  }
+
   claim if result is some(parts) {
     parts.all_distinct(part => part.fund)
       and every fund: Text { cents_for(parts, fund) == cents_for(written, fund) }

@@ -141,11 +141,13 @@ pub fn GiftRegister.trace(edit self, line: Line, past: ProofOnly<Past>) -> Outco
   claim @reflects(past.then([Posting { line, outcome: result }]))
   claim every fund: Text {
     @left_in(fund)
-      == (old self).left_in(fund) - Posting { line, outcome: result }.debit(:refunds, fund)
+      == (old self).left_in(fund)
+        - Posting { line, outcome: result }.debit(:refunds, fund)
+        + line.assigned_refund(fund)
   }
 
   outcome: Outcome? = match line.item {
-    :gift(_) | :reserve(_) => none
+    :gift(_) | :reserve(_) | :assigned_fee(_) | :assigned_refund(_) => none
     :fee(fee) => fee.gift_id.map(id => @trace_fee(fee.amount, id))
     :refund(refund) => @trace_refund(refund)
   }

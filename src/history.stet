@@ -2,7 +2,7 @@
 import time
 import ./gift_register { GiftRegister }
 import ./journal { Account, Entry, Held, debits_to }
-import ./payouts { Header, Line, Payout }
+import ./payouts { Header, Line, Payout, assigned_refunds }
 import ./posting
 import ./review { Fault, HeldLine, Review }
 import ./rules { Past, Posting }
@@ -96,9 +96,12 @@ pub fn History.books(self, general_fund: Str) -> Books {
       and are_entries_for(result.entries, replay.payouts, general_fund)
   }
 
-  // Whatever those rules say, the books never have a fund give back more than it has received.
+  // Whatever those rules say, the books never have a fund give back more than it has received,
+  // apart from the refunds that a settlement assigns to it.
   claim if succeeds and @is_posted_whole() {
-    every fund: Text { kept_by(result.entries, fund) >= 0 }
+    every fund: Text {
+      kept_by(result.entries, fund) + assigned_refunds(lines_in(@sources), fund) >= 0
+    }
   }
 
   // No fund is made up: each is the general fund, or is spelled just as a gift has it.

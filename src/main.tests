@@ -843,3 +843,55 @@ test "a payout that turns up late names the settlement that it puts out of date"
     }
   })
 }
+
+test "a settlement may name funds, and follows its day's deposits" with scenarios {
+  lines = """
+    settlement,a1,2027-02-01,-45.01,,,
+    refund,r1,,-30.00,,water=20.00;General=10.00,
+    fee,f7,,-15.01,,WATER=50%;School=50%,
+    """
+  entries = """
+    TRNS|GENERAL JOURNAL|02/01/2027|Checking||-45.01|po_2|Deposit po_2
+    SPL|GENERAL JOURNAL|02/01/2027|Held for Review||30.00|po_2|Held for review: refund r1 for gift G1 (no known gift)
+    SPL|GENERAL JOURNAL|02/01/2027|Held for Review||15.01|po_2|Held for review: fee f7 for gift G1 (no known gift)
+    ENDTRNS
+    TRNS|GENERAL JOURNAL|02/01/2027|Held for Review||-45.01|a1|Settlement a1
+    SPL|GENERAL JOURNAL|02/01/2027|Donation Refunds|General|10.00|a1|Refunds
+    SPL|GENERAL JOURNAL|02/01/2027|Processing Fees|School|7.50|a1|Processing fees
+    SPL|GENERAL JOURNAL|02/01/2027|Processing Fees|Water|7.51|a1|Processing fees
+    SPL|GENERAL JOURNAL|02/01/2027|Donation Refunds|Water|20.00|a1|Refunds
+    ENDTRNS
+    """
+  with_held_lines(() => {
+    write_file("funds.txt", three_funds)
+    write_file("s.csv", file_of(lines))
+    expect run_command("s.csv old/b.csv --funds funds.txt")
+      == CommandResult { stdout: journal_of([entries]) }
+
+    // With no list, the oldest file that names a fund spells it, even if that's the settlement.
+    expect run_command("s.csv old/b.csv -e old").stdout == journal_of([entries])
+    expect run_command("s.csv old/b.csv").stdout == journal_of([entries.replace("Water", "water")])
+
+    write_file("s.csv", file_of(lines.replace("WATER", "Watr")))
+    expect run_command("old/b.csv -e s.csv --funds funds.txt")
+      == refusal(1, "s.csv: line 4: f7: \"Watr\" isn't on the list of funds")
+  })
+}
+
+test "a held refund may be split between what's left of its gift and a fund" with scenarios {
+  lines = "settlement,s2,2027-03-05,-103.00,,,\nrefund,r2,,-73.00,g1,,\nrefund,r2,,-30.00,,General,"
+  entry = """
+    TRNS|GENERAL JOURNAL|03/05/2027|Held for Review||-103.00|s2|Settlement s2
+    SPL|GENERAL JOURNAL|03/05/2027|Donation Refunds|General|30.00|s2|Refunds
+    SPL|GENERAL JOURNAL|03/05/2027|Donation Refunds|School|29.20|s2|Refunds
+    SPL|GENERAL JOURNAL|03/05/2027|Donation Refunds|Water|43.80|s2|Refunds
+    ENDTRNS
+    """
+  with_held_lines(() => {
+    write_file("old/s.csv", file_of(both_settled))
+    write_file("old/c.csv", file_of(full_refund))
+    write_file("old/t.csv", file_of(lines))
+    expect run_command("old/t.csv --earlier old") == CommandResult { stdout: journal_of([entry]) }
+    expect run_command("--held --earlier old") == CommandResult { stdout: "total: 0.00\n" }
+  })
+}

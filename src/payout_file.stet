@@ -4,7 +4,7 @@ import time
 import ./designations { Funds }
 import ./money { Money }
 import ./names
-import ./payouts { Header, HeaderKind, Fee, Gift, Item, Line, Outgoing, Payout, Refund }
+import ./payouts { Assignment, Fee, Gift, Header, HeaderKind, Item, Line, Outgoing, Payout, Refund }
 import ./shares { is_division }
 
 // `line` is none if the fault isn't in any one line.
@@ -27,6 +27,7 @@ table Problem    | message: Str {
   second_header  | "a settlement needs a file of its own"
   cannot_be_held | "a settlement's lines must be refunds or fees"
   gift_or_funds  | "a settlement's line needs either a gift or funds, and no cover"
+  wrong_parts    | "the funds' amounts don't add up to the line's amount without its sign"
   gift_sign      | "a gift's amount must be more than zero"
   refund_sign    | "a refund's amount must be less than zero"
   bad_cover      | "the cover must be a number from zero up to less than the gift's amount"
@@ -164,6 +165,8 @@ fn read_rows(file: Unparsed, edit funds: Funds) -> Draft {
     draft.add(row, edit funds) catch e {
       reason: Text = match e {
         Problem(problem) => problem.message
+        designations.Problem(:wrong_amounts) if draft.kind is :settlement =>
+          Problem.wrong_parts.message
         designations.Problem(problem) => problem.message
         designations.Unlisted(fund) => "\"{fund.name}\" isn't on the list of funds"
       }
@@ -191,7 +194,7 @@ fn Draft.add(edit self, row: Row, edit funds: Funds) {
 
   if @kind is :settlement and kind is not :deposit | :settlement {
     if kind is not :fee | :refund { fail Problem.cannot_be_held }
-    if cover != 0 or row.gift.is_empty() or not row.funds.is_empty() { fail Problem.gift_or_funds }
+    if cover != 0 or row.gift.is_empty() == row.funds.is_empty() { fail Problem.gift_or_funds }
   } else if kind is not :gift and (cover != 0 or not row.funds.is_empty()) {
     fail Problem.not_a_gift
   }
@@ -210,6 +213,11 @@ fn Draft.add(edit self, row: Row, edit funds: Funds) {
       return
     }
     :gift => :gift(make_gift(amount, cover, row.funds, edit funds))
+    :fee if not row.funds.is_empty() => :assigned_fee(assign(amount, row.funds, edit funds))
+    :refund if not row.funds.is_empty() => {
+      if amount >= 0 { fail Problem.refund_sign }
+      :assigned_refund(assign(amount, row.funds, edit funds))
+    }
     :fee => :fee(Fee { amount, gift_id: parse_id(row.gift) })
     :refund => {
       outgoing = Outgoing.of(amount) else fail Problem.refund_sign
@@ -236,6 +244,12 @@ fn make_gift(amount: Money, cover: Money, designation: Str, edit funds: Funds) -
   if amount <= 0 { fail Problem.gift_sign }
   if not (0 <= cover < amount) { fail Problem.bad_cover }
   Gift(funds.designate(amount - cover, designation), cover)
+}
+
+// Divides the amount as a gift of that size would be, and gives the parts its sign.
+fn assign(amount: Money, designation: Str, edit funds: Funds) -> Assignment {
+  parts = funds.designate(amount.abs(), designation)
+  Assignment(if amount < 0 { shares.negated(parts) } else { parts })
 }
 
 // Returns none for an empty cell.

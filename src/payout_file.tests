@@ -138,6 +138,11 @@ test "a bad settlement is refused, with the id at fault, wherever its header is"
     ("fee,x,,-5,g1,,1", :gift_or_funds),
     ("refund,x,,5,g1,,", :refund_sign),
     ("refund,x,,0,g1,,", :refund_sign),
+    ("refund,x,,5,,Water,", :refund_sign),
+    ("refund,x,,0,,Water,", :refund_sign),
+    ("refund,x,,-5,,Water,1", :gift_or_funds),
+    ("refund,x,,-5,,A=1;B=3,", :wrong_parts),
+    ("fee,x,,0,,A=1,", :wrong_parts),
     ("refund,x,,,g1,,", :bad_amount),
   ]
 
@@ -157,4 +162,18 @@ test "a settlement shares its file with no deposit or other settlement" {
   reason = "a settlement needs a file of its own"
   expect refusal(header + settlement + deposit) == "line 3: d1: {reason}"
   expect refusal(header + each(deposit, settlement) + settlement) == "line 3: s1: {reason}"
+}
+
+fn assigned(amount: Str, funds: Str) -> Text {
+  payout = parsed("{header}fee,f1,,{amount},,{funds},\nsettlement,s1,2027-02-10,{amount},,,")
+  :assigned_fee(fee) = payout.lines[0].item else panic("expected an assigned fee")
+  listed(fee.parts)
+}
+
+test "a settlement's funds divide an amount of either sign, or of zero" {
+  expect assigned("-0.03", "A=50%;B=50%") == "A -0.02, B -0.01"
+  expect assigned("0.03", "A=50%;B=50%") == "A 0.02, B 0.01"
+  expect assigned("-3", "A=1;general=1;a=1") == "A -2.00, General -1.00"
+  expect assigned("0", each("A=50%;B=50%", "A=0;B=0")) == "A 0.00, B 0.00"
+  expect assigned("-92233720368547758.07", each("A", "A=100%")) == "A -92233720368547758.07"
 }

@@ -39,8 +39,24 @@ pub data Refund { amount: Outgoing, gift_id: Text? }
 // A fee that the processor gives back is positive.
 pub data Fee { amount: Money, gift_id: Text? }
 
+// A fee or a refund that a settlement divides among funds, and traces to no gift.
+pub type Assignment { pub readonly amount: Money, pub readonly parts: List<Share> }
+  claim cents_in(@parts) == @amount.units
+
+pub fn Assignment.new(take parts: List<Share>) -> Assignment {
+  claim result.parts == parts
+
+  Assignment { amount: parts.sum(part => part.amount), parts }
+}
+
 // A reserve is negative when it's held back, and positive when it's released.
-pub type Item = gift(Gift) | fee(Fee) | refund(Refund) | reserve(Money)
+pub type Item =
+  | gift(Gift)
+  | fee(Fee)
+  | refund(Refund)
+  | reserve(Money)
+  | assigned_fee(Assignment)
+  | assigned_refund(Assignment)
 
 pub data Line { id: Text, item: Item }
 
@@ -50,6 +66,7 @@ pub fn Line.amount(self) -> Money {
     :fee(fee) => fee.amount
     :refund(refund) => refund.amount
     :reserve(amount) => amount
+    :assigned_fee(assigned) | :assigned_refund(assigned) => assigned.amount
   }
 }
 
@@ -58,15 +75,15 @@ pub fn Line.gift_id(self) -> Text? {
   match @item {
     :fee(fee) => fee.gift_id
     :refund(refund) => refund.gift_id
-    :gift(_) | :reserve(_) => none
+    :gift(_) | :reserve(_) | :assigned_fee(_) | :assigned_refund(_) => none
   }
 }
 
 table type_name(item: Item) -> Str {
-  :gift(_)    => "gift"
-  :fee(_)     => "fee"
-  :refund(_)  => "refund"
-  :reserve(_) => "reserve"
+  :gift(_)                          => "gift"
+  :fee(_) or :assigned_fee(_)       => "fee"
+  :refund(_) or :assigned_refund(_) => "refund"
+  :reserve(_)                       => "reserve"
 }
 
 // No two lines may have the same name. It includes the type, so that a fee can reuse its gift's id.
@@ -75,7 +92,7 @@ pub fn Line.name(self) -> Text { "{type_name(@item)} {@id}" }
 // Says which line this is, for a person who has to find it.
 pub fn Line.description(self) -> Text {
   match @item {
-    :gift(_) => @name()
+    :gift(_) | :assigned_fee(_) | :assigned_refund(_) => @name()
     :fee(fee) => "{@name()}{for_gift(fee.gift_id)}"
     :refund(refund) => "{@name()}{for_gift(refund.gift_id)}"
     :reserve(amount) => if amount > 0 { "{@id} released" } else { "{@id} held back" }
@@ -127,9 +144,26 @@ pub spec fn Line.received_by(self, fund: Str) -> Int {
   if @item is :gift(gift) { cents_for(gift.given, fund) + cents_for(gift.cover, fund) } else { 0 }
 }
 
-// Whether a gift among these lines has a share for this fund, even one of nothing.
+// The cents that these lines refund from a fund without tracing them to a gift.
+pub spec fn assigned_refunds(lines: [Line], fund: Str) -> Int {
+  lines.sum(line => line.assigned_refund(fund))
+}
+
+pub spec fn Line.assigned_refund(self, fund: Str) -> Int {
+  if @item is :assigned_refund(assigned) { -cents_for(assigned.parts, fund) } else { 0 }
+}
+
+// Whether a gift or an assignment among these lines has a share for this fund, even one of nothing.
 pub spec fn name_fund(lines: [Line], fund: Str) -> Bool {
-  lines.any(line => line.item is :gift(gift) and gift.given.any(share => share.fund == fund))
+  lines.any(line => line.named_shares().any(share => share.fund == fund))
+}
+
+spec fn Line.named_shares(self) -> [Share] {
+  match @item {
+    :gift(gift) => gift.given
+    :assigned_fee(assigned) | :assigned_refund(assigned) => assigned.parts
+    :fee(_) | :refund(_) | :reserve(_) => []
+  }
 }
 
 pub type Problem = unexplained(header: Header, lines: Money) | too_large

@@ -2,7 +2,7 @@
 import ./gift_register { GiftRegister }
 import ./journal { Account, Allocation, Held }
 import ./money { Money }
-import ./payouts { Line, Payout }
+import ./payouts { Line, Payout, assigned_refunds }
 import ./rules { Past, Posting }
 import ./shares { Share, are_proportions, cents_in, is_division_by_fund }
 
@@ -31,7 +31,10 @@ pub fn allocate(
   }
 
   claim every fund: Text {
-    register.left_in(fund) == (old register).left_in(fund) - result.debit(:refunds, fund)
+    register.left_in(fund)
+        == (old register).left_in(fund)
+          - result.debit(:refunds, fund)
+          + assigned_refunds(payout.lines, fund)
       and result.debit(:gifts, fund) + result.debit(:cover, fund) == -payout.received_by(fund)
   }
 
@@ -40,7 +43,10 @@ pub fn allocate(
     invariant allocation.cents() + common_fees.units
       == payout.lines[..at].sum(each => each.amount().units)
     invariant every fund: Text {
-      register.left_in(fund) == (old register).left_in(fund) - allocation.debit(:refunds, fund)
+      register.left_in(fund)
+          == (old register).left_in(fund)
+            - allocation.debit(:refunds, fund)
+            + assigned_refunds(payout.lines[..at], fund)
         and allocation.debit(:gifts, fund) + allocation.debit(:cover, fund)
           == -payout.lines[..at].sum(each => each.received_by(fund))
     }
@@ -101,7 +107,9 @@ fn allocate_line(
 
   claim every fund: Text {
     register.left_in(fund) + allocation.debit(:refunds, fund)
-      == (old register).left_in(fund) + (old allocation).debit(:refunds, fund)
+      == (old register).left_in(fund)
+        + (old allocation).debit(:refunds, fund)
+        + line.assigned_refund(fund)
   }
 
   outcome = register.trace(line, past)
@@ -117,6 +125,8 @@ fn allocate_line(
     (:refund(_), some(:traced(given_back))) => allocation.refunds.append(shares.negated(given_back))
     (:refund(_), none) => panic("a refund is either traced or held")
     (:reserve(_), _) => allocation.reserves.push(line)
+    (:assigned_fee(assigned), _) => allocation.fees.extend(assigned.parts)
+    (:assigned_refund(assigned), _) => allocation.refunds.extend(assigned.parts)
   }
 
   0

@@ -22,7 +22,7 @@ pub spec fn Past.allows_in_turn(self, postings: [Posting]) -> Bool {
 
 pub spec fn Past.allows(self, posting: Posting) -> Bool {
   match posting.line.item {
-    :gift(_) | :reserve(_) => posting.outcome is none
+    :gift(_) | :reserve(_) | :assigned_fee(_) | :assigned_refund(_) => posting.outcome is none
     :fee(fee) => @allows_fee(fee, posting.outcome)
     :refund(refund) => @allows_refund(refund, posting.outcome)
   }
@@ -122,6 +122,8 @@ pub spec fn Posting.debit(self, account: Account, fund: Text?) -> Int {
     (:gift(gift), :cover, some(name)) => -cents_for(gift.cover, name)
     (:fee(_), :fees, some(name)) => -cents_for(@traced(), name)
     (:refund(_), :refunds, some(name)) => cents_for(@traced(), name)
+    (:assigned_fee(assigned), :fees, some(name)) => -cents_for(assigned.parts, name)
+    (:assigned_refund(assigned), :refunds, some(name)) => -cents_for(assigned.parts, name)
     (:reserve(amount), :reserve, none) => -amount.units
     (_, :review, none) if @outcome is some(:held(_)) => -@line.amount().units
     else => 0
