@@ -3,7 +3,7 @@ import server/scenarios {
   CommandResult, check_all_or_nothing, check_concurrent, read_file, run_command, write_file,
 }
 import ./helpers { file_of }
-import ./model { Debits, FundList, Plans }
+import ./model { Debits, FundList, Plans, Settlings }
 
 const january = """
   deposit,d1,2027-01-08,139.71,,,
@@ -390,8 +390,14 @@ test "every journal spells a fund as the list does, in whatever order the files 
 
 // Posts all the payouts but the first `earlier`, with the list and without it. The list lacks the
 // fund `left_out`, if there is one.
-fn check_with_list(plans: Plans, list: FundList, earlier: u8, left_out: Text? = none) {
-  payouts = model.payouts_for(plans)
+fn check_with_list(
+  plans: Plans,
+  list: FundList,
+  earlier: u8,
+  left_out: Text? = none,
+  settlings: Settlings = [],
+) {
+  payouts = model.payouts_for(plans, settlings)
   if payouts.is_empty() { return }
   for payout in payouts {
     write_file("in/{payout.id}.csv", file_of(payout.lines.join("\n")))
@@ -403,8 +409,8 @@ fn check_with_list(plans: Plans, list: FundList, earlier: u8, left_out: Text? = 
   without = run_command("{posted} -e in")
   expect without.exit_code is 0 | 3
   faults = payouts.filter_map(payout => {
-    (line, name) = try payout.first_naming(try left_out)
-    "in/{payout.id}.csv: line {line}: \"{name}\" isn't on the list of funds"
+    (place, name) = try payout.first_naming(try left_out)
+    "in/{payout.id}.csv: {place}: \"{name}\" isn't on the list of funds"
   })
 
   expect run_command("{posted} -e in --funds funds.txt")
@@ -461,14 +467,16 @@ test "two runs that save at once leave one whole journal" with scenarios {
   with_tool(() => check_concurrent("in/jan.csv -o j.iif", "in/feb.csv -e in -o j.iif"))
 }
 
-// Posts one payout from the folder `in`, with the accounts named as the model names them.
-fn post(deposit_id: Str) -> CommandResult {
+// Posts these files with the folder `in`, and with the accounts named as the model names them.
+fn post_files(files: Str) -> CommandResult {
   run_command(
-    "in/{deposit_id}.csv --earlier in --bank-account bank --gift-account gifts "
+    "{files} --earlier in --bank-account bank --gift-account gifts "
       + "--cover-account cover --fee-account fees --refund-account refunds "
       + "--reserve-account reserve --review-account review"
   )
 }
+
+fn post(id: Str) -> CommandResult { post_files("in/{id}.csv") }
 
 fn debited(books: [Debits], account: Str, fund: Str) -> Int {
   books.sum(entry => entry.get((account, fund)) else 0)
@@ -497,8 +505,8 @@ test "a series of runs, one for each payout, posts each line once and overdraws 
       }
 
       posted = post(payout.id)
-      expect posted.exit_code == if payout.held_lines == 0 { 0 } else { 3 }
-      expect posted.stderr.count("held for review") == payout.held_lines
+      expect posted.exit_code == if payout.waiting.is_empty() { 0 } else { 3 }
+      expect posted.stderr.count("held for review") == payout.waiting.size
       books.append(model.read_journal(posted.stdout))
       expect books == payouts[..=at].map(each => each.debits)
 
@@ -894,4 +902,66 @@ test "a held refund may be split between what's left of its gift and a fund" wit
     expect run_command("old/t.csv --earlier old") == CommandResult { stdout: journal_of([entry]) }
     expect run_command("--held --earlier old") == CommandResult { stdout: "total: 0.00\n" }
   })
+}
+
+fn check_settled_books(plans: Plans, settlings: Settlings) {
+  payouts = model.payouts_for(plans, settlings)
+  if payouts.is_empty() { return }
+  for payout in payouts {
+    write_file("in/{payout.id}.csv", file_of(payout.lines.join("\n")))
+  }
+
+  books = model.read_journal(
+    post_files(payouts.reversed().map(payout => "in/{payout.id}.csv").join(" ")).stdout
+  )
+  expect books == payouts.map(payout => payout.debits)
+
+  for payout in payouts {
+    posted = post(payout.id)
+    expect only_entry(posted) == payout.debits
+    expect posted.exit_code == if payout.waiting.is_empty() { 0 } else { 3 }
+    expect posted.stderr.lines().filter(line => line.contains("held for review")).join("\n")
+      == payout.waiting.map(held => "payout-journal: {held.words}").join("\n")
+  }
+
+  report = run_command("--held -e in")
+  expect report == CommandResult {
+    exit_code: if payouts.all(payout => payout.waiting.is_empty()) { 0 } else { 3 },
+    stdout: model.report_for(payouts),
+  }
+
+  total = report.stdout.cut_text("total: ").1 else panic("expected a total")
+  expect total.trim().replace(".", "").to_int() == -debited(books, "review", "")
+}
+
+test "with settlements, the journals and the report match the model and each other" (
+  plans: Plans,
+  settlings: Settlings,
+) with scenarios {
+  scenarios.run(main, autostart: false, () => check_settled_books(plans, settlings))
+}
+
+test "a divided gift's refunds and fees match the model, whether they're settled or not" (
+  gift: model.BusyGift,
+  settlings: Settlings,
+) with scenarios {
+  scenarios.run(
+    main,
+    autostart: false,
+    () => check_settled_books(gift.plans_with_held_lines(), settlings),
+  )
+}
+
+test "a list spells and checks a settlement's funds, and moves none of its cents" (
+  gift: model.BusyGift,
+  settlings: Settlings,
+  list: FundList,
+  earlier: u8,
+) with scenarios {
+  (plans, left_out) = (gift.plans_with_held_lines(), each<Text?>(none, "C"))
+  scenarios.run(
+    main,
+    autostart: false,
+    () => check_with_list(plans, list, earlier, left_out, settlings),
+  )
 }

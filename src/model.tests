@@ -34,6 +34,18 @@ type Steps = List<Step> where it.size <= 12
 data Plan { steps: Steps, is_same_day: Bool = false, has_gifts_last: Bool = false }
 pub type Plans = List<Plan> where it.size <= 5
 
+// A settlement on the day of one of the deposits. Each pick settles one of the lines that are
+// waiting by then, in pieces whose last takes the rest.
+data Settling { deposit: u8, picks: Picks, is_header_first: Bool }
+data Pick { line: u8, pieces: Pieces }
+
+// A piece goes to `funds` if it has no gift, or its gift can't take it.
+data Piece { cents: Cents, gift: GiftNumber?, funds: Parts, is_by_amount: Bool }
+
+type Picks = List<Pick> where it.size <= 3
+type Pieces = List<Piece> where 1 <= it.size <= 3
+pub type Settlings = List<Settling> where it.size <= 4
+
 // Cents by account and fund. A fund's name is in capitals, and no total is zero.
 pub type Debits = Map<(Text, Text), Int>
 
@@ -46,7 +58,10 @@ type ModelGift {
   cover_back: List<Int>,
 }
 
-// One payout's file, and the debits that it should lead to.
+// `cents` is signed as it is in the file, and `words` is how the user is told of the line.
+pub data ModelHeld { kind: Text, id: Text, cents: Int, words: Text }
+
+// One deposit's or settlement's file, and the debits that it should lead to.
 pub data ModelPayout {
   id: Text,
   day: Int,
@@ -54,7 +69,7 @@ pub data ModelPayout {
   deposit: Int = 0,
   raised: Map<Text, Int> = Map(),
   debits: Debits = Map(),
-  held_lines: Int = 0,
+  waiting: List<ModelHeld> = [],
 }
 
 fn dollars(cents: Int) -> Text {
@@ -103,6 +118,14 @@ fn cell_for(parts: [Part], weights: [Int], unit: Str) -> Text {
   List.filled_by(parts.size, i => "{parts[i].fund.text}={dollars(weights[i])}{unit}").join(";")
 }
 
+// Returns a `funds` cell whose percentages add up to 100, and each fund's weight in it.
+fn percentages_of(parts: [Part]) -> (Text, Map<Text, Int>) {
+  whole = max(parts.sum(part => Int(part.weight)), 1)
+  var hundredths = parts.map(part => part.weight * 10_000 / whole)
+  hundredths[0] += 10_000 - hundredths.sum()
+  (cell_for(parts, hundredths, "%"), weights_by_fund(parts, hundredths))
+}
+
 // Returns a gift's `funds` cell, and the cents that each fund should get. No gift is for nothing.
 fn Designation.written(self) -> (Text, Map<Text, Int>) {
   match self {
@@ -114,13 +137,10 @@ fn Designation.written(self) -> (Text, Map<Text, Int>) {
       (cell_for(parts, cents, ""), weights_by_fund(parts, cents))
     }
     :percentages(parts, cents) => {
-      whole = max(parts.sum(part => Int(part.weight)), 1)
-      var hundredths = parts.map(part => part.weight * 10_000 / whole)
-      hundredths[0] += 10_000 - hundredths.sum()
-      weights = weights_by_fund(parts, hundredths)
+      (cell, weights) = percentages_of(parts)
       var given = Map<Text, Int>()
       for i, part in spread(cents + 1, weights.values()) { given[weights.keys()[i]] = part }
-      (cell_for(parts, hundredths, "%"), given)
+      (cell, given)
     }
   }
 }
@@ -138,9 +158,13 @@ fn ModelPayout.debit_funds(edit self, account: Str, funds: [Text], parts: [Int])
   for i, cents in parts { @debit(account, funds[i], cents) }
 }
 
-fn ModelPayout.hold(edit self, cents: Int) {
+// Holds the line that was written last.
+fn ModelPayout.hold(edit self, cents: Int, reason: Str) {
   @debit("review", "", cents)
-  @held_lines += 1
+  cells = @lines[@lines.size - 1].split(',').list()
+  (kind, id, gift) = (cells[0], cells[1], cells[4])
+  words = "deposit {@id}: {dollars(-cents)} held for review: {kind} {id} for gift {gift} ({reason})"
+  @waiting.push(ModelHeld { kind, id, cents: -cents, words })
 }
 
 fn ModelPayout.give(edit self, designation: Designation, cover: Int, edit gifts: List<ModelGift>) {
@@ -163,11 +187,17 @@ fn ModelPayout.give(edit self, designation: Designation, cover: Int, edit gifts:
 
 fn ModelPayout.refund(edit self, cents: Int, number: Int, edit gifts: List<ModelGift>) {
   @write("refund", -cents, "g{number},,")
-  if number >= gifts.size { return @hold(cents) }
-  edit gift = gifts[number]
-  from_given = min(cents, gift.given.sum() - gift.given_back.sum())
-  if cents - from_given > gift.cover.sum() - gift.cover_back.sum() { return @hold(cents) }
+  if number >= gifts.size { return @hold(cents, "no known gift") }
+  if cents > gifts[number].left() { return @hold(cents, "more than is left of the gift") }
+  @give_back(cents, edit gifts[number])
+}
 
+fn ModelGift.left(self) -> Int {
+  @given.sum() + @cover.sum() - @given_back.sum() - @cover_back.sum()
+}
+
+fn ModelPayout.give_back(edit self, cents: Int, edit gift: ModelGift) {
+  from_given = min(cents, gift.given.sum() - gift.given_back.sum())
   @debit_funds("refunds", gift.funds, take_back(from_given, gift.given, edit gift.given_back))
   @debit_funds(
     "refunds",
@@ -190,7 +220,7 @@ fn ModelPayout.finish(edit self, plan: Plan, edit gifts: List<ModelGift>) {
           none => common_fees += cents
           some(number) if number < gifts.size =>
             @debit_funds("fees", gifts[number].funds, spread(cents, gifts[number].given))
-          else => @hold(cents)
+          else => @hold(cents, "no known gift")
         }
       }
       :refund(cents, gift) => @refund(cents + 1, gift, edit gifts)
@@ -213,15 +243,79 @@ fn ModelPayout.finish(edit self, plan: Plan, edit gifts: List<ModelGift>) {
   if plan.has_gifts_last { @lines = @lines[gift_lines..] + @lines[..gift_lines] }
 }
 
+// Adds a line that settles `size` cents of `held`.
+fn ModelPayout.settle(
+  edit self,
+  held: ModelHeld,
+  size: Int,
+  piece: Piece,
+  edit gifts: List<ModelGift>,
+) {
+  (sign, is_fee) = (held.cents.sign(), held.kind == "fee")
+  if piece.gift is some(number)
+      and number < gifts.size
+      and (is_fee or size <= gifts[number].left()) {
+    @write(held.kind, sign * size, "g{number},,", held.id)
+    if not is_fee { return @give_back(size, edit gifts[number]) }
+    return @debit_funds("fees", gifts[number].funds, spread(-sign * size, gifts[number].given))
+  }
+
+  (by_percentage, weights) = percentages_of(piece.funds)
+  (funds, parts) = (weights.keys(), spread(size, weights.values()))
+  by_amount = List.filled_by(funds.size, i => "{funds[i]}={dollars(parts[i])}").join(";")
+  @write(
+    held.kind,
+    sign * size,
+    ",{if piece.is_by_amount { by_amount } else { by_percentage }},",
+    held.id,
+  )
+  @debit_funds("{held.kind}s", funds, parts.map(part => -sign * part))
+}
+
+// Removes one of the lines that are waiting, if there are any.
+fn pick_waiting(edit payouts: List<ModelPayout>, choice: Int) -> ModelHeld? {
+  waiting = payouts.flat_map(payout => payout.waiting)
+  if waiting.is_empty() { return none }
+  picked = waiting[choice % waiting.size]
+  for edit payout in payouts { payout.waiting.retain(held => held != picked) }
+  picked
+}
+
+fn Settling.written(
+  self,
+  id: Str,
+  day: Int,
+  edit earlier: List<ModelPayout>,
+  edit gifts: List<ModelGift>,
+) -> ModelPayout {
+  var settlement = ModelPayout { id, day }
+  for pick in @picks {
+    held = pick_waiting(edit earlier, pick.line) else break
+    var left = held.cents.abs()
+    for at, piece in pick.pieces {
+      size = if at == pick.pieces.size - 1 { left } else { min(left, piece.cents) }
+      if size > 0 or held.kind == "fee" { settlement.settle(held, size, piece, edit gifts) }
+      left -= size
+    }
+  }
+
+  settlement.debit("review", "", settlement.deposit)
+  settlement.debits.retain((_, cents) => cents != 0)
+  header = "settlement,{id},2027-01-0{day},{dollars(settlement.deposit)},,,"
+  settlement.lines.insert(if @is_header_first { 0 } else { settlement.lines.size }, header)
+  settlement
+}
+
 // Returns the payouts in the order of their entries. Their ids rise within a day, and fall from one
-// day to the next.
-pub fn payouts_for(plans: Plans) -> List<ModelPayout> {
+// day to the next. A settlement's is below every deposit's.
+pub fn payouts_for(plans: Plans, settlings: Settlings = []) -> List<ModelPayout> {
   var payouts = List<ModelPayout>(), gifts = List<ModelGift>(), last_day = 1
   for i, plan in plans {
     if not plan.is_same_day { last_day += 1 }
     payouts.push(ModelPayout { id: "d{9 - last_day}{i}", day: last_day })
   }
 
+  var done = List<ModelPayout>()
   for day in 1..=last_day {
     for i, plan in plans {
       if payouts[i].day != day { continue }
@@ -231,11 +325,26 @@ pub fn payouts_for(plans: Plans) -> List<ModelPayout> {
     }
 
     for i, plan in plans {
-      if payouts[i].day == day { payouts[i].finish(plan, edit gifts) }
+      if payouts[i].day != day { continue }
+      payouts[i].finish(plan, edit gifts)
+      done.push(payouts[i])
+    }
+
+    for i, settling in settlings {
+      if payouts.is_empty() or payouts[Int(settling.deposit) % payouts.size].day != day { continue }
+      settlement = settling.written("a{9 - day}{i}", day, edit done, edit gifts)
+      done.push(settlement)
     }
   }
 
-  payouts
+  done
+}
+
+// What --held should write.
+pub fn report_for(payouts: [ModelPayout]) -> Text {
+  waiting = payouts.flat_map(payout => payout.waiting)
+  waiting.map(held => "{held.words}\n").join("")
+    + "total: {dollars(waiting.sum(held => held.cents))}\n"
 }
 
 // A gift in four parts, and what's charged to it the next day. Generated plans seldom have so much
@@ -263,6 +372,12 @@ pub fn BusyGift.plans(self) -> Plans {
     Plan { steps: [:gift(designation, @cover), other, :fee(@fee, false, none)] },
     Plan { steps: charges },
   ]
+}
+
+// The same charges also come the day before the gift, and so are held.
+pub fn BusyGift.plans_with_held_lines(self) -> Plans {
+  plans = @plans()
+  [plans[1], plans[0], plans[1]]
 }
 
 // A bookkeeper's list, with a listing for each of `all_funds`. Its lines are in order of `rank`.
@@ -299,13 +414,16 @@ pub fn FundList.respell(self, journal: Str) -> Text {
   respelled
 }
 
-// Returns the line of the file where a gift first names this fund, and the name as it's typed
-// there.
-pub fn ModelPayout.first_naming(self, fund: Str) -> (Int, Text)? {
+// Says where the file first names this fund, which in a settlement includes the line's id. Also
+// returns the name as it's typed there.
+pub fn ModelPayout.first_naming(self, fund: Str) -> (Text, Text)? {
+  is_settlement = @lines.any(line => line.starts_with("settlement,"))
   for at, line in @lines {
-    for part in line.split(',').list()[5].split(';') {
+    cells = line.split(',').list()
+    place = if is_settlement { "line {at + 2}: {cells[1]}" } else { "line {at + 2}" }
+    for part in cells[5].split(';') {
       name = part.cut('=').0
-      if name.upper_ascii() == fund { return (at + 2, name) }
+      if name.upper_ascii() == fund { return (place, name) }
     }
   }
 
