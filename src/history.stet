@@ -111,7 +111,7 @@ pub fn History.books(self, general_fund: Str) -> Books {
     }
   }
 
-  var register = GiftRegister(), review = Review(), wanted = List<Entry>()
+  var register = GiftRegister(), review = Review(@settled_names()), wanted = List<Entry>()
 
   // The proof keeps what the code doesn't: each posting so far, by itself and by its payout.
   spec var past = Past {}
@@ -145,12 +145,8 @@ pub fn History.books(self, general_fund: Str) -> Books {
 
       proof days_so_far_are_known(@sources, done, at)
       allocation = posting.allocate(source.payout, edit register, general_fund, proof_only(past))
-      if source.payout.header.is_settlement() {
-        review.settle(source.payout, allocation.held) catch fault {
-          fail Refusal { file: source.file, reason: @explain(fault, source.payout.header) }
-        }
-      } else {
-        review.hold(source.held_lines(allocation.held))
+      source.update_review(edit review, allocation.held) catch fault {
+        fail Refusal { file: source.file, reason: @explain(fault, source.payout.header) }
       }
 
       if source.gets_entry { wanted.push(Entry(source.payout.header, allocation)) }
@@ -168,11 +164,32 @@ pub fn History.books(self, general_fund: Str) -> Books {
     unnamed_fund_has_no_line(self, wanted, posted, general_fund, fund)
   }
 
-  Books { entries: wanted, waiting: review.waiting() }
+  Books { entries: wanted, waiting: review.into_waiting() }
 }
 
-fn Source.held_lines(self, lines: [Held]) -> List<HeldLine> {
-  lines.map(held => HeldLine { deposit_id: @payout.header.id, held, has_entry: @gets_entry })
+fn History.settled_names(self) -> Set<Text> {
+  var names = Set<Text>()
+  for source in @sources {
+    if source.payout.header.is_settlement() {
+      names.extend(source.payout.lines.map(line => line.name()))
+    }
+  }
+
+  names
+}
+
+// A deposit holds the lines that it can't trace, and a settlement is refused for them.
+fn Source.update_review(self, edit review: Review, untraced: [Held]) fails Fault {
+  if @payout.header.is_settlement() {
+    review.settle(@payout)
+    if untraced is [first, ..] { fail Fault.untraced(first) }
+  } else {
+    for held in untraced { review.hold(@held_line(held)) }
+  }
+}
+
+fn Source.held_line(self, held: Held) -> HeldLine {
+  HeldLine { deposit_id: @payout.header.id, held, has_entry: @gets_entry }
 }
 
 // Review sees only the lines that have been held, so it can't say why another wasn't.

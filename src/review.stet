@@ -30,47 +30,48 @@ pub Fault is Shown {
   }
 }
 
-type Record { line: HeldLine, settled_by: Text? = none }
-
-fn Record.amount(self) -> Money { @line.held.line.amount() }
-
-// Every line that has been held so far, by its name and in the journal's order.
-pub type Review { records: Map<Text, Record> = Map() }
-
-pub fn Review.new() -> Review { Review {} }
-
-pub fn Review.waiting(self) -> List<HeldLine> {
-  @records.filter_map((_, record) => if record.settled_by is none { record.line } else { none })
+// The lines that have been held so far. The keys are lines' names.
+pub type Review {
+  pub readonly to_settle: Set<Text>,          // Those that any settlement of the run has.
+  pub readonly waiting: List<HeldLine> = [],  // The other lines, in the order they were held.
+  open: Map<Text, Money> = Map(),             // Those whose settlement hasn't been reached yet.
+  settled_by: Map<Text, Text> = Map(),
 }
 
-pub fn Review.hold(edit self, take lines: List<HeldLine>) {
-  for line in take lines {
-    name = line.held.line.name()
-    if @records.has(name) { panic("a repeated line is refused before any is held") }
-    @records[name] = Record { line }
+pub fn Review.new(take to_settle: Set<Text>) -> Review { Review { to_settle } }
+
+pub fn Review.into_waiting(take self) -> List<HeldLine> { @waiting }
+
+pub fn Review.hold(edit self, take line: HeldLine) {
+  name = line.held.line.name()
+  if not @to_settle.has(name) { return @waiting.push(line) }
+  if @open.has(name) or @settled_by.has(name) {
+    panic("a repeated line is refused before any is held")
+  }
+
+  @open[name] = line.held.line.amount()
+}
+
+pub fn Review.settle(edit self, settlement: Payout) fails Fault {
+  totals = totals_by_name(settlement.lines)
+  for line in settlement.lines { @check_piece(line, totals[line.name()]) }
+
+  for name, _ in totals {
+    _ = @open.swap_remove(name)
+    @settled_by[name] = settlement.header.id
   }
 }
 
-// `untraced` has the settlement's lines that a deposit would have held.
-pub fn Review.settle(edit self, settlement: Payout, untraced: [Held]) fails Fault {
-  for line in settlement.lines { @check_piece(line) }
-
-  for name, total in totals_by_name(settlement.lines) {
-    edit record = @records[name]
-    if total != record.amount() { fail Fault.wrong_total(name, record.amount(), total) }
-    record.settled_by = settlement.header.id
-  }
-
-  if untraced is [first, ..] { fail Fault.untraced(first) }
-}
-
-fn Review.check_piece(self, piece: Line) {
+// `total` is that of all the pieces that have this one's name.
+fn Review.check_piece(self, piece: Line, total: Money) {
   (name, amount) = (piece.name(), piece.amount())
-  record = @records.get(name) else fail Fault.not_held(name)
-  if record.settled_by is some(id) { fail Fault.already_settled(name, id) }
-  if amount != 0 and amount.units.sign() != record.amount().units.sign() {
-    fail Fault.wrong_sign(name, record.amount(), amount)
+  if @settled_by.get(name) is some(id) { fail Fault.already_settled(name, id) }
+  held = @open.get(name) else fail Fault.not_held(name)
+  if amount != 0 and amount.units.sign() != held.units.sign() {
+    fail Fault.wrong_sign(name, held, amount)
   }
+
+  if total != held { fail Fault.wrong_total(name, held, total) }
 }
 
 fn totals_by_name(lines: [Line]) -> Map<Text, Money> {
