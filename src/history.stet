@@ -45,7 +45,11 @@ pub spec fn lines_in(sources: [Source]) -> [Line] {
 }
 
 spec fn deposited_in(sources: [Source]) -> [Line] {
-  lines_in(sources.filter(source => not source.payout.header.is_settlement()))
+  sources.flat_map(source => if source.payout.header.is_settlement() {
+    []
+  } else {
+    source.payout.lines
+  })
 }
 
 spec fn are_by_date(sources: [Source]) -> Bool {
@@ -100,11 +104,13 @@ pub fn History.books(self, general_fund: Str) -> Books {
   // apart from the refunds that a settlement assigns to it.
   claim if succeeds and @is_posted_whole() {
     every fund: Text {
-      kept_by(result.entries, fund) + assigned_refunds(lines_in(@sources), fund) >= 0
+      kept_by(result.entries, fund)
+          + @sources.sum(source => assigned_refunds(source.payout.lines, fund))
+        >= 0
     }
   }
 
-  // No fund is made up: each is the general fund, or is spelled just as a gift has it.
+  // No fund is made up: each is the general fund, or is spelled just as a line has it.
   claim fails or every fund: Text {
     if result.entries.any(entry => entry.has_fund(fund)) {
       fund == general_fund or payouts.name_fund(lines_in(@sources), fund)
@@ -122,13 +128,13 @@ pub fn History.books(self, general_fund: Str) -> Books {
     invariant past.known == lines_in(joined(days[..done]))
     invariant posted.map(each => each.source) == joined(days[..done])
     invariant @allows(posted) and are_entries_for(wanted, posted, general_fund)
-    invariant @is_backed(wanted, register, [])
+    invariant @is_backed(wanted, posted, register, [])
 
     // Nothing says which of a day's deposits came first, so each may refund another's gifts.
     for at, source in day {
       invariant register.reflects(past) and past.postings == postings_in(posted)
       invariant past.known == lines_in(joined(days[..done])) + lines_in(day[..at])
-      invariant @is_backed(wanted, register, day[..at])
+      invariant @is_backed(wanted, posted, register, day[..at])
 
       register.add_gifts(source.payout)
       proof payouts.gift_among_joined(past.known, source.payout.lines)
@@ -141,7 +147,7 @@ pub fn History.books(self, general_fund: Str) -> Books {
       invariant past.known == lines_in(joined(days[..=done]))
       invariant posted.map(each => each.source) == joined(days[..done]) + day[..at]
       invariant @allows(posted) and are_entries_for(wanted, posted, general_fund)
-      invariant @is_backed(wanted, register, day[at..])
+      invariant @is_backed(wanted, posted, register, day[at..])
 
       proof days_so_far_are_known(@sources, done, at)
       allocation = posting.allocate(source.payout, edit register, general_fund, proof_only(past))
@@ -180,6 +186,8 @@ fn History.settled_names(self) -> Set<Text> {
 
 // A deposit holds the lines that it can't trace, and a settlement is refused for them.
 fn Source.update_review(self, edit review: Review, untraced: [Held]) fails Fault {
+  claim succeeds or @payout.header.is_settlement()
+
   if @payout.header.is_settlement() {
     review.settle(@payout)
     if untraced is [first, ..] { fail Fault.untraced(first) }

@@ -248,6 +248,10 @@ fn make_gift(amount: Money, cover: Money, designation: Str, edit funds: Funds) -
 
 // Divides the amount as a gift of that size would be, and gives the parts its sign.
 fn assign(amount: Money, designation: Str, edit funds: Funds) -> Assignment {
+  claim if succeeds { result.amount == amount }
+  claim if succeeds { result.parts.all(share => funds.allows(share.fund)) }
+  claim funds.extends(old funds)
+
   parts = funds.designate(amount.abs(), designation)
   Assignment(if amount < 0 { shares.negated(parts) } else { parts })
 }

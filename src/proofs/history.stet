@@ -54,15 +54,19 @@ proof fn replay_is_a_witness(
 }
 
 // Whether the register has just what the entries leave each fund, and the gifts that are `waiting`.
+// An assigned refund takes nothing from it.
 spec fn History.is_backed(
   self,
   entries: [Entry],
+  posted: [Posted],
   register: GiftRegister,
   waiting: [Source],
 ) -> Bool {
   not @is_posted_whole() or every fund: Text {
     register.left_in(fund)
-      == kept_by(entries, fund) + waiting.sum(source => source.payout.received_by(fund))
+      == kept_by(entries, fund)
+        + posted.sum(each => assigned_refunds(each.source.payout.lines, fund))
+        + waiting.sum(source => source.payout.received_by(fund))
   }
 }
 
