@@ -85,6 +85,7 @@ pub fn Funds.designate(edit self, amount: Money, designation: Str) -> List<Share
 
 // Whether `given` has what the donor chose for each fund, and nothing for any other.
 pub spec fn Funds.is_as_chosen(self, given: [Share], amount: Money, designation: Str) -> Bool {
+  opaque
   if not designation.has(';') and not designation.has('=') {
     return given is [share]
       and share.amount == amount

@@ -5,7 +5,7 @@ import ./journal { Account, Entry, Held, debits_to }
 import ./payouts { Header, Line, Payout, assigned_refunds }
 import ./posting
 import ./review { Fault, HeldLine, Review }
-import ./rules { Past, Posting }
+import ./rules { Past, Posting, cents_held, has_name }
 import ./shares
 
 part proofs/history
@@ -94,13 +94,15 @@ pub fn History.books(self, general_fund: Str) -> Books {
   claim succeeds or @sources.any(source => source.payout.header.is_settlement())
 
   // Every line is posted once, by the rules, and each entry is what its payout's postings come to.
-  claim fails or any replay: Replay {
-    replay.payouts.map(each => each.source) == @sources
-      and @allows(replay.payouts)
-      and are_entries_for(result.entries, replay.payouts, general_fund)
+  // A held line is either settled once and in full, or is still waiting.
+  claim fails or any replay: Replay { @comes_to(result, replay.payouts, general_fund) }
+
+  // Whatever those rules say, the review account has just what's waiting.
+  claim if succeeds and @is_posted_whole() {
+    in_review(result.entries) + cents_held(result.waiting) == 0
   }
 
-  // Whatever those rules say, the books never have a fund give back more than it has received,
+  // Nor do the books ever have a fund give back more than it has received,
   // apart from the refunds that a settlement assigns to it.
   claim if succeeds and @is_posted_whole() {
     every fund: Text {
@@ -122,6 +124,7 @@ pub fn History.books(self, general_fund: Str) -> Books {
   // The proof keeps what the code doesn't: each posting so far, by itself and by its payout.
   spec var past = Past {}
   spec var posted: List<Posted> = []
+  spec to_settle = review.to_settle
   days = @sources.chunks_by(source => source.payout.header.date)
   for done, day in days {
     invariant register.reflects(past) and past.postings == postings_in(posted)
@@ -129,6 +132,7 @@ pub fn History.books(self, general_fund: Str) -> Books {
     invariant posted.map(each => each.source) == joined(days[..done])
     invariant @allows(posted) and are_entries_for(wanted, posted, general_fund)
     invariant @is_backed(wanted, posted, register, [])
+    invariant is_reviewed(posted, review) and identical(review.to_settle, to_settle)
 
     // Nothing says which of a day's deposits came first, so each may refund another's gifts.
     for at, source in day {
@@ -148,20 +152,25 @@ pub fn History.books(self, general_fund: Str) -> Books {
       invariant posted.map(each => each.source) == joined(days[..done]) + day[..at]
       invariant @allows(posted) and are_entries_for(wanted, posted, general_fund)
       invariant @is_backed(wanted, posted, register, day[at..])
+      invariant is_reviewed(posted, review) and identical(review.to_settle, to_settle)
 
       proof days_so_far_are_known(@sources, done, at)
       allocation = posting.allocate(source.payout, edit register, general_fund, proof_only(past))
+      spec before = review
       source.update_review(edit review, allocation.held) catch fault {
         fail Refusal { file: source.file, reason: @explain(fault, source.payout.header) }
       }
 
       if source.gets_entry { wanted.push(Entry(source.payout.header, allocation)) }
       spec past = past.then(allocation.postings)
-      spec posted = posted + [Posted { source, postings: allocation.postings }]
+      spec next = Posted { source, postings: allocation.postings }
+      proof review_keeps_up(posted, before, next, review)
+      spec posted = posted + [next]
     }
   }
 
-  proof replay_is_a_witness(self, wanted, Replay { payouts: posted }, general_fund)
+  prove posted.map(each => each.source) == @sources
+  proof if @is_posted_whole() { review_account_has_the_rest(wanted, posted, general_fund) }
   prove every fund: Text {
     if fund != general_fund and not payouts.name_fund(lines_in(@sources), fund) {
       every at in 0..wanted.size { not wanted[at].has_fund(fund) }
@@ -170,10 +179,17 @@ pub fn History.books(self, general_fund: Str) -> Books {
     unnamed_fund_has_no_line(self, wanted, posted, general_fund, fund)
   }
 
-  Books { entries: wanted, waiting: review.into_waiting() }
+  prove settled_in(posted) == @sources.flat_map(source => source.settled_lines())
+  books = Books { entries: wanted, waiting: review.into_waiting() }
+  proof replay_is_a_witness(self, books, Replay { payouts: posted }, general_fund)
+  books
 }
 
 fn History.settled_names(self) -> Set<Text> {
+  claim every name: Text {
+    result.has(name) == has_name(@sources.flat_map(source => source.settled_lines()), name)
+  }
+
   var names = Set<Text>()
   for source in @sources {
     if source.payout.header.is_settlement() {
@@ -187,17 +203,20 @@ fn History.settled_names(self) -> Set<Text> {
 // A deposit holds the lines that it can't trace, and a settlement is refused for them.
 fn Source.update_review(self, edit review: Review, untraced: [Held]) fails Fault {
   claim succeeds or @payout.header.is_settlement()
+  claim if succeeds { @leads_to(old review, untraced, review) }
+  claim identical(review.to_settle, old review.to_settle)
 
   if @payout.header.is_settlement() {
     review.settle(@payout)
     if untraced is [first, ..] { fail Fault.untraced(first) }
   } else {
-    for held in untraced { review.hold(@held_line(held)) }
-  }
-}
+    for at, held in untraced {
+      invariant @leads_to(old review, untraced[..at], review)
+      invariant identical(review.to_settle, old review.to_settle)
 
-fn Source.held_line(self, held: Held) -> HeldLine {
-  HeldLine { deposit_id: @payout.header.id, held, has_entry: @gets_entry }
+      review.hold(HeldLine { deposit_id: @payout.header.id, held, has_entry: @gets_entry })
+    }
+  }
 }
 
 // Review sees only the lines that have been held, so it can't say why another wasn't.
@@ -228,13 +247,63 @@ spec fn kept_by(entries: [Entry], fund: Text) -> Int {
   )
 }
 
-// Each line meets the gifts up to its deposit's date, as all the postings before it left them.
+// The cents that these entries debit to the review account.
+spec fn in_review(entries: [Entry]) -> Int { entries.sum(entry => review_debit(entry)) }
+
+spec fn review_debit(entry: Entry) -> Int {
+  in_header = if entry.header.is_settlement() { entry.header.amount.units } else { 0 }
+  in_header + debits_to(entry.splits, :review, none)
+}
+
+spec fn History.comes_to(self, books: Books, posted: [Posted], general_fund: Str) -> Bool {
+  opaque
+  posted.map(each => each.source) == @sources
+    and @allows(posted)
+    and are_entries_for(books.entries, posted, general_fund)
+    and are_settled_in_turn(posted)
+    and books.waiting == waiting_after(posted)
+}
+
+// Each line meets the gifts up to its header's date, as all the postings before it left them.
 spec fn History.allows(self, posted: [Posted]) -> Bool {
   every at, each in posted {
     known = lines_in(up_to(@sources, each.source.payout.header.date))
     each.postings.map(made => made.line) == each.source.payout.lines
       and Past { known, postings: postings_in(posted[..at]) }.allows_in_turn(each.postings)
   }
+}
+
+// A settlement holds nothing itself, and settles only what was held before it and not yet settled.
+spec fn are_settled_in_turn(posted: [Posted]) -> Bool {
+  every at, each in posted {
+    not each.source.payout.header.is_settlement()
+      or (rules.held_in(each.postings).is_empty()
+        and rules.may_settle(
+          each.source.payout.lines,
+          held_lines_in(posted[..at]),
+          settled_in(posted[..at]),
+        ))
+  }
+}
+
+spec fn waiting_after(posted: [Posted]) -> [HeldLine] {
+  held_lines_in(posted).filter(each => not has_name(settled_in(posted), each.held.line.name()))
+}
+
+spec fn held_lines_in(posted: [Posted]) -> [HeldLine] {
+  posted.flat_map(each => each.source.held_lines(rules.held_in(each.postings)))
+}
+
+spec fn Source.held_lines(self, lines: [Held]) -> [HeldLine] {
+  lines.map(held => HeldLine { deposit_id: @payout.header.id, held, has_entry: @gets_entry })
+}
+
+spec fn settled_in(posted: [Posted]) -> [Line] {
+  posted.flat_map(each => each.source.settled_lines())
+}
+
+spec fn Source.settled_lines(self) -> [Line] {
+  if @payout.header.is_settlement() { @payout.lines } else { [] }
 }
 
 spec fn up_to(sources: [Source], date: time.Date) -> [Source] {

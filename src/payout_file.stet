@@ -5,7 +5,7 @@ import ./designations { Funds }
 import ./money { Money }
 import ./names
 import ./payouts { Assignment, Fee, Gift, Header, HeaderKind, Item, Line, Outgoing, Payout, Refund }
-import ./shares { is_division }
+import ./shares { Share, is_division }
 
 // `line` is none if the fault isn't in any one line.
 pub data Invalid { line: Int?, reason: Text }
@@ -249,11 +249,22 @@ fn make_gift(amount: Money, cover: Money, designation: Str, edit funds: Funds) -
 // Divides the amount as a gift of that size would be, and gives the parts its sign.
 fn assign(amount: Money, designation: Str, edit funds: Funds) -> Assignment {
   claim if succeeds { result.amount == amount }
+  claim if succeeds {
+    funds.is_as_chosen(without_sign(result.parts, amount), amount.abs(), designation)
+  }
+
   claim if succeeds { result.parts.all(share => funds.allows(share.fund)) }
   claim funds.extends(old funds)
 
-  parts = funds.designate(amount.abs(), designation)
-  Assignment(if amount < 0 { shares.negated(parts) } else { parts })
+  var parts = funds.designate(amount.abs(), designation)
+  spec unsigned = parts
+  if amount < 0 { parts = shares.negated(parts) }
+  prove without_sign(parts, amount) == unsigned
+  Assignment(parts)
+}
+
+spec fn without_sign(parts: [Share], whole: Money) -> [Share] {
+  parts.map(part => Share { ..part, amount: if whole < 0 { -part.amount } else { part.amount } })
 }
 
 // Returns none for an empty cell.

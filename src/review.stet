@@ -2,6 +2,7 @@
 import ./journal { Held }
 import ./money { Money }
 import ./payouts { Line, Payout }
+import ./rules { cents_held, cents_named, has_name }
 
 // `has_entry` says whether this run writes the deposit's entry.
 pub data HeldLine { deposit_id: Text, held: Held, has_entry: Bool }
@@ -30,19 +31,50 @@ pub Fault is Shown {
   }
 }
 
-// The lines that have been held so far. The keys are lines' names.
+// The lines that have been held so far. The keys are lines' names. For claims, `held` and `settled`
+// have every line that was held, and every line of the settlements.
 pub type Review {
   pub readonly to_settle: Set<Text>,          // Those that any settlement of the run has.
   pub readonly waiting: List<HeldLine> = [],  // The other lines, in the order they were held.
   open: Map<Text, Money> = Map(),             // Those whose settlement hasn't been reached yet.
   settled_by: Map<Text, Text> = Map(),
+  pub readonly held: ProofOnly<List<HeldLine>> = proof_only([]),
+  pub readonly settled: ProofOnly<List<Line>> = proof_only([]),
 }
+  claim @waiting == @held.filter(each => not @to_settle.has(each.held.line.name()))
+  claim every name: Text { @settled_by.has(name) == has_name(@settled, name) }
+  claim every name: Text {
+    if @open.has(name) { @to_settle.has(name) and not @settled_by.has(name) }
+  }
+  claim every name: Text {
+    if @open.get(name) is some(amount) {
+      @held.any(each => each.held.line.name() == name and each.held.line.amount() == amount)
+    }
+  }
+
+  // Every cent that was held is waiting, open or settled.
+  claim cents_held(@held)
+    == cents_held(@waiting) + total_of(@open) + @settled.sum(line => line.amount().units)
+
+spec fn total_of(amounts: Map<Text, Money>) -> Int { amounts.values().sum(amount => amount.units) }
 
 pub fn Review.new(take to_settle: Set<Text>) -> Review { Review { to_settle } }
 
-pub fn Review.into_waiting(take self) -> List<HeldLine> { @waiting }
+pub fn Review.into_waiting(take self) -> List<HeldLine> {
+  proved require every name: Text { @to_settle.has(name) == has_name(@settled, name) }
+  claim result == @held.filter(each => not has_name(@settled, each.held.line.name()))
+  claim cents_held(result) == cents_held(@held) - @settled.sum(line => line.amount().units)
+
+  prove @open.keys().all(name => not @open.has(name))
+  prove @open.is_empty()
+  @waiting
+}
 
 pub fn Review.hold(edit self, take line: HeldLine) {
+  claim @held == old @held + [line] and @settled == old @settled
+  claim identical(@to_settle, old @to_settle)
+
+  @held = proof_only(@held + [line])
   name = line.held.line.name()
   if not @to_settle.has(name) { return @waiting.push(line) }
   if @open.has(name) or @settled_by.has(name) {
@@ -53,17 +85,56 @@ pub fn Review.hold(edit self, take line: HeldLine) {
 }
 
 pub fn Review.settle(edit self, settlement: Payout) fails Fault {
+  claim if succeeds { rules.may_settle(settlement.lines, @held, old @settled) }
+  claim if succeeds { @settled == old @settled + settlement.lines }
+  claim @held == old @held and identical(@to_settle, old @to_settle)
+
   totals = totals_by_name(settlement.lines)
   for line in settlement.lines { @check_piece(line, totals[line.name()]) }
 
+  prove rules.may_settle(settlement.lines, @held, @settled)
+  remove_all(edit @open, totals)
   for name, _ in totals {
-    _ = @open.swap_remove(name)
+    invariant every other: Text {
+      @settled_by.has(other)
+        == ((old @settled_by).has(other) or (totals.has(other) and not _rest.has(other)))
+    }
+
     @settled_by[name] = settlement.header.id
+  }
+
+  prove every name: Text {
+    has_name(@settled + settlement.lines, name) == (has_name(@settled, name) or totals.has(name))
+  }
+
+  @settled = proof_only(@settled + settlement.lines)
+}
+
+fn remove_all(edit amounts: Map<Text, Money>, removed: Map<Text, Money>) {
+  proved require every name, amount in removed { amounts.get(name) == amount }
+  claim total_of(amounts) == total_of(old amounts) - total_of(removed)
+  claim every name: Text {
+    amounts.get(name) == if removed.has(name) { none } else { (old amounts).get(name) }
+  }
+
+  entries = removed.entry_list()
+  for at, entry in entries {
+    invariant total_of(amounts)
+      == total_of(old amounts) - entries[..at].sum(each => each.value.units)
+    invariant every name: Text {
+      amounts.get(name)
+        == if entries[..at].any(each => each.key == name) { none } else { (old amounts).get(name) }
+    }
+
+    _ = amounts.swap_remove(entry.key)
   }
 }
 
 // `total` is that of all the pieces that have this one's name.
 fn Review.check_piece(self, piece: Line, total: Money) {
+  claim succeeds
+    == (@open.get(piece.name()) == total and rules.keeps_sign(piece.amount().units, total.units))
+
   (name, amount) = (piece.name(), piece.amount())
   if @settled_by.get(name) is some(id) { fail Fault.already_settled(name, id) }
   held = @open.get(name) else fail Fault.not_held(name)
@@ -75,6 +146,10 @@ fn Review.check_piece(self, piece: Line, total: Money) {
 }
 
 fn totals_by_name(lines: [Line]) -> Map<Text, Money> {
+  claim every name: Text { result.has(name) == has_name(lines, name) }
+  claim every name: Text { (result.get(name) else 0).units == cents_named(lines, name) }
+  claim total_of(result) == lines.sum(line => line.amount().units)
+
   var totals = Map<Text, Money>()
   for line in lines { totals.get_or_insert(line.name(), 0) += line.amount() }
   totals

@@ -4,6 +4,7 @@
 import ./gift_register { Outcome }
 import ./journal { Account, Held }
 import ./payouts { Fee, Gift, Line, Refund, gift_among }
+import ./review { HeldLine }
 import ./shares { Share, cents_for, cents_in, is_division, is_within_a_cent }
 
 // A line, and where it was traced to. Only a refund, or a fee that names a gift, has an outcome.
@@ -146,4 +147,33 @@ pub spec fn held_in(postings: [Posting]) -> [Held] { postings.flat_map(posting =
 
 spec fn Posting.held(self) -> [Held] {
   if @outcome is some(:held(reason)) { [Held { line: @line, reason }] } else { [] }
+}
+
+// Whether one settlement may have `lines`, given all that was held and settled before it.
+pub spec fn may_settle(lines: [Line], held: [HeldLine], settled: [Line]) -> Bool {
+  every piece in lines {
+    not has_name(settled, piece.name())
+      and held.any(each => is_piece_of(each.held.line, piece, lines))
+  }
+}
+
+// Whether `piece` has the name and the sign of `whole`, and with the others comes to exactly that.
+spec fn is_piece_of(whole: Line, piece: Line, lines: [Line]) -> Bool {
+  piece.name() == whole.name()
+    and keeps_sign(piece.amount().units, whole.amount().units)
+    and cents_named(lines, piece.name()) == whole.amount().units
+}
+
+pub spec fn keeps_sign(piece: Int, whole: Int) -> Bool {
+  (piece <= 0 or whole > 0) and (piece >= 0 or whole < 0)
+}
+
+pub spec fn has_name(lines: [Line], name: Text) -> Bool { lines.any(line => line.name() == name) }
+
+pub spec fn cents_named(lines: [Line], name: Text) -> Int {
+  lines.sum(line => if line.name() == name { line.amount().units } else { 0 })
+}
+
+pub spec fn cents_held(lines: [HeldLine]) -> Int {
+  lines.sum(each => each.held.line.amount().units)
 }

@@ -37,19 +37,92 @@ proof fn days_so_far_are_known(sources: [Source], day: Int, at: Int) {
   first_day_is_known(first, rest, days_in(sources)[day][at].payout.header.date)
 }
 
-proof fn replay_is_a_witness(
-  history: History,
-  entries: [Entry],
-  witness: Replay,
-  general_fund: Str,
-) {
-  require witness.payouts.map(each => each.source) == history.sources
-  require history.allows(witness.payouts)
-    and are_entries_for(entries, witness.payouts, general_fund)
-  claim any replay: Replay {
-    replay.payouts.map(each => each.source) == history.sources
-      and history.allows(replay.payouts)
-      and are_entries_for(entries, replay.payouts, general_fund)
+proof fn replay_is_a_witness(history: History, books: Books, witness: Replay, general_fund: Str) {
+  require history.comes_to(books, witness.payouts, general_fund)
+  claim any replay: Replay { history.comes_to(books, replay.payouts, general_fund) }
+}
+
+// Whether `review` has seen just these payouts.
+spec fn is_reviewed(posted: [Posted], review: Review) -> Bool {
+  opaque
+  review.held == held_lines_in(posted)
+    and review.settled == settled_in(posted)
+    and are_settled_in_turn(posted)
+}
+
+// Whether this payout, with the lines that it couldn't trace, turns `before` into `after`.
+spec fn Source.leads_to(self, before: Review, untraced: [Held], after: Review) -> Bool {
+  after.held == before.held + @held_lines(untraced)
+    and after.settled == before.settled + @settled_lines()
+    and (not @payout.header.is_settlement()
+      or (untraced.is_empty() and rules.may_settle(@payout.lines, before.held, before.settled)))
+}
+
+proof fn review_keeps_up(posted: [Posted], before: Review, next: Posted, after: Review) {
+  require is_reviewed(posted, before)
+  require next.source.leads_to(before, rules.held_in(next.postings), after)
+  claim is_reviewed(posted + [next], after)
+
+  prove every at in 0..=posted.size { (posted + [next])[..at] == posted[..at] }
+  prove are_settled_in_turn(posted + [next])
+}
+
+proof fn review_account_has_the_rest(entries: [Entry], posted: [Posted], general_fund: Str) {
+  require are_entries_for(entries, posted, general_fund)
+    and posted.all(each => each.source.gets_entry)
+  claim in_review(entries) + cents_held(held_lines_in(posted))
+    == settled_in(posted).sum(line => line.amount().units)
+
+  prove posted.filter(each => each.source.gets_entry) == posted
+  prove every at in 0..posted.size {
+    review_debit(entries[at]) == settled_less_held(posted[at])
+  } by {
+    entry_holds_or_settles(entries[at], posted[at], general_fund)
+  }
+
+  prove entries.map(entry => review_debit(entry)) == posted.map(each => settled_less_held(each))
+  prove in_review(entries) == posted.sum(each => settled_less_held(each))
+
+  payouts_add_up(posted)
+}
+
+spec fn settled_less_held(posted: Posted) -> Int {
+  posted.source.settled_lines().sum(line => line.amount().units)
+    - cents_held(posted.source.held_lines(rules.held_in(posted.postings)))
+}
+
+proof fn entry_holds_or_settles(entry: Entry, posted: Posted, general_fund: Str) {
+  require is_entry_for(entry, posted, general_fund)
+  claim review_debit(entry) == settled_less_held(posted)
+
+  prove debits_to(entry.splits, :review, none)
+    == posted.postings.sum(posting => posting.debit(:review, none))
+
+  only_held_lines_are_in_review(posted.postings)
+}
+
+proof fn only_held_lines_are_in_review(postings: [Posting]) {
+  claim postings.sum(posting => posting.debit(:review, none))
+    == -rules.held_in(postings).sum(held => held.line.amount().units)
+
+  if postings.last() is some(last) {
+    earlier = postings[..postings.size - 1]
+    only_held_lines_are_in_review(earlier)
+    prove rules.held_in(postings) == rules.held_in(earlier) + rules.held_in([last])
+    prove last.debit(:review, none) == -rules.held_in([last]).sum(held => held.line.amount().units)
+  }
+}
+
+proof fn payouts_add_up(posted: [Posted]) {
+  claim posted.sum(each => settled_less_held(each))
+    == settled_in(posted).sum(line => line.amount().units) - cents_held(held_lines_in(posted))
+
+  if posted.last() is some(last) {
+    earlier = posted[..posted.size - 1]
+    payouts_add_up(earlier)
+    prove settled_in(posted) == settled_in(earlier) + last.source.settled_lines()
+    prove held_lines_in(posted)
+      == held_lines_in(earlier) + last.source.held_lines(rules.held_in(last.postings))
   }
 }
 
