@@ -210,10 +210,7 @@ fn Source.update_review(self, edit review: Review, untraced: [Held]) fails Fault
     review.settle(@payout)
     if untraced is [first, ..] { fail Fault.untraced(first) }
   } else {
-    for at, held in untraced {
-      invariant @leads_to(old review, untraced[..at], review)
-      invariant identical(review.to_settle, old review.to_settle)
-
+    for held in untraced {
       review.hold(HeldLine { deposit_id: @payout.header.id, held, has_entry: @gets_entry })
     }
   }

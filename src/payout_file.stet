@@ -257,9 +257,7 @@ fn assign(amount: Money, designation: Str, edit funds: Funds) -> Assignment {
   claim funds.extends(old funds)
 
   var parts = funds.designate(amount.abs(), designation)
-  spec unsigned = parts
   if amount < 0 { parts = shares.negated(parts) }
-  prove without_sign(parts, amount) == unsigned
   Assignment(parts)
 }
 

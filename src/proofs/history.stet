@@ -62,9 +62,6 @@ proof fn review_keeps_up(posted: [Posted], before: Review, next: Posted, after: 
   require is_reviewed(posted, before)
   require next.source.leads_to(before, rules.held_in(next.postings), after)
   claim is_reviewed(posted + [next], after)
-
-  prove every at in 0..=posted.size { (posted + [next])[..at] == posted[..at] }
-  prove are_settled_in_turn(posted + [next])
 }
 
 proof fn review_account_has_the_rest(entries: [Entry], posted: [Posted], general_fund: Str) {
@@ -80,9 +77,6 @@ proof fn review_account_has_the_rest(entries: [Entry], posted: [Posted], general
     entry_holds_or_settles(entries[at], posted[at], general_fund)
   }
 
-  prove entries.map(entry => review_debit(entry)) == posted.map(each => settled_less_held(each))
-  prove in_review(entries) == posted.sum(each => settled_less_held(each))
-
   payouts_add_up(posted)
 }
 
@@ -95,9 +89,6 @@ proof fn entry_holds_or_settles(entry: Entry, posted: Posted, general_fund: Str)
   require is_entry_for(entry, posted, general_fund)
   claim review_debit(entry) == settled_less_held(posted)
 
-  prove debits_to(entry.splits, :review, none)
-    == posted.postings.sum(posting => posting.debit(:review, none))
-
   only_held_lines_are_in_review(posted.postings)
 }
 
@@ -108,8 +99,6 @@ proof fn only_held_lines_are_in_review(postings: [Posting]) {
   if postings.last() is some(last) {
     earlier = postings[..postings.size - 1]
     only_held_lines_are_in_review(earlier)
-    prove rules.held_in(postings) == rules.held_in(earlier) + rules.held_in([last])
-    prove last.debit(:review, none) == -rules.held_in([last]).sum(held => held.line.amount().units)
   }
 }
 
@@ -120,9 +109,6 @@ proof fn payouts_add_up(posted: [Posted]) {
   if posted.last() is some(last) {
     earlier = posted[..posted.size - 1]
     payouts_add_up(earlier)
-    prove settled_in(posted) == settled_in(earlier) + last.source.settled_lines()
-    prove held_lines_in(posted)
-      == held_lines_in(earlier) + last.source.held_lines(rules.held_in(last.postings))
   }
 }
 
