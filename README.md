@@ -1,7 +1,8 @@
 # payout-journal
 
 Turns a donation processor's payout files into balanced journal entries, one for each deposit, with
-lines for the separate funds. It traces refunds to their gifts and shares out the fees.
+lines for the separate funds. It traces refunds to their gifts and shares out the fees. What it
+can't trace is held for review until you settle it.
 
     stet build -o tmp/payout-journal
     tmp/payout-journal samples/february.csv --funds samples/funds.txt --earlier samples/january.csv
@@ -34,25 +35,25 @@ SPL	GENERAL JOURNAL	02/01/2027	Held for Review		20.00	po_2	Held for review: refu
 ENDTRNS
 ```
 
-Name the files that need entries first. All those after `--earlier` are only read for their gifts and
-refunds. Nothing is remembered between runs, so **give every earlier file each time.** It's easiest to
-keep them all in one folder:
+Name the files that need entries first. All those after `--earlier` are only read for their gifts,
+refunds and settlements. Nothing is remembered between runs, so **give every earlier file each time.**
+It's easiest to keep them all in one folder:
 
     tmp/payout-journal samples/february.csv --funds samples/funds.txt --earlier samples --out tmp/february.iif
 
 If a file turns up late, an entry that you already have may be out of date. So when you post the late
 file, **give the later files after `--earlier` too.** On standard error, the run names each of them that
 has a refund or a fee that depends on the late one. If you posted it without the late file, post it
-again and replace its entry.
+again and replace its entry. Either file may be a deposit or a settlement.
 
 `--help` lists the options that rename the accounts and the general fund to match your books.
 
 | Exit code | Meaning |
 |-|-|
-| 0 | The journal was written. |
-| 1 | A payout file is wrong, names an unlisted fund, or conflicts with another. Nothing was written. |
+| 0 | The journal was written, or `--held` found nothing waiting. |
+| 1 | A payout or settlement file is wrong, names an unlisted fund, or conflicts with another. Nothing was written. |
 | 2 | An option or the list of funds is wrong, or a file couldn't be read or written. |
-| 3 | The journal was written, and some lines are held for review. Standard error lists them. |
+| 3 | The journal was written, and has held lines that no file settles. Standard error lists them. Or `--held` listed some. |
 
 ## The list of funds
 
@@ -62,7 +63,10 @@ around a name are ignored. It has to have the general fund, and can't have any f
 A gift's fund matches a listed one whatever its case, and the journal spells it as the list does. If a
 gift names any other fund, even for a part of zero, the run stops and gives the file, the line and the
 name. That goes for `--earlier` files too, so **keep a closed fund listed while any earlier file names
-it.** A fund that isn't used gets no line.
+it.** A fund that isn't used gets no line. A settlement's funds are matched in the same way.
+
+**Keep a list whose name ends in `.csv` out of `--earlier` folders.** It would be read as a payout file
+there, and stop the run.
 
 **Without a list, a typo becomes a new fund,** with no warning: `Watr` does, and so does
 `Water 60%, School 40%`. Each fund is then spelled as in the oldest deposit that names it, so an older
@@ -99,50 +103,134 @@ column is last, it can shorten an id, so that a refund or a fee is traced to the
 or shorten a fund's name. A list refuses that name unless what's left is another listed fund, or is
 blank and so means the general fund.
 
+## Settling what's held
+
+`--held` writes a report of the held lines that aren't settled, in place of the journal. It covers every
+file that you give, and they may all follow `--earlier`. It gives no warnings.
+
+    tmp/payout-journal --held samples/january.csv samples/february.csv
+
+```
+deposit po_2: -20.00 held for review: refund r2 for gift g0 (no known gift)
+total: -20.00
+```
+
+Say that 15.00 of that refund turns out to be for gift g1, and the rest is a loss. Don't clear it by
+hand in your books, since later runs wouldn't know. Write a settlement file, like samples/settlement.csv:
+
+```
+type,id,date,amount,gift,funds,cover
+settlement,s1,2027-02-10,-20.00,,,
+refund,r2,,-15.00,g1,,
+refund,r2,,-5.00,,General,
+```
+
+Post it as you would a payout file. Its entry moves the money out of the review account, and February's
+entry stays as it is:
+
+    tmp/payout-journal samples/settlement.csv --funds samples/funds.txt --earlier samples
+
+```
+!TRNS	TRNSTYPE	DATE	ACCNT	CLASS	AMOUNT	DOCNUM	MEMO
+!SPL	TRNSTYPE	DATE	ACCNT	CLASS	AMOUNT	DOCNUM	MEMO
+!ENDTRNS
+TRNS	GENERAL JOURNAL	02/10/2027	Held for Review		-20.00	s1	Settlement s1
+SPL	GENERAL JOURNAL	02/10/2027	Donation Refunds	General	5.00	s1	Refunds
+SPL	GENERAL JOURNAL	02/10/2027	Donation Refunds	School	6.00	s1	Refunds
+SPL	GENERAL JOURNAL	02/10/2027	Donation Refunds	Water	9.00	s1	Refunds
+ENDTRNS
+```
+
+From then on, **keep it with the earlier files.** The refund no longer causes exit 3, and nothing's waiting:
+
+    tmp/payout-journal --held --earlier samples
+
+```
+total: 0.00
+```
+
+A settlement file has one `settlement` line in place of the deposit, and the others add up to it. Its id
+can't be a deposit's. A day's settlements come after all its deposits, in order of id.
+
+Each other line has the type and id of a refund or a fee that's held in a deposit of that day or earlier.
+It has no cover, and fills exactly one of these:
+
+| Column | What it does |
+|-|-|
+| `gift` | Posts the line as a refund or a fee of that gift, which has to be known by the settlement's date. A refund can't be for more than is left of the gift, and uses that much up. |
+| `funds` | Divides the amount, without its sign, as a gift's would be. It's for a loss, or a gift that's older than your files. It uses up no gift, and may take more from a fund than the files gave it. |
+
+A held line may be split over several lines of one settlement. They have to add up to exactly its amount,
+and none may have the opposite sign. No other settlement may have that line. A settlement that breaks a
+rule stops the run with exit 1, even after `--earlier`, and standard error gives the file, the id and why.
+
+### If a late file brings the gift of a settled line
+
+The line is then traced in its own deposit and is no longer held, so its settlement would count it twice.
+Every run stops and says that it "isn't held". To put the books right:
+
+1. Take that line, with all its pieces, out of the settlement file and any copy of it, and correct the
+   settlement's amount. If no line is left, delete the file.
+2. Run `--held` with all the files, the late one too. Mend each line that it refuses, until it gives a
+   report. One that isn't held comes out. One whose gift has too little left needs `funds` for the rest.
+3. In your books, delete the entry of each settlement whose file you deleted.
+4. Post the late file, and **post again every file that's dated that day or later,** replacing its entry.
+   The warnings aren't enough here: a line that you took out may have used up another gift, and no run
+   can know that it was ever there.
+
 ## What's proved and what's tested
 
-The proofs begin with the payouts as they were read, and end with the entries that a run hands over to
-be written as text. Proved of those entries, for every input:
-- Each balances to the cent, and its header is its deposit. A payout whose lines don't add up to its
-  deposit, or are too large to add up, is refused.
-- Every deposit and line of a run counts exactly once, however often its file is given.
+The proofs begin with the files as they were read, and end with the entries and the waiting lines that
+a run hands over to be written as text. Proved of those, for every input:
+- Each entry balances to the cent, and its header is its deposit or settlement. A file whose lines don't
+  add up to that, or are too large to add up, is refused.
+- Every deposit, settlement and line of a run counts exactly once, however often its file is given.
 - Each fund is credited with its shares of the gifts and their covers. An entry has no other amount
   for any account or fund than those, the reserves, and the refunds and fees below.
 - A gift is known just when a payout of the run has it, dated that day or earlier.
 - A refund of a known gift, up to what's left of it, comes out of that gift's funds and no others.
-  Counting all the run's refunds before it, those in `--earlier` files too, each fund has given back
-  within a cent of its exact part, and never more than it received. That holds for the gift and then
-  for its cover, each taken by itself.
-- A refund with no known gift or for more than is left, or a fee that names an unknown gift, goes whole
-  to the review account. It's charged to no fund, and the run ends as one that needs review.
+  Counting all the run's refunds before it, those in settlements and `--earlier` files too, each fund
+  has given back within a cent of its exact part, and never more than it received. That holds for the
+  gift and then for its cover, each taken by itself.
+- A deposit's refund with no known gift or for more than is left, or its fee that names an unknown gift,
+  goes whole to the review account, and that entry charges it to no fund.
+- The waiting lines are just the held lines that no file settles, in the order they were posted. A run
+  ends as one that needs review just if one of them is in its journal or its report.
+- A settlement has only lines that were held before it and that no other has settled. Each one's pieces
+  add up to exactly what was held, and none has the opposite sign. A piece goes to its gift by the rules
+  here, or to the funds that it names, and is never held again.
+- If every file of a run gets an entry, the review account's lines and the waiting lines add up to zero.
+  That counts a settlement's header as a line of the review account.
 - A fee is shared out in full. A known gift's fee falls only on that gift's funds, and fees that name
   no gift on the deposit's funds, each within a cent of its exact part. The general fund pays those if
   the deposit has no gifts.
-- If every payout of a run gets an entry, then over those entries no fund's refunds come to more than
-  its gifts and covers.
-- Every fund that has a line is the general fund, or one that a gift names.
+- If every file of a run gets an entry, then over those entries no fund's refunds come to more than
+  its gifts and covers, leaving out the refunds that are settled by `funds`.
+- Every fund that has a line is the general fund, or one that a gift or a settlement names.
 
 Three things are proved about reading:
 - A gift's shares are what its `funds` cell says: the exact amounts, or within a cent of the
   percentages. A fund that's named twice gets both parts, and one that isn't named gets nothing, unless
   it's the general fund and the cell is blank. The cover follows those shares to within a cent.
+  A settlement's `funds` cell divides its line in the same way.
 - With a list, every fund in the entries is a line of the list, spelled exactly as it is there.
-- No journal is written after a payout has been refused, or two files have conflicted.
+- Nothing is written after a payout or a settlement has been refused, or two files have conflicted.
 
 Only tested, by examples and by comparing the written journal with a separate, slow model:
-- Finding the files and which of them get entries, turning their rows into lines, and that good files
-  and designations are accepted.
+- Finding the files and which of them get entries, turning their rows into lines, and that good files,
+  settlements and designations are accepted.
 - **That a list never moves a cent.** A run that it lets through is compared with the same run without
   it. Also which lists are refused, and that just the gifts with an unlisted fund are.
-- The order of one day's deposits, and which fund gets an odd cent.
+- The order of one day's deposits and settlements, and which fund gets an odd cent.
 - The journal's text, with its account names, the order of its lines and how a fund is spelled with no
-  list, and the messages and exit codes.
+  list, the report's text and its total, and the messages and exit codes.
 - **That the journals of separate runs fit together.** Posting one payout in each run gives the same
   amounts as posting them all at once, if each run has every file up to its day. If a file turns up
-  late, a fund can be overdrawn, or a refund left held, until you post again the deposits that the run
-  names. If a file is left out, a fund can be overdrawn with no warning. See NOTES.md.
+  late, a fund can be overdrawn, or a refund left held, until you post again the files that the run
+  names. If a file is left out, a fund can be overdrawn or a line settled twice, with no warning.
+  See NOTES.md.
 - That `--out` leaves the old file or the new one whatever fails, and never replaces an input.
 
 Arithmetic that overflowed would stop the program at run time. A file whose totals could is refused
 first. The journal hasn't been tried in QuickBooks itself. All the files are held in memory: three
-million lines took 8 seconds and 1.5 GB.
+million lines took 8 seconds and 1.5 GB, and no more when 1.8 million of them were in settlements.

@@ -965,3 +965,27 @@ test "a list spells and checks a settlement's funds, and moves none of its cents
     () => check_with_list(plans, list, earlier, left_out, settlings),
   )
 }
+
+test "README.md's steps put the books right when a late file brings a settled line's gift"
+    with scenarios {
+  with_held_lines(() => {
+    write_file("old/s.csv", file_of(r1_settled))
+    write_file("old/c.csv", file_of(full_refund))
+    write_file("old/t.csv", file_of("settlement,s2,2027-03-05,-103,,,\nrefund,r2,,-103,,General,"))
+    write_file("old/late.csv", file_of(late_gift))
+    expect run_command("--held -e old").stderr.contains("old/s.csv: refund r1 isn't held")
+
+    // Without the first settlement, g1 has enough left for r2, so the second has to go too.
+    others = "old/late.csv old/a.csv old/b.csv old/c.csv"
+    expect run_command("--held {others} old/t.csv").stderr
+      .contains("old/t.csv: refund r2 isn't held")
+
+    posted = run_command(others)
+    expect posted.exit_code == 0 and posted.stderr == ""
+    books = model.read_journal(posted.stdout)
+    expect debited(books, "Held for Review", "") == 0
+    for (fund, cents) in [("FOOD", 3000), ("SCHOOL", 4120), ("WATER", 6180)] {
+      expect debited(books, "Donation Refunds", fund) == cents
+    }
+  })
+}
