@@ -1,13 +1,16 @@
 # Notes
 
 ## Open questions
-- **May a piece of a split line be zero?** A fee's may, and a refund's may not, as in a payout file. A
-  held fee of zero has only pieces of zero, so that settling it can't move money between funds.
+- **Who pays a refund or a fee that comes after a fund has closed, for a gift that the fund received?**
+  The closed fund does. The ticket for `--close` has the successor take its place in later entries, but
+  the successor never had that gift, and rules 4 and 6 come first. If you've moved the closed fund's
+  balance in your books, you'll have to move these too.
 
 ## Rules that must always hold
 1. Every journal entry balances to the cent.
 2. Every entry agrees with its deposit or settlement. A file whose lines don't add up to it gets no entry.
-3. Every cent of a gift goes to the funds that the donor chose.
+3. Every cent of a gift goes to the funds that the donor chose, or for one that has closed by the day
+   of the deposit, to the fund that has taken its place by then.
 4. A refund comes out of the funds that received the gift, in the same proportions, however many
    pieces it comes in, settled or not. No fund gives back more of a gift than it received. Only a
    refund that's settled by `funds` may take more from a fund than the files gave it.
@@ -19,6 +22,9 @@
    run without it.
 10. No held line is settled twice, and a settled one leaves exactly nothing in the review account.
 11. With every file posted, the review account's lines and the total of `--held` add up to zero.
+12. No gift that's deposited on or after a fund's closing day adds a cent to that fund.
+13. Entries that are dated before the first closing day are exactly as they are without `--close`, even
+    in how a fund is spelled.
 
 ## Other rules
 - The payout file is a CSV layout of our own, in one currency, so a processor's export has to be mapped
@@ -39,6 +45,8 @@
   refund come from the funds that further refunds would soonest make owe them. The first named wins a tie.
 - The pieces of a split line needn't be next to each other in their settlement. A `cover` of zero there
   counts as none, and a settlement with no lines gets an entry of zero.
+- A piece of a split fee may be zero, and a piece of a refund may not, as in a payout file. A held fee
+  of zero has only pieces of zero, so that settling it can't move money between funds.
 - Of several settlements that don't fit what's held, the run names the oldest.
 - `--held` needs a FILE or an `--earlier`, though that may be an empty folder. `--out` saves its report,
   and whatever would stop a journal stops the report too.
@@ -53,6 +61,11 @@
   no list, the general fund is spelled as its option is. Ids have to match exactly.
 - The list is checked before any payout file, and `--out` never replaces it. It may begin with a
   byte-order mark, its lines end in LF or CRLF, and the last needn't.
+- `--close` is checked after the list and before any payout file, with `--held` too. Its date ends at
+  the first `:`, so a name may hold one. The same value given twice closes its fund twice.
+- A gift to a closed fund counts in every way as one that names the successor, spelled as `--close` has
+  it. So with no list it can be the first to spell that fund, and two copies of a deposit don't conflict
+  if one names the closed fund where the other names its successor.
 - Of several unlisted names, the run gives the first in the oldest file that has one.
 - A fund's or an account's name can't hold a control character, or begin with `=`, `+`, `-` or `@`,
   which a spreadsheet would run. In a payout file, a fund's name can't hold `;` or `=`.
