@@ -43,6 +43,8 @@ pub fn Funds.listed(general: Name, take list: Spellings) -> Funds? {
   Funds { general: try list.of(general), spellings: list, has_list: true }
 }
 
+pub fn Funds.is_unlisted(self, name: Str) -> Bool { @has_list and @spellings.of(name) is none }
+
 // Divides `amount` as `designation` says.
 pub fn Funds.designate(edit self, amount: Money, designation: Str) -> List<Share> {
   proved require amount >= 0
