@@ -1,5 +1,6 @@
 // Reads what a donor meant a gift for, such as "Water=60%; School=40%".
 import unicode
+import ./closings { Successors }
 import ./money { Money }
 import ./names { Name, Spellings }
 import ./shares { Share, are_proportions, cents_for, cents_in, is_within_a_cent }
@@ -45,33 +46,41 @@ pub fn Funds.listed(general: Name, take list: Spellings) -> Funds? {
 
 pub fn Funds.is_unlisted(self, name: Str) -> Bool { @has_list and @spellings.of(name) is none }
 
-// Divides `amount` as `designation` says.
-pub fn Funds.designate(edit self, amount: Money, designation: Str) -> List<Share> {
+// Divides `amount` as `designation` says, reading each closed fund's name as its successor's.
+pub fn Funds.designate(
+  edit self,
+  amount: Money,
+  designation: Str,
+  successors: Successors,
+) -> List<Share> {
   proved require amount >= 0
   claim if succeeds {
     cents_in(result) == amount.units and (amount == 0 or are_proportions(result))
   }
 
   claim if succeeds { result.all_distinct(share => share.fund) }
-  claim if succeeds { @is_as_chosen(result, amount, designation) }
+  claim if succeeds { @is_as_chosen(result, amount, designation, successors) }
   claim if succeeds { result.all(share => @allows(share.fund)) }
   claim @extends(old self)
 
   if designation.is_empty() { return [Share { fund: @general, amount }] }
   if not designation.has(';') and not designation.has('=') {
-    return [Share { fund: @named(designation), amount }]
+    return [Share { fund: @named(designation, successors), amount }]
   }
 
   parts = designation.split(';').map(part => unicode.trim(part))
   var written = List<Share>()
   for at, part in parts {
-    invariant written.size == at and every i, share in written { @is_read_as(parts[i], share) }
+    invariant written.size == at
+      and every i, share in written { @is_read_as(parts[i], share, successors) }
     invariant @extends(old self) and written.all(share => @allows(share.fund))
 
-    written.push(@parse_part(part))
+    written.push(@parse_part(part, successors))
   }
 
-  prove every fund: Text { cents_for(written, fund) == @chosen_for(parts, fund) }
+  prove every fund: Text {
+    cents_for(written, fund) == @chosen_for(parts, fund, successors)
+  }
 
   percentages = parts.count(part => part.ends_with("%"))
   prove parts == designation.parts(';').map(part => unicode.trim(part))
@@ -86,7 +95,13 @@ pub fn Funds.designate(edit self, amount: Money, designation: Str) -> List<Share
 }
 
 // Whether `given` has what the donor chose for each fund, and nothing for any other.
-pub spec fn Funds.is_as_chosen(self, given: [Share], amount: Money, designation: Str) -> Bool {
+pub spec fn Funds.is_as_chosen(
+  self,
+  given: [Share],
+  amount: Money,
+  designation: Str,
+  successors: Successors,
+) -> Bool {
   opaque
   if not designation.has(';') and not designation.has('=') {
     return given is [share]
@@ -94,51 +109,64 @@ pub spec fn Funds.is_as_chosen(self, given: [Share], amount: Money, designation:
       and if designation.is_empty() {
         share.fund == @general
       } else {
-        @is_name_for(designation, share.fund)
+        @is_name_for(designation, share.fund, successors)
       }
   }
 
   parts = designation.parts(';').map(part => unicode.trim(part))
   if parts.all(part => part.ends_with("%")) {
     every fund: Text {
-      is_within_a_cent(cents_for(given, fund), amount.units, @chosen_for(parts, fund), 10_000)
+      is_within_a_cent(
+        cents_for(given, fund),
+        amount.units,
+        @chosen_for(parts, fund, successors),
+        10_000,
+      )
     }
   } else {
-    every fund: Text { cents_for(given, fund) == @chosen_for(parts, fund) }
+    every fund: Text {
+      cents_for(given, fund) == @chosen_for(parts, fund, successors)
+    }
   }
 }
 
-// The cents, or the hundredths of a percent, in all the parts that name `fund`.
-spec fn Funds.chosen_for(self, parts: [Str], fund: Str) -> Int {
-  parts.sum(part => if @is_name_for(part.cut('=').0, fund) { hundredths_in(part) } else { 0 })
+// The cents, or the hundredths of a percent, in all the parts that name `fund`, or one whose place
+// it has.
+spec fn Funds.chosen_for(self, parts: [Str], fund: Str, successors: Successors) -> Int {
+  parts.sum(part => if @is_name_for(part.cut('=').0, fund, successors) {
+    hundredths_in(part)
+  } else {
+    0
+  })
 }
 
-spec fn Funds.is_name_for(self, text: Str, fund: Str) -> Bool {
-  @spellings.of(unicode.trim(text)) is some(name) and name == fund
+spec fn Funds.is_name_for(self, text: Str, fund: Str, successors: Successors) -> Bool {
+  @spellings.of(successors.in_place_of(unicode.trim(text))) is some(name) and name == fund
 }
 
 spec fn hundredths_in(part: Str) -> Int {
   Money.read((part.cut('=').1 else "").trim_suffix("%").trim())?.units else 0
 }
 
-spec fn Funds.is_read_as(self, part: Str, share: Share) -> Bool {
-  @is_name_for(part.cut('=').0, share.fund) and share.amount.units == hundredths_in(part)
+spec fn Funds.is_read_as(self, part: Str, share: Share, successors: Successors) -> Bool {
+  @is_name_for(part.cut('=').0, share.fund, successors)
+    and share.amount.units == hundredths_in(part)
 }
 
 // Reads "Water=60.00", or "Water=60%" as 60.00 out of every 100.00.
-fn Funds.parse_part(edit self, part: Str) -> Share {
-  claim if succeeds { result.amount >= 0 and @is_read_as(part, result) }
+fn Funds.parse_part(edit self, part: Str, successors: Successors) -> Share {
+  claim if succeeds { result.amount >= 0 and @is_read_as(part, result, successors) }
   claim if succeeds { @allows(result.fund) }
   claim @extends(old self)
 
   (name, some(number)) = part.cut('=') else fail Problem.bad_part
   amount = money.parse(number.trim_suffix("%").trim()) else fail Problem.bad_part
   if amount < 0 { fail Problem.bad_part }
-  Share { fund: @named(name), amount }
+  Share { fund: @named(name, successors), amount }
 }
 
-fn Funds.named(edit self, text: Str) -> Name {
-  written = unicode.trim(text)
+fn Funds.named(edit self, text: Str, successors: Successors) -> Name {
+  written = successors.in_place_of(unicode.trim(text))
   if @has_list {
     return @spellings.of(written) else fail Unlisted { name: written }
   }

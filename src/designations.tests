@@ -2,7 +2,7 @@ import ./helpers { listed }
 
 fn designated(amount: Money, designation: Str) -> Text {
   var funds = Funds("General")
-  listed(funds.designate(amount, designation))
+  listed(funds.designate(amount, designation, Successors()))
 }
 
 expect designated(50, "") == "General 50.00"

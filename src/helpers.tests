@@ -1,4 +1,5 @@
 // Helpers that the other tests share.
+import ./closings { Closings }
 import ./designations { Funds }
 import ./money { Money }
 import ./payout_file { Unparsed }
@@ -18,5 +19,5 @@ pub fn file_of(lines: Str) -> Text { "type,id,date,amount,gift,funds,cover\n{lin
 
 pub fn payout_of(lines: Str) -> Payout {
   var funds = Funds("General")
-  payout_file.parse(Unparsed(file_of(lines)), edit funds)
+  payout_file.parse(Unparsed(file_of(lines)), edit funds, Closings([]))
 }

@@ -1,4 +1,5 @@
 // Compares the written journal with the model's.
+import ./closings { Closings }
 import ./designations { Funds }
 import ./helpers { file_of }
 import ./history { History, Source }
@@ -8,7 +9,7 @@ import ./payout_file { Unparsed }
 fn journal_for(files: [Text]) -> Text {
   var funds = Funds("General"), sources = List<Source>()
   for lines in files {
-    payout = payout_file.parse(Unparsed(file_of(lines)), edit funds)
+    payout = payout_file.parse(Unparsed(file_of(lines)), edit funds, Closings([]))
     sources.push(Source { file: "payout.csv", payout, gets_entry: true })
   }
 

@@ -3,6 +3,7 @@ import cli
 import io
 import system
 import unicode
+import ./closings { Closings }
 import ./designations { Funds }
 import ./fund_list
 import ./history { History, Source }
@@ -17,6 +18,7 @@ data Options {
   out: cli.File?,  // write the journal here, and not to standard output
   held: Bool,  // list the held lines that are still waiting, in place of the journal
   funds: cli.File?,  // a list of the funds that exist, one on each line
+  close: List<Text>,  // from DATE on, gifts to FUND go to SUCCESSOR
   general_fund: Name = "General",  // the fund for gifts that name none
   bank_account: Name = "Checking",  // where the deposit arrives
   gift_account: Name = "Donations",  // income from gifts
@@ -27,7 +29,9 @@ data Options {
   review_account: Name = "Held for Review",  // what can't be traced to a gift
 }
 
-Options is cli.Cli { out as "-o --out FILE", funds as "--funds FILE" }
+Options is cli.Cli {
+  out as "-o --out FILE", funds as "--funds FILE", close as "--close DATE:FUND=SUCCESSOR"
+}
 
 type Argument =
   | file(cli.File)     // a payout file, or a settlement of held lines
@@ -87,7 +91,7 @@ fn read_funds(list: Input?, general_fund: Name) -> Funds {
   fund_list.parse(text, general_fund) catch e { fail input.failure(:file_error, "{e}") }
 }
 
-fn read_sources(inputs: [Input], take funds: Funds) -> List<Source> {
+fn read_sources(inputs: [Input], take funds: Funds, closed: Closings) -> List<Source> {
   claim if succeeds {
     every source in result { payout_file.are_allowed(source.payout.lines, old funds) }
   }
@@ -102,7 +106,7 @@ fn read_sources(inputs: [Input], take funds: Funds) -> List<Source> {
     invariant funds.extends(old funds)
 
     input = file.input
-    payout = payout_file.parse(file.contents, edit funds) catch e {
+    payout = payout_file.parse(file.contents, edit funds, closed) catch e {
       fail input.failure(:bad_input, "{e}")
     }
 
@@ -183,7 +187,7 @@ fn run(options: Options) -> Exit {
   // Gifts and fees go to the same general fund, which is the one that the user named. Only a list
   // may respell it.
   claim before History.books(_, fund) {
-    every read_sources(_, funds) returned _ { funds.general == fund }
+    every read_sources(_, funds, _) returned _ { funds.general == fund }
   }
 
   claim before History.books(_, fund) {
@@ -209,8 +213,12 @@ fn run(options: Options) -> Exit {
   list =
     options.funds.map(file => Input { path: file.path(), name: file.text(), gets_entry: false })
   funds = read_funds(list, options.general_fund)
+  closed = closings.parse(options.close, funds) catch e {
+    fail Failure { exit: :file_error, message: "{e}" }
+  }
+
   inputs = find_inputs(options.payouts, wants_entries: not options.held)
-  sources = read_sources(inputs, funds)
+  sources = read_sources(inputs, funds, closed)
   payouts = History(sources) catch conflict {
     fail Failure { exit: :bad_input, message: "{conflict}" }
   }

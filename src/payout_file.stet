@@ -1,6 +1,7 @@
 // Reads the CSV file for one deposit or one settlement. README.md describes its columns.
 import csv
 import time
+import ./closings { Closings, Successors }
 import ./designations { Funds }
 import ./money { Money }
 import ./names
@@ -57,12 +58,13 @@ pub fn Unparsed.new(take text: Text) -> Unparsed {
   Unparsed { text, kind, header: header_of(row, kind) }
 }
 
-pub fn parse(file: Unparsed, edit funds: Funds) -> Payout fails Invalid {
+pub fn parse(file: Unparsed, edit funds: Funds, closings: Closings) -> Payout fails Invalid {
   claim if succeeds {
     funds.extends(old funds) and are_allowed(result.lines, funds)
   }
 
-  Draft { kind, header, lines } = read_rows(file, edit funds) catch csv.ParseError(e) {
+  successors = file.header.map(header => closings.on(header.date)) else Successors()
+  Draft { kind, header, lines } = read_rows(file, edit funds, successors) catch csv.ParseError(e) {
     fail Invalid { line: e.line, reason: "{e.kind.message()}" }
   }
 
@@ -155,14 +157,14 @@ fn Rows.next(edit self) -> Row? {
 
 fn Rows.cell(self, at: Int) -> Str { @reader.row[at].trim_chars(padding) }
 
-fn read_rows(file: Unparsed, edit funds: Funds) -> Draft {
+fn read_rows(file: Unparsed, edit funds: Funds, successors: Successors) -> Draft {
   claim if succeeds {
     funds.extends(old funds) and are_allowed(result.lines, funds)
   }
 
   var rows = Rows(file.text), draft = Draft { kind: file.kind }
   while rows.next() is some(row) {
-    draft.add(row, edit funds) catch e {
+    draft.add(row, edit funds, successors) catch e {
       reason: Text = match e {
         Problem(problem) => problem.message
         designations.Problem(:wrong_amounts) if draft.kind is :settlement =>
@@ -178,7 +180,7 @@ fn read_rows(file: Unparsed, edit funds: Funds) -> Draft {
   draft
 }
 
-fn Draft.add(edit self, row: Row, edit funds: Funds) {
+fn Draft.add(edit self, row: Row, edit funds: Funds, successors: Successors) {
   claim funds.extends(old funds)
   claim if are_allowed(old @lines, old funds) { are_allowed(@lines, funds) }
 
@@ -212,7 +214,7 @@ fn Draft.add(edit self, row: Row, edit funds: Funds) {
       @header = header_of(row, :settlement) else fail Problem.undated
       return
     }
-    :gift => :gift(make_gift(amount, cover, row.funds, edit funds))
+    :gift => :gift(make_gift(amount, cover, row.funds, edit funds, successors))
     :fee if not row.funds.is_empty() => :assigned_fee(assign(amount, row.funds, edit funds))
     :refund if not row.funds.is_empty() => {
       if amount >= 0 { fail Problem.refund_sign }
@@ -229,13 +231,19 @@ fn Draft.add(edit self, row: Row, edit funds: Funds) {
   @lines.push(Line { id, item })
 }
 
-fn make_gift(amount: Money, cover: Money, designation: Str, edit funds: Funds) -> Gift {
+fn make_gift(
+  amount: Money,
+  cover: Money,
+  designation: Str,
+  edit funds: Funds,
+  successors: Successors,
+) -> Gift {
   claim if succeeds {
     result.amount == amount and is_division(result.cover, cover, result.given)
   }
 
   claim if succeeds {
-    funds.is_as_chosen(result.given, amount - cover, designation)
+    funds.is_as_chosen(result.given, amount - cover, designation, successors)
   }
 
   claim if succeeds { result.given.all(share => funds.allows(share.fund)) }
@@ -243,20 +251,21 @@ fn make_gift(amount: Money, cover: Money, designation: Str, edit funds: Funds) -
 
   if amount <= 0 { fail Problem.gift_sign }
   if not (0 <= cover < amount) { fail Problem.bad_cover }
-  Gift(funds.designate(amount - cover, designation), cover)
+  Gift(funds.designate(amount - cover, designation, successors), cover)
 }
 
-// Divides the amount as a gift of that size would be, and gives the parts its sign.
+// Divides the amount as a gift of that size would be, and gives the parts its sign. The funds are
+// the bookkeeper's own choice, so a closed one stays as it's written.
 fn assign(amount: Money, designation: Str, edit funds: Funds) -> Assignment {
   claim if succeeds { result.amount == amount }
   claim if succeeds {
-    funds.is_as_chosen(without_sign(result.parts, amount), amount.abs(), designation)
+    funds.is_as_chosen(without_sign(result.parts, amount), amount.abs(), designation, Successors())
   }
 
   claim if succeeds { result.parts.all(share => funds.allows(share.fund)) }
   claim funds.extends(old funds)
 
-  var parts = funds.designate(amount.abs(), designation)
+  var parts = funds.designate(amount.abs(), designation, Successors())
   if amount < 0 { parts = shares.negated(parts) }
   Assignment(parts)
 }

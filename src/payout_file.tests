@@ -4,7 +4,7 @@ const header = "type,id,date,amount,gift,funds,cover\n"
 
 fn parsed(text: Str) -> Payout {
   var funds = Funds("General")
-  parse(Unparsed(text), edit funds)
+  parse(Unparsed(text), edit funds, Closings([]))
 }
 
 fn refusal(text: Str) -> Text {
