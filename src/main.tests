@@ -3,7 +3,7 @@ import server/scenarios {
   CommandResult, check_all_or_nothing, check_concurrent, read_file, run_command, write_file,
 }
 import ./helpers { file_of }
-import ./model { Debits, FundList, Plans, Settlings }
+import ./model { Debits, FundList, ModelClosings, Plans, Settlings }
 
 const january = """
   deposit,d1,2027-01-08,139.71,,,
@@ -1161,4 +1161,58 @@ test "a bad closing is refused before any payout file, and nothing is written" w
       expect read_file("j.iif") is none
     }
   })
+}
+
+fn check_closed_books(plans: Plans, settlings: Settlings, closed: ModelClosings, list: FundList) {
+  payouts = model.payouts_for(plans, settlings, closed)
+  if payouts.is_empty() { return }
+  for payout in payouts {
+    write_file("in/{payout.id}.csv", file_of(payout.lines.join("\n")))
+  }
+
+  files = payouts.reversed().map(payout => "in/{payout.id}.csv").join(" ")
+  posted = post_files("{files} {closed.options()}")
+  if closed.has_circle() {
+    expect posted.exit_code == 2 and posted.stdout == ""
+    return
+  }
+
+  books = model.read_journal(posted.stdout)
+  expect books == payouts.map(payout => payout.debits)
+  expect not is_any_fund_overdrawn(books) or not settlings.is_empty()
+
+  write_file("funds.txt", list.written(none))
+  expect post_files("{files} {closed.options()} --funds funds.txt")
+    == CommandResult { ..posted, stdout: list.respell(posted.stdout) }
+  expect run_command("--held -e in {closed.options()}") == run_command("--held -e in")
+
+  for at, payout in payouts {
+    alone = post_files("in/{payout.id}.csv {closed.options()}")
+    expect only_entry(alone) == books[at]
+
+    closed_funds = ["A", "B", "C"].filter(fund => closed.is_closed(fund, payout.day))
+    if closed_funds.is_empty() { expect alone == post(payout.id) }
+    for fund in closed_funds {
+      expect not books[at].has(("gifts", fund)) and not books[at].has(("cover", fund))
+    }
+  }
+}
+
+test "with closings, the journals match the model, and the entries before them don't change" (
+  plans: Plans,
+  settlings: Settlings,
+  closed: ModelClosings,
+  list: FundList,
+) with scenarios {
+  scenarios.run(main, autostart: false, () => check_closed_books(plans, settlings, closed, list))
+}
+
+test "a divided gift's fees and refunds match the model, whenever its funds close" (
+  gift: model.BusyGift,
+  settlings: Settlings,
+  closed: ModelClosings,
+  list: FundList,
+) with scenarios {
+  plans = gift.plans_with_held_lines()
+  scenarios.run(main, autostart: false, () => check_closed_books(plans, settlings, closed, list))
 }

@@ -46,6 +46,13 @@ type Picks = List<Pick> where it.size <= 3
 type Pieces = List<Piece> where 1 <= it.size <= 3
 pub type Settlings = List<Settling> where it.size <= 4
 
+// The closings of the funds A, B and C, which may form a circle.
+pub data ModelClosings { of_funds: [ModelClosing?; 3] = [none, none, none], first_given: u8 = 0 }
+data ModelClosing { day: ClosingDay, successor: Spelling }
+type ClosingDay = Int where 1 <= it <= 6
+
+const closable: List<Text> = ["A", "B", "C"]
+
 // Cents by account and fund. A fund's name is in capitals, and no total is zero.
 pub type Debits = Map<(Text, Text), Int>
 
@@ -105,10 +112,45 @@ fn take_back(cents: Int, received: [Int], edit back: List<Int>) -> List<Int> {
   taken
 }
 
-fn weights_by_fund(parts: [Part], weights: [Int]) -> Map<Text, Int> {
+fn ModelClosings.of(self, fund: Str) -> ModelClosing? {
+  @of_funds[try closable.find(fund.upper_ascii())]
+}
+
+pub fn ModelClosings.is_closed(self, fund: Str, day: Int) -> Bool {
+  @of(fund) is some(closing) and closing.day <= day
+}
+
+// No chain is longer than three closings, so this is a closed fund only if there's a circle.
+fn ModelClosings.follow(self, fund: Str, day: Int) -> Text {
+  var reached = fund.upper_ascii()
+  for _ in 0..3 {
+    if @of(reached) is some(closing) and closing.day <= day {
+      reached = closing.successor.text.upper_ascii()
+    }
+  }
+
+  reached
+}
+
+pub fn ModelClosings.has_circle(self) -> Bool {
+  closable.any(fund => @is_closed(@follow(fund, 9), 9))
+}
+
+pub fn ModelClosings.options(self) -> Text {
+  var options = closable.filter_map(fund => {
+    closing = try @of(fund)
+    "--close 2027-01-0{closing.day}:{fund.lower_ascii()}={closing.successor.text}"
+  })
+
+  if not options.is_empty() { options.swap(0, Int(@first_given) % options.size) }
+  options.join(" ")
+}
+
+// `place_of` gives the fund that a name stands for, in capitals.
+fn weights_by_fund(parts: [Part], weights: [Int], place_of: fn(Str) -> Text) -> Map<Text, Int> {
   var totals = Map<Text, Int>()
   for i, part in parts {
-    totals.get_or_insert(part.fund.text.upper_ascii(), 0) += weights[i]
+    totals.get_or_insert(place_of(part.fund.text), 0) += weights[i]
   }
 
   totals
@@ -119,25 +161,25 @@ fn cell_for(parts: [Part], weights: [Int], unit: Str) -> Text {
 }
 
 // Returns a `funds` cell whose percentages add up to 100, and each fund's weight in it.
-fn percentages_of(parts: [Part]) -> (Text, Map<Text, Int>) {
+fn percentages_of(parts: [Part], place_of: fn(Str) -> Text) -> (Text, Map<Text, Int>) {
   whole = max(parts.sum(part => Int(part.weight)), 1)
   var hundredths = parts.map(part => part.weight * 10_000 / whole)
   hundredths[0] += 10_000 - hundredths.sum()
-  (cell_for(parts, hundredths, "%"), weights_by_fund(parts, hundredths))
+  (cell_for(parts, hundredths, "%"), weights_by_fund(parts, hundredths, place_of))
 }
 
 // Returns a gift's `funds` cell, and the cents that each fund should get. No gift is for nothing.
-fn Designation.written(self) -> (Text, Map<Text, Int>) {
+fn Designation.written(self, place_of: fn(Str) -> Text) -> (Text, Map<Text, Int>) {
   match self {
     :blank(cents) => ("", Map.of_pairs([("GENERAL", cents + 1)]))
-    :one_fund(fund, cents) => (fund.text, Map.of_pairs([(fund.text.upper_ascii(), cents + 1)]))
+    :one_fund(fund, cents) => (fund.text, Map.of_pairs([(place_of(fund.text), cents + 1)]))
     :amounts(parts) => {
       var cents = parts.map(part => Int(part.weight))
       if cents.sum() == 0 { cents[0] = 1 }
-      (cell_for(parts, cents, ""), weights_by_fund(parts, cents))
+      (cell_for(parts, cents, ""), weights_by_fund(parts, cents, place_of))
     }
     :percentages(parts, cents) => {
-      (cell, weights) = percentages_of(parts)
+      (cell, weights) = percentages_of(parts, place_of)
       var given = Map<Text, Int>()
       for i, part in spread(cents + 1, weights.values()) { given[weights.keys()[i]] = part }
       (cell, given)
@@ -167,8 +209,14 @@ fn ModelPayout.hold(edit self, cents: Int, reason: Str) {
   @waiting.push(ModelHeld { kind, id, cents: -cents, words })
 }
 
-fn ModelPayout.give(edit self, designation: Designation, cover: Int, edit gifts: List<ModelGift>) {
-  (cell, by_fund) = designation.written()
+fn ModelPayout.give(
+  edit self,
+  designation: Designation,
+  cover: Int,
+  closings: ModelClosings,
+  edit gifts: List<ModelGift>,
+) {
+  (cell, by_fund) = designation.written(name => closings.follow(name, @day))
   (funds, given) = (by_fund.keys(), by_fund.values())
   @write("gift", given.sum() + cover, ",{cell},{dollars(cover)}", "g{gifts.size}")
   @debit_funds("gifts", funds, given.map(cents => -cents))
@@ -260,7 +308,7 @@ fn ModelPayout.settle(
     return @debit_funds("fees", gifts[number].funds, spread(-sign * size, gifts[number].given))
   }
 
-  (by_percentage, weights) = percentages_of(piece.funds)
+  (by_percentage, weights) = percentages_of(piece.funds, name => name.upper_ascii())
   (funds, parts) = (weights.keys(), spread(size, weights.values()))
   by_amount = List.filled_by(funds.size, i => "{funds[i]}={dollars(parts[i])}").join(";")
   @write(
@@ -308,7 +356,11 @@ fn Settling.written(
 
 // Returns the payouts in the order of their entries. Their ids rise within a day, and fall from one
 // day to the next. A settlement's is below every deposit's.
-pub fn payouts_for(plans: Plans, settlings: Settlings = []) -> List<ModelPayout> {
+pub fn payouts_for(
+  plans: Plans,
+  settlings: Settlings = [],
+  closings: ModelClosings = ModelClosings {},
+) -> List<ModelPayout> {
   var payouts = List<ModelPayout>(), gifts = List<ModelGift>(), last_day = 1
   for i, plan in plans {
     if not plan.is_same_day { last_day += 1 }
@@ -320,7 +372,9 @@ pub fn payouts_for(plans: Plans, settlings: Settlings = []) -> List<ModelPayout>
     for i, plan in plans {
       if payouts[i].day != day { continue }
       for step in plan.steps {
-        if step is :gift(designation, cover) { payouts[i].give(designation, cover, edit gifts) }
+        if step is :gift(designation, cover) {
+          payouts[i].give(designation, cover, closings, edit gifts)
+        }
       }
     }
 
