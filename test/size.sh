@@ -48,3 +48,25 @@ awk -F '\t' '
 awk 'BEGIN { for (n = 99999; n >= 0; n--) print "F" n; print "B\nA\nGeneral" }' > funds.txt
 "$PROGRAM" payouts/*.csv --funds funds.txt > listed.iif
 cmp journal.iif listed.iif
+
+# A is closed halfway, and 5,000 closings lead from it to B. That's as if its donors had chosen B.
+closings=$(awk 'BEGIN {
+  print "--close 2021-07-01:A=C0"
+  for (n = 0; n < 5000; n++) print "--close 2020-01-01:C" n "=" (n < 4999 ? "C" n + 1 : "B")
+}')
+start=$(date +%s)
+"$PROGRAM" payouts/*.csv $closings > closed.iif
+echo "With 5,001 closings they took $(( $(date +%s) - start )) s"
+for day in $(seq 504 999); do
+  sed 's/,A=/,B=/' "payouts/$day.csv" > moved.csv
+  mv moved.csv "payouts/$day.csv"
+done
+"$PROGRAM" payouts/*.csv > moved.iif
+cmp closed.iif moved.iif
+
+# One more makes a circle, and the message names all 5,001 funds in it.
+code=0
+"$PROGRAM" payouts/0.csv $closings --close 2030-01-01:B=C0 > circle.iif 2> err || code=$?
+[ "$code" = 2 ]
+[ ! -s circle.iif ]
+[ "$(tr ',' '\n' < err | wc -l)" -eq 5001 ]
