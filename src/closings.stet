@@ -4,6 +4,8 @@ import unicode { name_key }
 import ./designations { Funds }
 import ./names { Name }
 
+part proofs/closings
+
 // The names are spelled as they were typed.
 pub data Closing { date: time.Date, fund: Name, successor: Name }
 
@@ -35,14 +37,34 @@ pub Problem is Shown {
   }
 }
 
-// If a fund's successor closes too, that closing is earlier in the list, whatever its date.
-pub type Closings { list: List<Closing> = [] }
+pub type Closings { list: List<Closing> }
+  claim @list.all_distinct(closing => name_key(closing.fund))
+  claim have_successors_first(@list)
+
+// If a fund's successor closes too, that closing comes first, whatever its date.
+spec fn have_successors_first(list: [Closing]) -> Bool {
+  every at, closing in list {
+    every before in list[..=at] { name_key(before.successor) != name_key(closing.fund) }
+  }
+}
+
+pub spec fn Closings.is_closed(self, fund: Str, date: time.Date) -> Bool {
+  @list.any(closing => name_key(closing.fund) == name_key(fund) and closing.date <= date)
+}
+
+pub spec fn Closings.ever_closes(self, fund: Str) -> Bool {
+  @list.any(closing => name_key(closing.fund) == name_key(fund))
+}
 
 pub fn parse(values: [Text], funds: Funds) -> Closings {
+  claim if succeeds { not result.ever_closes(funds.general) }
+
   Closings(values.map(value => parse_closing(value, funds)))
 }
 
 fn parse_closing(value: Str, funds: Funds) -> Closing {
+  claim if succeeds { name_key(result.fund) != name_key(funds.general) }
+
   (day, some(both)) = value.cut(':') else fail Problem.bad_form(value)
   (first, some(second)) = both.cut('=') else fail Problem.bad_form(value)
   date = time.Date.parse(day) else fail Problem.bad_date(value, day)
@@ -60,14 +82,29 @@ fn parse_name(text: Str, value: Str, funds: Funds) -> Name {
 }
 
 pub fn Closings.new(given: [Closing]) -> Closings {
+  // No closing is lost or made up.
+  claim if succeeds {
+    given.all(closing => result.list.has(closing))
+      and result.list.all(closing => given.has(closing))
+  }
+
   var waiting = Map<Text, Closing>()
-  for closing in given {
+  for at, closing in given {
+    invariant are_by_fund(waiting) and every _, each in waiting { given.has(each) }
+    invariant every each in given[..at] { waiting.get(name_key(each.fund)) == each }
+
     if waiting.has(name_key(closing.fund)) { fail Problem.closed_twice(closing.fund) }
     waiting[name_key(closing.fund)] = closing
   }
 
   var list = List<Closing>()
-  for closing in given {
+  for at, closing in given {
+    invariant are_by_fund(waiting) and every _, each in waiting { given.has(each) }
+    invariant every each in given { list.has(each) or waiting.get(name_key(each.fund)) == each }
+    invariant every each in given[..at] { not waiting.has(name_key(each.fund)) }
+    invariant every each in list { given.has(each) and is_done(each, waiting) }
+    invariant list.all_distinct(each => name_key(each.fund)) and have_successors_first(list)
+
     list.append(take_chain(closing.fund, edit waiting).reversed())
   }
 
@@ -76,8 +113,24 @@ pub fn Closings.new(given: [Closing]) -> Closings {
 
 // Removes the closing of `first`, then its successor's and so on, for as long as they're waiting.
 fn take_chain(first: Str, edit waiting: Map<Text, Closing>) -> List<Closing> {
+  proved require are_by_fund(waiting)
+  claim if succeeds {
+    is_taken(result, old waiting, waiting) and not waiting.has(name_key(first))
+  }
+
+  claim if succeeds {
+    result.all(closing => is_done(closing, waiting)) and have_successors_first(result.reversed())
+  }
+
   var chain = List<Closing>(), next = name_key(first)
   while waiting.swap_remove(next) is some(closing) {
+    invariant is_taken(chain, old waiting, waiting)
+    invariant name_key(first) == if chain.is_empty() { next } else { name_key(chain[0].fund) }
+    invariant every i in 0..chain.size {
+      name_key(chain[i].successor)
+        == if i + 1 < chain.size { name_key(chain[i + 1].fund) } else { next }
+    }
+
     next = name_key(closing.successor)
     chain.push(closing)
   }
@@ -91,18 +144,44 @@ fn take_chain(first: Str, edit waiting: Map<Text, Closing>) -> List<Closing> {
 
 // The funds that are closed on one day, each with the open fund that has its place.
 pub type Successors { by_key: Map<Text, Name> = Map() }
+  claim every _, successor in @by_key { not @by_key.has(name_key(successor)) }
+
+pub spec fn Successors.is_closed(self, fund: Str) -> Bool { @by_key.has(name_key(fund)) }
 
 pub fn Successors.new() -> Successors { Successors {} }
 
 // A fund that's open has its own place.
 pub fn Successors.in_place_of(self, name: Str) -> Str {
+  claim not @is_closed(result) and (@is_closed(name) or result == name)
+
   if @by_key.is_empty() { return name }
   @by_key.get(name_key(name)) else name
 }
 
 pub fn Closings.on(self, date: time.Date) -> Successors {
+  claim every fund: Text { result.is_closed(fund) == @is_closed(fund, date) }
+
+  // A closed fund's gifts go wherever its successor's do.
+  claim every closing in @list {
+    closing.date > date or result.in_place_of(closing.fund) == result.in_place_of(closing.successor)
+  }
+
   var by_key = Map<Text, Name>()
-  for closing in @list {
+  for at, closing in @list {
+    invariant every key: Text {
+      by_key.has(key) == @list[..at].any(each => name_key(each.fund) == key and each.date <= date)
+    }
+
+    invariant every _, successor in by_key {
+      not by_key.has(name_key(successor)) and @list[..at].any(each => each.successor == successor)
+    }
+
+    invariant every each in @list[..at] {
+      each.date > date
+        or by_key.get(name_key(each.fund))
+          == (by_key.get(name_key(each.successor)) else each.successor)
+    }
+
     if closing.date > date { continue }
     successor = by_key.get(name_key(closing.successor)) else closing.successor
     by_key[name_key(closing.fund)] = successor
