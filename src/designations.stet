@@ -61,6 +61,10 @@ pub fn Funds.designate(
   claim if succeeds { result.all_distinct(share => share.fund) }
   claim if succeeds { @is_as_chosen(result, amount, designation, successors) }
   claim if succeeds { result.all(share => @allows(share.fund)) }
+  claim if succeeds and not successors.is_closed(@general) {
+    result.all(share => not successors.is_closed(share.fund))
+  }
+
   claim @extends(old self)
 
   if designation.is_empty() { return [Share { fund: @general, amount }] }
@@ -74,6 +78,7 @@ pub fn Funds.designate(
     invariant written.size == at
       and every i, share in written { @is_read_as(parts[i], share, successors) }
     invariant @extends(old self) and written.all(share => @allows(share.fund))
+    invariant written.all(share => not successors.is_closed(share.fund))
 
     written.push(@parse_part(part, successors))
   }
@@ -156,7 +161,10 @@ spec fn Funds.is_read_as(self, part: Str, share: Share, successors: Successors) 
 // Reads "Water=60.00", or "Water=60%" as 60.00 out of every 100.00.
 fn Funds.parse_part(edit self, part: Str, successors: Successors) -> Share {
   claim if succeeds { result.amount >= 0 and @is_read_as(part, result, successors) }
-  claim if succeeds { @allows(result.fund) }
+  claim if succeeds {
+    @allows(result.fund) and not successors.is_closed(result.fund)
+  }
+
   claim @extends(old self)
 
   (name, some(number)) = part.cut('=') else fail Problem.bad_part

@@ -119,6 +119,11 @@ pub fn History.books(self, general_fund: Str) -> Books {
     }
   }
 
+  // An entry has gifts or covers only for the funds that its own payout gives to.
+  claim fails or every entry in result.entries {
+    @sources.any(source => has_only_gifts_of(entry, source.payout))
+  }
+
   var register = GiftRegister(), review = Review(@settled_names()), wanted = List<Entry>()
 
   // The proof keeps what the code doesn't: each posting so far, by itself and by its payout.
@@ -179,6 +184,7 @@ pub fn History.books(self, general_fund: Str) -> Books {
     unnamed_fund_has_no_line(self, wanted, posted, general_fund, fund)
   }
 
+  proof entries_have_only_their_gifts(self, wanted, posted, general_fund)
   prove settled_in(posted) == @sources.flat_map(source => source.settled_lines())
   books = Books { entries: wanted, waiting: review.into_waiting() }
   proof replay_is_a_witness(self, books, Replay { payouts: posted }, general_fund)
@@ -242,6 +248,12 @@ spec fn kept_by(entries: [Entry], fund: Text) -> Int {
       - debits_to(entry.splits, :cover, fund)
       - debits_to(entry.splits, :refunds, fund)
   )
+}
+
+pub spec fn has_only_gifts_of(entry: Entry, payout: Payout) -> Bool {
+  entry.header == payout.header and every fund: Text {
+    if entry.has_gifts_for(fund) { payouts.give_to(payout.lines, fund) }
+  }
 }
 
 // The cents that these entries debit to the review account.

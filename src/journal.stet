@@ -74,6 +74,10 @@ pub type Entry {
 
 pub spec fn Entry.has_fund(self, fund: Str) -> Bool { @splits.any(split => split.fund == fund) }
 
+pub spec fn Entry.has_gifts_for(self, fund: Text) -> Bool {
+  debits_to(@splits, :gifts, fund) != 0 or debits_to(@splits, :cover, fund) != 0
+}
+
 pub spec fn debits(splits: [Split]) -> Int { splits.sum(split => split.debit.units) }
 
 pub spec fn debits_to(splits: [Split], account: Account, fund: Text?) -> Int {

@@ -96,6 +96,10 @@ fn read_sources(inputs: [Input], take funds: Funds, closed: Closings) -> List<So
     every source in result { payout_file.are_allowed(source.payout.lines, old funds) }
   }
 
+  claim if succeeds and not closed.ever_closes(old funds.general) {
+    every source in result { payout_file.respects(source.payout, closed) }
+  }
+
   // The oldest is parsed first, so that with no list a fund keeps its spelling as newer files
   // arrive.
   var files = inputs.map(input => input.load())
@@ -204,6 +208,17 @@ fn run(options: Options) -> Exit {
     }
   }
 
+  // No gift or cover is credited to a fund on or after its closing day.
+  claim before iif.render(entries, _) {
+    last closings.parse(values, _) returned made
+      and values == options.close
+      and every entry in entries {
+        every fund: Text {
+          not (made.is_closed(fund, entry.header.date) and entry.has_gifts_for(fund))
+        }
+      }
+  }
+
   // A run succeeds only if it wrote its output, and its exit code never hides a held line.
   claim if succeeds { write_output returned _ }
   claim if succeeds {
@@ -225,6 +240,7 @@ fn run(options: Options) -> Exit {
 
   // Putting the payouts in order adds no fund.
   prove every source in payouts.sources { payout_file.are_allowed(source.payout.lines, funds) }
+  prove every source in payouts.sources { payout_file.respects(source.payout, closed) }
   prove payout_file.are_allowed(history.lines_in(payouts.sources), funds)
 
   books = payouts.books(funds.general) catch refusal {

@@ -47,7 +47,7 @@ type Rows { reader: csv.Reader, positions: Columns<Int>, width: Size }
 type Kind = deposit | settlement | gift | fee | refund | reserve
 
 // What has been read of a file so far.
-type Draft { kind: HeaderKind, header: Header? = none, lines: List<Line> = [] }
+type Draft { kind: HeaderKind, has_header: Bool = false, lines: List<Line> = [] }
 
 // A file that has been read only as far as its header, which says how to read the other lines even
 // if it comes last. If `header` is none, `parse` says what's wrong with the file.
@@ -63,12 +63,14 @@ pub fn parse(file: Unparsed, edit funds: Funds, closings: Closings) -> Payout fa
     funds.extends(old funds) and are_allowed(result.lines, funds)
   }
 
+  claim if succeeds and not closings.ever_closes(funds.general) { respects(result, closings) }
+
   successors = file.header.map(header => closings.on(header.date)) else Successors()
-  Draft { kind, header, lines } = read_rows(file, edit funds, successors) catch csv.ParseError(e) {
+  Draft { kind, lines, .. } = read_rows(file, edit funds, successors) catch csv.ParseError(e) {
     fail Invalid { line: e.line, reason: "{e.kind.message()}" }
   }
 
-  found = header else fail Invalid { line: none, reason: "there's no deposit line" }
+  found = file.header else fail Invalid { line: none, reason: "there's no deposit line" }
   Payout(found, lines) catch problem {
     fail Invalid { line: none, reason: blame(kind, found.id, "{problem}") }
   }
@@ -77,6 +79,19 @@ pub fn parse(file: Unparsed, edit funds: Funds, closings: Closings) -> Payout fa
 pub spec fn are_allowed(lines: [Line], funds: Funds) -> Bool {
   every fund: Text {
     if payouts.name_fund(lines, fund) { funds.allows(fund) }
+  }
+}
+
+// Whether no gift goes to a fund that has closed by the payout's date.
+pub spec fn respects(payout: Payout, closings: Closings) -> Bool {
+  every fund: Text {
+    if payouts.give_to(payout.lines, fund) { not closings.is_closed(fund, payout.header.date) }
+  }
+}
+
+spec fn give_to_open_funds(lines: [Line], successors: Successors) -> Bool {
+  every fund: Text {
+    if payouts.give_to(lines, fund) { not successors.is_closed(fund) }
   }
 }
 
@@ -162,6 +177,10 @@ fn read_rows(file: Unparsed, edit funds: Funds, successors: Successors) -> Draft
     funds.extends(old funds) and are_allowed(result.lines, funds)
   }
 
+  claim if succeeds and not successors.is_closed(funds.general) {
+    give_to_open_funds(result.lines, successors)
+  }
+
   var rows = Rows(file.text), draft = Draft { kind: file.kind }
   while rows.next() is some(row) {
     draft.add(row, edit funds, successors) catch e {
@@ -183,6 +202,9 @@ fn read_rows(file: Unparsed, edit funds: Funds, successors: Successors) -> Draft
 fn Draft.add(edit self, row: Row, edit funds: Funds, successors: Successors) {
   claim funds.extends(old funds)
   claim if are_allowed(old @lines, old funds) { are_allowed(@lines, funds) }
+  claim if give_to_open_funds(old @lines, successors) and not successors.is_closed(funds.general) {
+    give_to_open_funds(@lines, successors)
+  }
 
   kind = Kind.from_name(row.kind.lower_ascii())
     else fail if @kind is :settlement { Problem.cannot_be_held } else { Problem.bad_type }
@@ -203,15 +225,17 @@ fn Draft.add(edit self, row: Row, edit funds: Funds, successors: Successors) {
 
   item: Item = match kind {
     :deposit if @kind is :deposit => {
-      if @header is not none { fail Problem.second_deposit }
-      @header = header_of(row, :deposit) else fail Problem.bad_date
+      if @has_header { fail Problem.second_deposit }
+      if header_of(row, :deposit) is none { fail Problem.bad_date }
+      @has_header = true
       return
     }
     :deposit => fail Problem.second_header
     :settlement => {
       @kind = :settlement  // A deposit's file that has one too is refused as a bad settlement.
-      if @header is not none { fail Problem.second_header }
-      @header = header_of(row, :settlement) else fail Problem.undated
+      if @has_header { fail Problem.second_header }
+      if header_of(row, :settlement) is none { fail Problem.undated }
+      @has_header = true
       return
     }
     :gift => :gift(make_gift(amount, cover, row.funds, edit funds, successors))
@@ -247,6 +271,10 @@ fn make_gift(
   }
 
   claim if succeeds { result.given.all(share => funds.allows(share.fund)) }
+  claim if succeeds and not successors.is_closed(funds.general) {
+    result.given.all(share => not successors.is_closed(share.fund))
+  }
+
   claim funds.extends(old funds)
 
   if amount <= 0 { fail Problem.gift_sign }

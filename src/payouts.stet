@@ -158,6 +158,11 @@ pub spec fn name_fund(lines: [Line], fund: Str) -> Bool {
   lines.any(line => line.named_shares().any(share => share.fund == fund))
 }
 
+// Whether a gift among these lines has a share for this fund, even one of nothing.
+pub spec fn give_to(lines: [Line], fund: Str) -> Bool {
+  lines.any(line => line.item is :gift(gift) and gift.given.any(share => share.fund == fund))
+}
+
 spec fn Line.named_shares(self) -> [Share] {
   match @item {
     :gift(gift) => gift.given

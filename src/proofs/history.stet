@@ -194,3 +194,43 @@ proof fn unnamed_fund_is_not_debited(past: Past, posting: Posting, fund: Text) {
   require not payouts.name_fund([posting.line], fund)
   claim every account: Account { posting.debit(account, fund) == 0 }
 }
+
+proof fn entries_have_only_their_gifts(
+  history: History,
+  entries: [Entry],
+  posted: [Posted],
+  general_fund: Str,
+) {
+  require posted.map(each => each.source) == history.sources
+  require history.allows(posted) and are_entries_for(entries, posted, general_fund)
+  claim every entry in entries {
+    history.sources.any(source => has_only_gifts_of(entry, source.payout))
+  }
+
+  wanted = posted.filter(each => each.source.gets_entry)
+  prove every each in posted {
+    history.sources.has(each.source)
+      and each.postings.map(made => made.line) == each.source.payout.lines
+  }
+
+  prove every at in 0..entries.size {
+    has_only_gifts_of(entries[at], wanted[at].source.payout)
+  } by {
+    entry_has_only_its_gifts(entries[at], wanted[at], general_fund)
+  }
+}
+
+proof fn entry_has_only_its_gifts(entry: Entry, posted: Posted, general_fund: Str) {
+  require is_entry_for(entry, posted, general_fund)
+  require posted.postings.map(made => made.line) == posted.source.payout.lines
+  claim has_only_gifts_of(entry, posted.source.payout)
+
+  prove every fund: Text {
+    if not payouts.give_to(posted.source.payout.lines, fund) { not entry.has_gifts_for(fund) }
+  } by {
+    prove every made in posted.postings { not payouts.give_to([made.line], fund) }
+    prove every made in posted.postings {
+      made.debit(:gifts, fund) == 0 and made.debit(:cover, fund) == 0
+    }
+  }
+}
