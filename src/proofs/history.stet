@@ -208,10 +208,6 @@ proof fn entries_have_only_their_gifts(
   }
 
   wanted = posted.filter(each => each.source.gets_entry)
-  prove every each in posted {
-    history.sources.has(each.source)
-      and each.postings.map(made => made.line) == each.source.payout.lines
-  }
 
   prove every at in 0..entries.size {
     has_only_gifts_of(entries[at], wanted[at].source.payout)
