@@ -62,8 +62,9 @@ around a name are ignored. It has to have the general fund, and can't have any f
 
 A gift's fund matches a listed one whatever its case, and the journal spells it as the list does. If a
 gift names any other fund, even for a part of zero, the run stops and gives the file, the line and the
-name. That goes for `--earlier` files too, so **keep a closed fund listed while any earlier file names
-it.** A fund that isn't used gets no line. A settlement's funds are matched in the same way.
+name. That goes for `--earlier` files too, so **keep a closed fund listed while any earlier file or
+`--close` names it.** A fund that isn't used gets no line. A settlement's funds are matched in the
+same way.
 
 **Keep a list whose name ends in `.csv` out of `--earlier` folders.** It would be read as a payout file
 there, and stop the run.
@@ -71,6 +72,32 @@ there, and stop the run.
 **Without a list, a typo becomes a new fund,** with no warning: `Watr` does, and so does
 `Water 60%, School 40%`. Each fund is then spelled as in the oldest deposit that names it, so an older
 file that turns up late can change the spelling.
+
+## Closing a fund
+
+When further gifts to a fund are to go to another, give `--close DATE:FUND=SUCCESSOR`, once for each
+fund that closes. Here February's gift to School goes to Water, along with its part of the fee:
+
+    tmp/payout-journal samples/february.csv --close 2027-02-01:School=Water --earlier samples
+
+A gift that's deposited on that day or later is divided as if its donor had written the successor's name
+in place of the fund's. So one that names both gives the successor both parts, before any rounding. If
+the successor has closed too by then, its own successor takes the place. The gift's cover, fees and
+refunds follow it. Both names are matched as a gift's are, and neither has to be in any payout file.
+
+Nothing is remembered between runs, and the option covers `--earlier` files too. So **give it in every
+later run,** or a refund could come out of a fund that never had the gift. And **post again any entry
+from that day on that was posted without it,** replacing the one in your books.
+
+No balance is transferred, and **a closed fund still pays the refunds and fees of the gifts that it
+received.** In the example, School gives back its 10.00 of January's gift. A settlement's `funds` cell is
+your own choice, and is posted as written even if it names a closed fund.
+
+The run stops with exit 2, and says why, for:
+- a value of another form, an impossible date, or a name that no gift could have
+- closing the general fund, or any fund twice
+- a fund that succeeds itself, or closings that form a circle, whatever their dates
+- either name missing from the list, if you give `--funds`
 
 ## The payout file
 
@@ -206,13 +233,18 @@ a run hands over to be written as text. Proved of those, for every input:
   the deposit has no gifts.
 - If every file of a run gets an entry, then over those entries no fund's refunds come to more than
   its gifts and covers, leaving out the refunds that are settled by `funds`.
-- Every fund that has a line is the general fund, or one that a gift or a settlement names.
+- Every fund that has a line is the general fund, or one that a gift or a settlement names. A gift
+  that `--close` has moved names the successor.
+- No entry that's dated on or after a fund's closing day credits it with a gift or a cover.
 
-Three things are proved about reading:
+Four things are proved about reading:
+- On any day, a fund that's still open keeps its place, and a closed one's goes wherever its
+  successor's does, which is always to an open fund.
 - A gift's shares are what its `funds` cell says: the exact amounts, or within a cent of the
   percentages. A fund that's named twice gets both parts, and one that isn't named gets nothing, unless
   it's the general fund and the cell is blank. The cover follows those shares to within a cent.
-  A settlement's `funds` cell divides its line in the same way.
+  A closed fund's name counts as that of the fund in its place. A settlement's `funds` cell divides its
+  line in the same way, but always among the funds as written.
 - With a list, every fund in the entries is a line of the list, spelled exactly as it is there.
 - Nothing is written after a payout or a settlement has been refused, or two files have conflicted.
 
@@ -221,6 +253,8 @@ Only tested, by examples and by comparing the written journal with a separate, s
   settlements and designations are accepted.
 - **That a list never moves a cent.** A run that it lets through is compared with the same run without
   it. Also which lists are refused, and that just the gifts with an unlisted fund are.
+- Reading `--close`, which closings are refused, and that each file is read with just those of its own
+  day. So it's only tested **that the entries before the first closing day don't change.**
 - The order of one day's deposits and settlements, and which fund gets an odd cent.
 - The journal's text, with its account names, the order of its lines and how a fund is spelled with no
   list, the report's text and its total, and the messages and exit codes.
