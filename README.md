@@ -207,64 +207,76 @@ Every run stops and says that it "isn't held". To put the books right:
 
 ## What's proved and what's tested
 
-The proofs begin with the files as they were read, and end with the entries and the waiting lines that
-a run hands over to be written as text. Proved of those, for every input:
+Most of the proofs start from the deposits and settlements once they've been read, and end with the
+entries and the `--held` report just before they're written as text. They take it as given which names
+are the same fund, so **no proof catches a fund that's spelled two ways.** To `--close`, a spelling that
+doesn't match is another fund, and still open.
+
+Proved of the entries, for every input:
 - Each entry balances to the cent, and its header is its deposit or settlement. A file whose lines don't
   add up to that, or are too large to add up, is refused.
-- Every deposit, settlement and line of a run counts exactly once, however often its file is given.
-- Each fund is credited with its shares of the gifts and their covers. An entry has no other amount
-  for any account or fund than those, the reserves, and the refunds and fees below.
-- A gift is known just when a payout of the run has it, dated that day or earlier.
+- Every deposit, settlement and line that was read counts exactly once, however often its file is given.
+- Each fund is credited with its shares of the gifts and their covers. An entry has no amounts but
+  those, the reserves, and the refunds and fees below.
+- Every fund that has a line is the general fund, one that a gift or a settlement names, or the
+  successor of one that a gift names.
+- No entry that's dated on or after a fund's closing day credits it with a gift or a cover.
+
+Proved of refunds and fees:
+- A gift is known just when one of the run's deposits has it, dated that day or earlier.
 - A refund of a known gift, up to what's left of it, comes out of that gift's funds and no others.
-  Counting all the run's refunds before it, those in settlements and `--earlier` files too, each fund
-  has given back within a cent of its exact part, and never more than it received. That holds for the
-  gift and then for its cover, each taken by itself.
-- A deposit's refund with no known gift or for more than is left, or its fee that names an unknown gift,
-  goes whole to the review account, and that entry charges it to no fund.
-- The waiting lines are just the held lines that no file settles, in the order they were posted. A run
-  ends as one that needs review just if one of them is in its journal or its report.
-- A settlement has only lines that were held before it and that no other has settled. Each one's pieces
-  add up to exactly what was held, and none has the opposite sign. A piece goes to its gift by the rules
-  here, or to the funds that it names, and is never held again.
-- If every file of a run gets an entry, the review account's lines and the waiting lines add up to zero.
-  That counts a settlement's header as a line of the review account.
+  Counting all the run's refunds so far, those in settlements and `--earlier` files too, each fund has
+  given back within a cent of its exact part, and never more than it received. That holds for the gift
+  and for its cover separately.
 - A fee is shared out in full. A known gift's fee falls only on that gift's funds, and fees that name
   no gift on the deposit's funds, each within a cent of its exact part. The general fund pays those if
   the deposit has no gifts.
-- If every file of a run gets an entry, then over those entries no fund's refunds come to more than
-  its gifts and covers, leaving out the refunds that are settled by `funds`.
-- Every fund that has a line is the general fund, or one that a gift or a settlement names. A gift
-  that `--close` has moved names the successor.
-- No entry that's dated on or after a fund's closing day credits it with a gift or a cover.
+- If every file of a run gets an entry, no fund's refunds in them come to more than its gifts and covers.
+  That leaves out the refunds that are settled by `funds`.
 
-Four things are proved about reading:
-- On any day, a fund that's still open keeps its place, and a closed one's goes wherever its
-  successor's does, which is always to an open fund.
+Proved of held lines:
+- A deposit's refund is held if it has no known gift, or is for more than is left. Its fee is held if it
+  names an unknown gift. A held line goes whole to the review account, and that entry charges no fund
+  for it.
+- A settlement has only lines that were held before it and that no other has settled. Each one's pieces
+  add up to exactly what was held, and none has the opposite sign. A piece goes to its gift by the rules
+  above, or to the funds that it names, and is never held again.
+- `--held` lists just the held lines that no file settles, in the order they were posted. A run that
+  writes its output ends as needing review (exit 3) just if one of them is in its journal or its report.
+- If every file of a run gets an entry, the review account's lines and the unsettled held lines add up
+  to zero. That counts a settlement's header as a line of the review account.
+
+Proved of reading:
 - A gift's shares are what its `funds` cell says: the exact amounts, or within a cent of the
   percentages. A fund that's named twice gets both parts, and one that isn't named gets nothing, unless
   it's the general fund and the cell is blank. The cover follows those shares to within a cent.
-  A closed fund's name counts as that of the fund in its place. A settlement's `funds` cell divides its
-  line in the same way, but always among the funds as written.
+- In that cell, an open fund's name means that fund. A closed fund's name means whatever its successor's
+  does, which is always an open fund.
+- A settlement's `funds` cell divides its line as a gift's would, but always among the funds as written.
 - With a list, every fund in the entries is a line of the list, spelled exactly as it is there.
-- Nothing is written after a payout or a settlement has been refused, or two files have conflicted.
+- Nothing is written after a file has been refused for its rows, a settlement hasn't fitted what's held,
+  or two files have conflicted.
 
 Only tested, by examples and by comparing the written journal with a separate, slow model:
-- Finding the files and which of them get entries, turning their rows into lines, and that good files,
-  settlements and designations are accepted.
+- Finding the files, choosing which get entries, and **that every file and row is read into the run** as
+  it's written. Also that good files, settlements and `funds` cells are accepted.
+- Which names are the same fund.
 - **That a list never moves a cent.** A run that it lets through is compared with the same run without
-  it. Also which lists are refused, and that just the gifts with an unlisted fund are.
-- Reading `--close`, which closings are refused, and that each file is read with just those of its own
-  day. So it's only tested **that the entries before the first closing day don't change.**
+  it. Also which lists are refused, and that it refuses just the gifts with an unlisted fund.
+- Reading the dates and names in `--close`, and which closings are refused.
+- **That no gift is moved before its fund's closing day,** and that the entries before the first closing
+  day don't change.
+- That nothing is written after a bad list, a bad `--close` or a file that can't be read.
 - The order of one day's deposits and settlements, and which fund gets an odd cent.
-- The journal's text, with its account names, the order of its lines and how a fund is spelled with no
-  list, the report's text and its total, and the messages and exit codes.
+- The text that's written: account names, the order of an entry's lines, how a fund is spelled with no
+  list, the report's total, and the messages and exit codes.
 - **That the journals of separate runs fit together.** Posting one payout in each run gives the same
-  amounts as posting them all at once, if each run has every file up to its day. If a file turns up
-  late, a fund can be overdrawn, or a refund left held, until you post again the files that the run
-  names. If a file is left out, a fund can be overdrawn or a line settled twice, with no warning.
-  See NOTES.md.
+  amounts as posting them all at once, if each run has every file up to its day and the same `--close`.
+  If a file turns up late, a fund can be overdrawn, or a refund left held, until you post again the files
+  that the run names. If a file is left out, a fund can be overdrawn or a line settled twice, with no
+  warning. See NOTES.md.
 - That `--out` leaves the old file or the new one whatever fails, and never replaces an input.
 
-Arithmetic that overflowed would stop the program at run time. A file whose totals could is refused
-first. The journal hasn't been tried in QuickBooks itself. All the files are held in memory: three
-million lines took 8 seconds and 1.5 GB, and no more when 1.8 million of them were in settlements.
+A sum that overflowed would stop the program, and never give a wrong amount. The journal hasn't been
+tried in QuickBooks itself. All the files are held in memory: three million lines took 8 seconds and
+1.5 GB, and no more when 1.8 million of them were in settlements.
