@@ -456,6 +456,31 @@ test "--out never replaces the list of funds" with scenarios {
   })
 }
 
+fn csv_refusal(name: Str) -> CommandResult {
+  refusal(2, "{name}: --out can't end in .csv, since it could replace a payout file")
+}
+
+test "--out can't end in .csv, as it does when the journal's name is forgotten" with scenarios {
+  (name, mode) = (each("in/jan.csv", "new.csv", "NEW.Csv"), each("", "--held"))
+  with_tool(() => {
+    had = read_file(name)
+    expect run_command("{mode} -o {name} in/feb.csv") == csv_refusal(name)
+    expect run_command("{mode} -o {name}") == csv_refusal(name)
+    expect read_file(name) == had
+  })
+}
+
+test "--funds can't be given twice" with scenarios {
+  again = each("--funds two.txt", "--funds=two.txt", "--funds one.txt")
+  with_tool(() => {
+    write_file("one.txt", three_funds)
+    write_file("two.txt", "Food\n" + three_funds)
+    expect run_command("in/jan.csv --funds one.txt {again} --out one.txt")
+      == refusal(2, "--funds can be given only once")
+    expect read_file("one.txt") == three_funds
+  })
+}
+
 test "whatever fails, the saved journal is the old one or the new one" with scenarios {
   with_tool(() => {
     expect run_command("in/jan.csv -o j.iif") == CommandResult {}
