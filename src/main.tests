@@ -481,6 +481,53 @@ test "--funds can't be given twice" with scenarios {
   })
 }
 
+// The files that a bookkeeper keeps, and the ways that a command line can name one.
+table Kept    | name: Str   | contents: Str {
+  payout      | "a.csv"     | "deposit,a,2027-01-08,0,,,"
+  in_capitals | "B.CSV"     | "deposit,b,2027-01-08,0,,,"
+  misnamed    | "c.txt"     | "deposit,c,2027-01-08,0,,,"
+  list        | "one.txt"   | "General"
+  other_list  | "two.txt"   | "GENERAL"
+  journal     | "j.csv.iif" | "an old journal"
+}
+
+fn Kept.text(self) -> Text {
+  if @contents.starts_with("deposit") { file_of(@contents) } else { @contents }
+}
+
+type Use = posted(Kept) | earlier(Kept) | list(Kept, is_joined: Bool) | held
+type Uses = List<Use> where it.size <= 4
+
+fn Use.typed(self) -> Text {
+  match self {
+    :posted(file) => file.name
+    :earlier(file) => "-e {file.name}"
+    :list(file, is_joined) => "--funds{if is_joined { "=" } else { " " }}{file.name}"
+    :held => "--held"
+  }
+}
+
+test "a run replaces no .csv file, and none that its command line names for another use" (
+  options: Uses,
+) with scenarios {
+  command = "a.csv {options.map(option => option.typed()).join(" ")}"
+  scenarios.run(main, autostart: false, () => {
+    for out in Kept.all {
+      for file in Kept.all { write_file(file.name, file.text()) }
+
+      printed = run_command(command)
+      saved = run_command("{command} -o {out.name}")
+      may_replace = out is not :payout | :in_capitals and not command.contains(out.name)
+      is_written = may_replace and printed.exit_code == 0
+      expect (saved.exit_code == 0) == is_written
+      for file in Kept.all {
+        expect read_file(file.name)
+          == if is_written and file == out { printed.stdout } else { file.text() }
+      }
+    }
+  })
+}
+
 test "whatever fails, the saved journal is the old one or the new one" with scenarios {
   with_tool(() => {
     expect run_command("in/jan.csv -o j.iif") == CommandResult {}
