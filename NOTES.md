@@ -59,6 +59,9 @@
   `école` as `École` can move that fund's lines.
 - Fund names that differ only in case, or in how an accent is encoded, are one fund, on a list too. With
   no list, the general fund is spelled as its option is. Ids have to match exactly.
+- A second `--funds`, even for the same file, and an `--out` that ends in `.csv` are refused before any
+  file is read. It's the name as typed that counts, and not where a link leads. Of several `--out`, only
+  the last counts.
 - The list is checked before any payout file, and `--out` never replaces it. It may begin with a
   byte-order mark, its lines end in LF or CRLF, and the last needn't.
 - `--close` is checked after the list and before any payout file, with `--held` too. Its date ends at

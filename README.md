@@ -41,6 +41,9 @@ It's easiest to keep them all in one folder:
 
     tmp/payout-journal samples/february.csv --funds samples/funds.txt --earlier samples --out tmp/february.iif
 
+`--out` refuses a name that ends in `.csv`, in any case, and any file that the run reads, whatever it's
+called. **Any other file is replaced.**
+
 If a file turns up late, an entry that you already have may be out of date. So when you post the late
 file, **give the later files after `--earlier` too.** On standard error, the run names each of them that
 has a refund or a fee that depends on the late one. If you posted it without the late file, post it
@@ -58,7 +61,8 @@ again and replace its entry. Either file may be a deposit or a settlement.
 ## The list of funds
 
 It's UTF-8 text with one fund's name on each line, commas and all, in any order. Blank lines and spaces
-around a name are ignored. It has to have the general fund, and can't have any fund twice.
+around a name are ignored. It has to have the general fund, and can't have any fund twice. A run
+can have only one `--funds`.
 
 A gift's fund matches a listed one whatever its case, and the journal spells it as the list does. If a
 gift names any other fund, even for a part of zero, the run stops and gives the file, the line and the
@@ -275,7 +279,8 @@ Only tested, by examples and by comparing the written journal with a separate, s
   If a file turns up late, a fund can be overdrawn, or a refund left held, until you post again the files
   that the run names. If a file is left out, a fund can be overdrawn or a line settled twice, with no
   warning. See NOTES.md.
-- That `--out` leaves the old file or the new one whatever fails, and never replaces an input.
+- That `--out` leaves the old file or the new one whatever fails, and never replaces an input or
+  takes a name that ends in `.csv`.
 
 A sum that overflowed would stop the program, and never give a wrong amount. The journal hasn't been
 tried in QuickBooks itself. All the files are held in memory: three million lines took 8 seconds and

@@ -159,12 +159,34 @@ fn earlier_inputs(path: Path, name: Str) -> List<Input> {
   if io.stat(path)?.kind is not some(:folder) { return [Input { path, name, gets_entry: false }] }
 
   io.list_names(path)
-    .filter(file => file.lower_ascii().ends_with(".csv") and not file.starts_with("."))
+    .filter(file => has_csv_ending(file) and not file.starts_with("."))
     .map(file => Input {
       path: "{path}/{file}",
       name: "{name.trim_suffix("/")}/{file}",
       gets_entry: false,
     })
+}
+
+fn has_csv_ending(name: Str) -> Bool { name.lower_ascii().ends_with(".csv") }
+
+// With the journal's name forgotten, a shell turns `-o payouts/*.csv` into a payout file to
+// replace.
+fn check_output_name(name: Str) {
+  if has_csv_ending(name) {
+    fail Failure {
+      exit: :file_error,
+      message: "{name}: --out can't end in .csv, since it could replace a payout file",
+    }
+  }
+}
+
+// cli keeps just the last value of an option. It can collect them all in a List, but --help would
+// then say that this one can be repeated.
+fn refuse_second_list(arguments: [system.Setting]) {
+  options = arguments[..arguments.find_where(argument => argument == "--") else arguments.size]
+  if options.count(option => option.cut('=').0 == "--funds") > 1 {
+    fail Failure { exit: :file_error, message: "--funds can be given only once" }
+  }
 }
 
 fn warn(message: Str) { Log.line("payout-journal: {system.unquoted_line(message)}") }
@@ -224,6 +246,9 @@ fn run(options: Options) -> Exit {
   claim if succeeds {
     last History.books returned made and result == exit_for(made.waiting, options.held)
   }
+
+  refuse_second_list(Env.args())
+  if options.out is some(file) { check_output_name(file.text()) }
 
   list =
     options.funds.map(file => Input { path: file.path(), name: file.text(), gets_entry: false })

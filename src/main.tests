@@ -251,8 +251,13 @@ test "--out saves the journal, and a run that's refused leaves it alone" with sc
 
 test "--out never replaces an input" with scenarios {
   with_tool(() => {
-    expect run_command(each("in/jan.csv -o ./in/jan.csv", "in/feb.csv -e in -o in/jan.csv"))
-      == refusal(2, "in/jan.csv: --out would overwrite this input")
+    write_file("jan.txt", file_of(january))
+    expect run_command(each("jan.txt -o ./jan.txt", "in/feb.csv -e jan.txt -o jan.txt"))
+      == refusal(2, "jan.txt: --out would overwrite this input")
+    expect read_file("jan.txt") == file_of(january)
+
+    expect run_command("in/jan.csv -o ./in/jan.csv") == csv_refusal("./in/jan.csv")
+    expect run_command("in/feb.csv -e in -o in/jan.csv") == csv_refusal("in/jan.csv")
     expect read_file("in/jan.csv") == file_of(january)
   })
 }
@@ -733,8 +738,10 @@ test "--out saves the report, but never over an input" with scenarios {
   with_held_lines(() => {
     expect run_command("--held -e old -o held.txt") == CommandResult { exit_code: 3 }
     expect read_file("held.txt") == "{r1_is_held}{f7_is_held}total: -45.01\n"
-    expect run_command("--held -e old -o old/a.csv")
-      == refusal(2, "old/a.csv: --out would overwrite this input")
+    expect run_command("--held -e old -o old/a.csv") == csv_refusal("old/a.csv")
+    write_file("a.txt", file_of(first_gift))
+    expect run_command("--held -e a.txt -o a.txt")
+      == refusal(2, "a.txt: --out would overwrite this input")
     expect run_command("--held -e old -o gone/held.txt")
       == refusal(2, "can't write the report: no such file or folder")
   })
