@@ -192,6 +192,60 @@ test "a gift that turns up late names the entry that held its refund or fee" wit
   })
 }
 
+// The warning that the entry of `header`, such as "deposit mar", may be out of date.
+fn post_again(header: Str, line: Str, posted: Str) -> Text {
+  id = header.cut(' ').1 else panic("expected a type and an id")
+  "payout-journal: {header}: {line} depends on {posted}. "
+    + "If it was posted without {posted}'s file, post {id} again and replace its entry\n"
+}
+
+test "a line that depends on two posted files gets a warning for each" with scenarios {
+  files: [(Str, Str)] = [
+    ("all/jan.csv", "deposit,jan,2027-01-04,100.00,,,\ngift,g1,,100.00,,Water,"),
+    ("all/feb1.csv", "deposit,feb1,2027-02-10,-50.00,,,\nrefund,r1,,-50.00,g1,,"),
+    ("all/feb2.csv", "deposit,feb2,2027-02-20,-30.00,,,\nrefund,r2,,-30.00,g1,,"),
+    ("all/mar.csv", "deposit,mar,2027-03-05,-60.00,,,\nrefund,r3,,-60.00,g1,,"),
+  ]
+  entries = """
+    TRNS|GENERAL JOURNAL|02/10/2027|Checking||-50.00|feb1|Deposit feb1
+    SPL|GENERAL JOURNAL|02/10/2027|Donation Refunds|Water|50.00|feb1|Refunds
+    ENDTRNS
+    TRNS|GENERAL JOURNAL|02/20/2027|Checking||-30.00|feb2|Deposit feb2
+    SPL|GENERAL JOURNAL|02/20/2027|Donation Refunds|Water|30.00|feb2|Refunds
+    ENDTRNS
+    """
+  with_payouts(files, () => {
+    expect run_command("all/feb1.csv all/feb2.csv --earlier all") == CommandResult {
+      stdout: journal_of([entries]),
+      stderr: post_again("deposit mar", "refund r3 for gift g1", "feb1")
+        + post_again("deposit mar", "refund r3 for gift g1", "feb2"),
+    }
+  })
+}
+
+test "two lines that depend on different posted files get a warning each" with scenarios {
+  files: [(Str, Str)] = [
+    ("all/feb1.csv", "deposit,feb1,2027-02-10,50.00,,,\ngift,g1,,50.00,,Water,"),
+    ("all/feb2.csv", "deposit,feb2,2027-02-20,30.00,,,\ngift,g2,,30.00,,Food,"),
+    ("all/mar.csv", "deposit,mar,2027-03-05,-51.00,,,\nfee,f2,,-1.00,g2,,\nrefund,r3,,-50.00,g1,,"),
+  ]
+  entries = """
+    TRNS|GENERAL JOURNAL|02/10/2027|Checking||50.00|feb1|Deposit feb1
+    SPL|GENERAL JOURNAL|02/10/2027|Donations|Water|-50.00|feb1|Gifts
+    ENDTRNS
+    TRNS|GENERAL JOURNAL|02/20/2027|Checking||30.00|feb2|Deposit feb2
+    SPL|GENERAL JOURNAL|02/20/2027|Donations|Food|-30.00|feb2|Gifts
+    ENDTRNS
+    """
+  with_payouts(files, () => {
+    expect run_command("all/feb1.csv all/feb2.csv --earlier all") == CommandResult {
+      stdout: journal_of([entries]),
+      stderr: post_again("deposit mar", "refund r3 for gift g1", "feb1")
+        + post_again("deposit mar", "fee f2 for gift g2", "feb2"),
+    }
+  })
+}
+
 test "a refund's fund is spelled as its gift's was" with scenarios {
   with_tool(() => {
     write_file("in/feb.csv", file_of(february.replace("-15", "-10") + "\ngift,g3,,5,,WATER,"))
