@@ -738,6 +738,90 @@ test "a divided gift ends with the right books, even if its fees and refunds arr
   scenarios.run(main, autostart: false, () => check_books_in_any_order(gift.plans(), arrivals))
 }
 
+fn paths_of(payouts: [model.ModelPayout]) -> Text {
+  payouts.map(payout => "in/{payout.id}.csv").join(" ")
+}
+
+fn warnings_to_post_again(ran: CommandResult) -> List<Text> {
+  ran.stderr.lines().filter(line => line.contains(" depends on ")).map(line => "{line}\n")
+}
+
+fn check_warnings(payouts: [model.ModelPayout], is_posted: [Bool]) {
+  var posted = List<model.ModelPayout>(), expected = List<Text>()
+  for at, payout in payouts {
+    write_file("in/{payout.id}.csv", file_of(payout.lines.join("\n")))
+    if is_posted[at] {
+      posted.push(payout)
+      continue
+    }
+
+    for other_at, other in payouts {
+      if is_posted[other_at] and payout.first_depending_on(other, other_at < at) is some(line) {
+        expected.push(post_again(payout.name(), line, other.id))
+      }
+    }
+  }
+
+  if posted.is_empty() { return }
+  together = warnings_to_post_again(post_files(paths_of(posted.reversed())))
+  expect together == expected
+
+  alone = posted
+    .flat_map(payout => warnings_to_post_again(post(payout.id)))
+    .filter(warning => not posted.any(payout => warning.contains("post {payout.id} again")))
+  expect together.sorted() == alone.sorted()
+}
+
+test "files that are posted together give the warnings that each would alone, in posting order" (
+  tangle: model.Tangle,
+  settlings: Settlings,
+  is_posted: [Bool; 9],
+) with scenarios {
+  payouts = model.payouts_for(tangle.plans(), settlings)
+  scenarios.run(main, autostart: false, () => check_warnings(payouts, is_posted))
+}
+
+// A file arrives before one of three runs. If `is_posted_again`, each later run posts it too.
+data Arrival { run: RunNumber, is_posted_again: Bool }
+type RunNumber = Int where 0 <= it <= 2
+
+// This bookkeeper replaces an entry only if a warning names a file that it was posted without.
+fn check_books_in_batches(payouts: [model.ModelPayout], arrivals: [Arrival]) {
+  var books = Map<Text, Debits>()
+  for run in 0..=2 {
+    var arrived = List<Text>(), batch = List<model.ModelPayout>()
+    for at, payout in payouts {
+      if arrivals[at].run == run {
+        write_file("in/{payout.id}.csv", file_of(payout.lines.join("\n")))
+        arrived.push(payout.id)
+        batch.push(payout)
+      } else if arrivals[at].run < run and arrivals[at].is_posted_again {
+        batch.push(payout)
+      }
+    }
+
+    if batch.is_empty() { continue }
+    posted = post_files(paths_of(batch))
+    for id in books.keys() {
+      if arrived.any(late => posted.stderr.contains("without {late}'s file, post {id} again")) {
+        books[id] = only_entry(post(id))
+      }
+    }
+
+    for at, entry in model.read_journal(posted.stdout) { books[batch[at].id] = entry }
+  }
+
+  for payout in payouts { expect books[payout.id] == payout.debits }
+}
+
+test "however the files are grouped into runs, doing just what each warning says ends right" (
+  tangle: model.Tangle,
+  arrivals: [Arrival; 5],
+) with scenarios {
+  payouts = model.payouts_for(tangle.plans())
+  scenarios.run(main, autostart: false, () => check_books_in_batches(payouts, arrivals))
+}
+
 const first_gift = "deposit,po_1,2027-01-04,103.00,,,\ngift,g1,,103.00,,Water=60%;School=40%,3.00"
 const mistyped = "deposit,po_2,2027-02-01,-45.01,,,\nrefund,r1,,-30.00,G1,,\nfee,f7,,-15.01,G1,,"
 const full_refund = "deposit,po_3,2027-03-01,-103.00,,,\nrefund,r2,,-103.00,g1,,"

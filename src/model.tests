@@ -434,6 +434,53 @@ pub fn BusyGift.plans_with_held_lines(self) -> Plans {
   [plans[1], plans[0], plans[1]]
 }
 
+// Five payouts whose refunds and fees are for the same few gifts, so that one often depends on
+// several others.
+pub data Tangle { payouts: [Tangled; 5] }
+data Tangled { gift: [Part; 2]?, charges: Charges, is_same_day: Bool }
+data Charge { is_fee: Bool, cents: Cents, gift: GiftNumber }
+type Charges = List<Charge> where it.size <= 3
+
+pub fn Tangle.plans(self) -> Plans {
+  @payouts.map(payout => {
+    var steps = List<Step>()
+    if payout.gift is some(parts) { steps.push(:gift(:amounts(copy parts[..]), 0)) }
+    for charge in payout.charges {
+      steps.push(
+        if charge.is_fee {
+          :fee(charge.cents, false, charge.gift)
+        } else {
+          :refund(charge.cents, charge.gift)
+        }
+      )
+    }
+
+    Plan { steps, is_same_day: payout.is_same_day }
+  })
+}
+
+fn ModelPayout.is_settlement(self) -> Bool { @lines.any(line => line.starts_with("settlement,")) }
+
+pub fn ModelPayout.name(self) -> Text {
+  "{if @is_settlement() { "settlement" } else { "deposit" }} {@id}"
+}
+
+// Describes the first line whose gift is in `other`, or that refunds a gift after `other` has.
+pub fn ModelPayout.first_depending_on(self, other: ModelPayout, is_after_it: Bool) -> Text? {
+  theirs = other.lines.map(line => line.split(',').list())
+  for line in @lines {
+    cells = line.split(',').list()
+    (kind, id, gift) = (cells[0], cells[1], cells[4])
+    has_gift = other.day <= @day and theirs.any(each => each[0] == "gift" and each[1] == gift)
+    has_refund = is_after_it and theirs.any(each => each[0] == "refund" and each[4] == gift)
+    if gift != "" and (has_gift or (kind == "refund" and has_refund)) {
+      return "{kind} {id} for gift {gift}"
+    }
+  }
+
+  none
+}
+
 // A bookkeeper's list, with a listing for each of `all_funds`. Its lines are in order of `rank`.
 pub data FundList { listings: [Listing; 5], has_mark: Bool, is_crlf: Bool }
 data Listing { is_lower: Bool, is_padded: Bool, rank: u8 }
@@ -471,10 +518,9 @@ pub fn FundList.respell(self, journal: Str) -> Text {
 // Says where the file first names this fund, which in a settlement includes the line's id. Also
 // returns the name as it's typed there.
 pub fn ModelPayout.first_naming(self, fund: Str) -> (Text, Text)? {
-  is_settlement = @lines.any(line => line.starts_with("settlement,"))
   for at, line in @lines {
     cells = line.split(',').list()
-    place = if is_settlement { "line {at + 2}: {cells[1]}" } else { "line {at + 2}" }
+    place = if @is_settlement() { "line {at + 2}: {cells[1]}" } else { "line {at + 2}" }
     for part in cells[5].split(';') {
       name = part.cut('=').0
       if name.upper_ascii() == fund { return (place, name) }
