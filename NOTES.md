@@ -25,6 +25,8 @@
 12. No gift that's deposited on or after a fund's closing day adds a cent to that fund.
 13. Entries that are dated before the first closing day are exactly as they are without `--close`, even
     in how a fund is spelled.
+14. Posting files together gives just the warnings to post again that posting each alone would give,
+    less those about files that the run posts.
 
 ## Other rules
 - The payout file is a CSV layout of our own, in one currency, so a processor's export has to be mapped
@@ -34,6 +36,8 @@
   out, and posts again each deposit or settlement that a late file's run names. That warning doesn't
   change the exit code. If a file is left out there's no warning, and a gift can be refunded twice, or
   a line settled twice.
+- A warning to post again names the first line that depends on its posted file. The warnings go by the
+  file to post again and then by the posted one, both in posting order, and come before any held lines.
 - A gift is known from its deposit's date on, wherever it stands in its file.
 - A refund uses up the gift first, and its cover last.
 - A refund for more than is left of its gift is held whole, and uses up none of the gift.

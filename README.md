@@ -47,7 +47,8 @@ called. **Any other file is replaced.**
 If a file turns up late, an entry that you already have may be out of date. So when you post the late
 file, **give the later files after `--earlier` too.** On standard error, the run names each of them that
 has a refund or a fee that depends on the late one. If you posted it without the late file, post it
-again and replace its entry. Either file may be a deposit or a settlement.
+again and replace its entry. Either file may be a deposit or a settlement. If the run posts several
+files, a later one gets a warning for each that it depends on, and any of them is reason to post it again.
 
 `--help` lists the options that rename the accounts and the general fund to match your books.
 
@@ -279,6 +280,7 @@ Only tested, by examples and by comparing the written journal with a separate, s
   If a file turns up late, a fund can be overdrawn, or a refund left held, until you post again the files
   that the run names. If a file is left out, a fund can be overdrawn or a line settled twice, with no
   warning. See NOTES.md.
+- The warnings to post again, and that posting files together loses none about the other files.
 - That `--out` leaves the old file or the new one whatever fails, and never replaces an input or
   takes a name that ends in `.csv`.
 

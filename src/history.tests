@@ -82,8 +82,11 @@ test "a refund puts only later refunds of its gift out of date, in payouts with 
     earlier("next day", refund("d1", "2027-01-08", "0.10")),
   ])
 
-  expect dependencies(history)
-    == ["d8's refund d8 for gift g1 on d7", "d1's refund d1 for gift g1 on d2"]
+  expect dependencies(history) == [
+    "d8's refund d8 for gift g1 on d7",
+    "d1's refund d1 for gift g1 on d7",
+    "d1's refund d1 for gift g1 on d2",
+  ]
 }
 
 test "a gift puts its refunds and fees out of date, from its own day on" {
