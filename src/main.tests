@@ -858,6 +858,47 @@ test "--held exits with 0 just if it lists no line" with scenarios {
   })
 }
 
+test "the files in an --earlier folder's subfolders are read too, but not hidden ones"
+    with scenarios {
+  files: [(Str, Str)] = [
+    ("old/2026/a.csv", "deposit,po_1,2026-12-28,100.00,,,\ngift,g1,,100.00,,Water,"),
+    ("old/2027/b.csv", "deposit,po_2,2027-01-04,-90.00,,,\nrefund,r1,,-90.00,g1,,"),
+    ("old/2027/march/c.csv", "deposit,po_3,2027-03-05,-20.00,,,\nrefund,r2,,-20.00,g1,,"),
+  ]
+  with_payouts(files, () => {
+    for name in ["2027/notes.txt", "2027/._b.csv", ".trash/d.csv", "2027/.trash/april/d.csv"] {
+      write_file("old/{name}", "not a payout\n")
+    }
+
+    expect run_command("--held --earlier old") == CommandResult {
+      exit_code: 3,
+      stdout: "deposit po_3: -20.00 held for review: refund r2 for gift g1 "
+        + "(more than is left of the gift)\ntotal: -20.00\n",
+    }
+  })
+}
+
+test "a message gives a file's path through the subfolders" with scenarios {
+  with_held_lines(() => {
+    write_file("old/2027/march/c.csv", "")
+    expect run_command("--held -e {each("old", "old/")}")
+      == refusal(1, "old/2027/march/c.csv: there's no column named type")
+  })
+}
+
+test "a subfolder that can't be read stops the run, unless it's hidden" with scenarios {
+  with_held_lines(() => {
+    write_file("old/2027/march/c.csv", file_of(full_refund))
+    write_file("old/.trash/c.csv", "")
+    scenarios.main_host().edit_disk(disk => disk.denied.push("old/.trash"))
+    expect run_command("old/a.csv -e old").exit_code == 0
+    scenarios.main_host().edit_disk(disk => disk.denied.push("old/2027/march"))
+    expect run_command("old/a.csv -e old -o j.iif")
+      == refusal(2, "old/2027/march: permission denied")
+    expect read_file("j.iif") is none
+  })
+}
+
 test "the report's total may be larger than any one file's" with scenarios {
   most = "-92233720368547758.07"
   with_held_lines(() => {
