@@ -1210,6 +1210,49 @@ test "a divided gift's refunds and fees match the model, whether they're settled
   )
 }
 
+table Shelf   | path: Str {
+  top         | ""
+  year        | "2026/"
+  month       | "2027/march/"
+  deep        | "2026/a/b/c/"
+  like_a_file | "z.csv/"
+}
+
+// Where a payout's file is, and where a second download of it is, which spells its funds in lower
+// case. That one has the same name, unless it has to share a folder with the first.
+data Filing { original: Shelf, download: Shelf }
+
+fn check_filings(payouts: [model.ModelPayout], filings: [(Filing, Filing)]) {
+  for at, payout in payouts {
+    text = file_of(payout.lines.join("\n"))
+    (first, second) = filings[at]
+    shares_folder = first.original == first.download or second.original == second.download
+    name = if shares_folder { "copy of {payout.id}" } else { payout.id }
+    for (folder, filing) in [("one", first), ("two", second)] {
+      write_file("{folder}/{filing.original.path}{payout.id}.csv", text)
+      write_file("{folder}/{filing.download.path}{name}.csv", text.lower_ascii())
+    }
+  }
+
+  write_file(
+    "new.csv",
+    file_of("deposit,new,2027-02-01,2.99,,,\ngift,new,,3,,A=1;B=1;C=1,\nrefund,new,,-0.01,g0,,"),
+  )
+  expect run_command("new.csv -e one") == run_command("new.csv -e two")
+  for folder in ["one", "two"] {
+    expect run_command("--held -e {folder}").stdout == model.report_for(payouts)
+  }
+}
+
+test "moving earlier files among subfolders changes no entry and no report" (
+  tangle: model.Tangle,
+  settlings: Settlings,
+  filings: [(Filing, Filing); 9],
+) with scenarios {
+  payouts = model.payouts_for(tangle.plans(), settlings)
+  scenarios.run(main, autostart: false, () => check_filings(payouts, filings))
+}
+
 test "a list spells and checks a settlement's funds, and moves none of its cents" (
   gift: model.BusyGift,
   settlings: Settlings,
