@@ -27,6 +27,7 @@
     in how a fund is spelled.
 14. Posting files together gives just the warnings to post again that posting each alone would give,
     less those about files that the run posts.
+15. Moving earlier files among an `--earlier` folder's visible subfolders changes no entry and no report.
 
 ## Other rules
 - The payout file is a CSV layout of our own, in one currency, so a processor's export has to be mapped
@@ -82,5 +83,7 @@
   order. Otherwise it's a conflict.
 - A lone FILE gets an entry even after `--earlier`, as in `--earlier old new.csv`. Several there, with
   none before it, are refused, except with `--held`.
-- In an `--earlier` folder, only the `.csv` files are read, and not hidden ones or those in subfolders.
-  A fault in any of them stops the run, and so does a link that leads out of the folder.
+- A fault in any `.csv` file of an `--earlier` folder stops the run. So does a link of such a name that
+  leads out of that folder, whatever it leads to. A subfolder whose name ends in `.csv` is read as any other.
+- With no list, if copies of a deposit spell a fund differently, the first on the command line counts.
+  Within one `--earlier` folder they go by their own names, whatever their subfolders, and then by their text.

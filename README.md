@@ -41,6 +41,10 @@ It's easiest to keep them all in one folder:
 
     tmp/payout-journal samples/february.csv --funds samples/funds.txt --earlier samples --out tmp/february.iif
 
+The `.csv` files in its subfolders are read too, at any depth, so you can file them by year. Hidden files
+and folders are skipped, and a subfolder that can't be read stops the run. **A link to a folder, found
+inside one, isn't followed,** so give that folder its own `--earlier`.
+
 `--out` refuses a name that ends in `.csv`, in any case, and any file that the run reads, whatever it's
 called. **Any other file is replaced.**
 
@@ -56,7 +60,7 @@ files, a later one gets a warning for each that it depends on, and any of them i
 |-|-|
 | 0 | The journal was written, or `--held` found nothing waiting. |
 | 1 | A payout or settlement file is wrong, names an unlisted fund, or conflicts with another. Nothing was written. |
-| 2 | An option or the list of funds is wrong, or a file couldn't be read or written. |
+| 2 | An option or the list of funds is wrong, or a file or folder couldn't be read or written. |
 | 3 | The journal was written, and has held lines that no file settles. Standard error lists them. Or `--held` listed some. |
 
 ## The list of funds
@@ -71,8 +75,8 @@ name. That goes for `--earlier` files too, so **keep a closed fund listed while 
 `--close` names it.** A fund that isn't used gets no line. A settlement's funds are matched in the
 same way.
 
-**Keep a list whose name ends in `.csv` out of `--earlier` folders.** It would be read as a payout file
-there, and stop the run.
+**Keep a list whose name ends in `.csv` out of `--earlier` folders** and their subfolders. It would be
+read as a payout file there, and stop the run.
 
 **Without a list, a typo becomes a new fund,** with no warning: `Watr` does, and so does
 `Water 60%, School 40%`. Each fund is then spelled as in the oldest deposit that names it, so an older
@@ -265,6 +269,7 @@ Proved of reading:
 Only tested, by examples and by comparing the written journal with a separate, slow model:
 - Finding the files, choosing which get entries, and **that every file and row is read into the run** as
   it's written. Also that good files, settlements and `funds` cells are accepted.
+- That moving earlier files among subfolders changes no entry and no report.
 - Which names are the same fund.
 - **That a list never moves a cent.** A run that it lets through is compared with the same run without
   it. Also which lists are refused, and that it refuses just the gifts with an unlisted fund.

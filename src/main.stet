@@ -1,5 +1,6 @@
 // The command line, the files and the exit codes. No other module reaches outside the program.
 import cli
+import file_details
 import io
 import system
 import unicode
@@ -60,8 +61,8 @@ table Exit     | code: u8 {
 
 data Failure { exit: Exit, message: Text }
 
-// `name` is the path as messages show it.
-data Input { path: Path, name: Text, gets_entry: Bool }
+// `name` is the path as messages show it, and `argument` counts the FILEs and PATHs before its own.
+data Input { path: Path, name: Text, argument: Size = 0, gets_entry: Bool }
 
 fn Input.failure(self, exit: Exit, reason: Str) -> Failure {
   Failure { exit, message: "{@name}: {reason}" }
@@ -73,7 +74,14 @@ data Loaded { input: Input, contents: Unparsed }
 fn Loaded.is_before(self, other: Loaded) -> Bool {
   theirs = other.contents.header else return false
   ours = @contents.header else return true
-  ours.sort_key() < theirs.sort_key()
+  if ours.sort_key() != theirs.sort_key() { return ours.sort_key() < theirs.sort_key() }
+  @rank_among_copies() < other.rank_among_copies()
+}
+
+// The first copy of a payout may be what spells a fund, so its subfolder mustn't decide which that
+// is.
+fn Loaded.rank_among_copies(self) -> (Size, Str, Str) {
+  (@input.argument, file_name(@input.name), @contents.text)
 }
 
 fn Input.read(self, if_not_utf8: Exit) -> Text {
@@ -129,10 +137,14 @@ fn find_inputs(arguments: [Argument], wants_entries: Bool) -> List<Input> {
   var inputs = List<Input>()
   for at, argument in arguments {
     match argument {
-      :file(file) if at < first_earlier or has_lone_file =>
-        inputs.push(Input { path: file.path(), name: file.text(), gets_entry: wants_entries })
+      :file(file) if at < first_earlier or has_lone_file => inputs.push(Input {
+        path: file.path(),
+        name: file.text(),
+        argument: at,
+        gets_entry: wants_entries,
+      })
       :file(file) | :earlier(file) => {
-        found = earlier_inputs(file.path(), file.text()) catch e {
+        found = earlier_inputs(file.path(), file.text(), at) catch io.Error(e) {
           fail Failure { exit: :file_error, message: "{file.text()}: {e.reason}" }
         }
 
@@ -155,17 +167,37 @@ fn find_inputs(arguments: [Argument], wants_entries: Bool) -> List<Input> {
   inputs
 }
 
-fn earlier_inputs(path: Path, name: Str) -> List<Input> {
-  if io.stat(path)?.kind is not some(:folder) { return [Input { path, name, gets_entry: false }] }
+fn earlier_inputs(path: Path, name: Str, argument: Size) -> List<Input> {
+  if not leads_to_folder(path) { return [Input { path, name, argument, gets_entry: false }] }
 
-  io.list_names(path)
-    .filter(file => has_csv_ending(file) and not file.starts_with("."))
-    .map(file => Input {
-      path: "{path}/{file}",
-      name: "{name.trim_suffix("/")}/{file}",
+  // io.walk would look up hidden names too, and stop at one that it can't.
+  var inputs = List<Input>(), waiting = io.list_names(path).reversed()
+  while waiting.pop() is some(below) {
+    if file_name(below).starts_with(".") { continue }
+    input = Input {
+      path: path.inside(below) else panic("a listing's names stay in their folder"),
+      name: "{name.trim_suffix("/")}/{below}",
+      argument,
       gets_entry: false,
-    })
+    }
+
+    {
+      if file_details.metadata(input.path, follow: false)?.kind is some(:folder) {
+        waiting.append(io.list_names(input.path).reversed().map(each => "{below}/{each}"))
+      } else if has_csv_ending(below) and not leads_to_folder(input.path) {
+        inputs.push(input)
+      }
+    } catch e {
+      fail input.failure(:file_error, "{e.reason}")
+    }
+  }
+
+  inputs
 }
+
+fn leads_to_folder(path: Path) -> Bool { io.stat(path)?.kind is some(:folder) }
+
+fn file_name(path: Str) -> Str { path.cut_last('/').1 else path }
 
 fn has_csv_ending(name: Str) -> Bool { name.lower_ascii().ends_with(".csv") }
 

@@ -894,7 +894,7 @@ test "a subfolder that can't be read stops the run, unless it's hidden" with sce
     expect run_command("old/a.csv -e old").exit_code == 0
     scenarios.main_host().edit_disk(disk => disk.denied.push("old/2027/march"))
     expect run_command("old/a.csv -e old -o j.iif")
-      == refusal(2, "old/2027/march: permission denied")
+      == refusal(2, "old/2027/march: access is denied")
     expect read_file("j.iif") is none
   })
 }

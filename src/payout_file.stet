@@ -51,7 +51,7 @@ type Draft { kind: HeaderKind, has_header: Bool = false, lines: List<Line> = [] 
 
 // A file that has been read only as far as its header, which says how to read the other lines even
 // if it comes last. If `header` is none, `parse` says what's wrong with the file.
-pub type Unparsed { text: Text, kind: HeaderKind, pub readonly header: Header? }
+pub type Unparsed { pub readonly text: Text, kind: HeaderKind, pub readonly header: Header? }
 
 pub fn Unparsed.new(take text: Text) -> Unparsed {
   (kind, row) = header_row(text) else return Unparsed { text, kind: :deposit, header: none }

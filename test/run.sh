@@ -39,7 +39,38 @@ exits_with 2 "$PROGRAM" payouts/2.csv --earlier payouts --out link.iif
 grep -qF 'would overwrite this input' err
 grep -qF gift,g1 payouts/1.csv
 
-# So is the list of funds, which refuses a gift to any other fund.
+# A link to a folder is followed on the command line, but not inside an --earlier folder.
+mkdir -p filed/2027/jan filed/.hidden
+cp payouts/1.csv filed/.hidden/1.csv
+ln -s ../.hidden filed/2027/inside
+ln -s ../.hidden filed/2027/inside.csv
+ln -s ../../payouts filed/2027/outside
+ln -s .. filed/2027/circle
+exits_with 3 "$PROGRAM" payouts/2.csv --earlier filed
+exits_with 0 "$PROGRAM" payouts/2.csv --earlier filed/2027/inside
+diff expected out
+
+# A link to a file may lead out of its subfolder, but not out of the whole folder.
+ln -s ../../.hidden/1.csv filed/2027/jan/1.csv
+exits_with 0 "$PROGRAM" payouts/2.csv --earlier filed
+diff expected out
+exits_with 2 "$PROGRAM" payouts/2.csv --earlier filed/2027
+grep -qF 'filed/2027/inside.csv: access is denied' err
+rm filed/2027/inside.csv
+exits_with 2 "$PROGRAM" payouts/2.csv --earlier filed/2027
+grep -qF 'filed/2027/jan/1.csv: access is denied' err
+
+# A file is found however deep it is, and is safe from --out there too.
+deep=deep$(printf '/a%.0s' $(seq 200))
+mkdir -p "$deep"
+cp payouts/1.csv "$deep/1.csv"
+exits_with 0 "$PROGRAM" payouts/2.csv --earlier deep
+diff expected out
+ln -s "$deep/1.csv" deep.iif
+exits_with 2 "$PROGRAM" payouts/2.csv --earlier deep --out deep.iif
+grep -qF "$deep/1.csv: --out would overwrite this input" err
+
+# The list of funds is safe from --out, and refuses a gift to any other fund.
 printf '%s\n' General School Water > funds.txt
 exits_with 0 "$PROGRAM" payouts/2.csv --earlier payouts --funds funds.txt
 diff expected out
