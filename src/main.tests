@@ -375,6 +375,19 @@ test "an unlisted fund is refused even in an earlier file, and with a part of ze
   })
 }
 
+test "a fund that's typed one column early is refused, even in an earlier file" with scenarios {
+  command = "{each("a.csv", "in/jan.csv -e a.csv", "--held a.csv")} {each("", "--funds funds.txt")}"
+  with_tool(() => {
+    write_file("funds.txt", three_funds)
+    write_file("a.csv", file_of("deposit,po_1,2027-01-04,100.00,,,\ngift,g7,,100.00,Water,,"))
+    expect run_command("{command} -o j.iif") == refusal(
+      1,
+      "a.csv: line 3: a gift's \"gift\" cell must be blank or its own id, but has \"Water\"",
+    )
+    expect read_file("j.iif") is none
+  })
+}
+
 test "with a list, an older file that turns up late doesn't respell a fund" with scenarios {
   with_tool(() => {
     write_file("funds.txt", three_funds)
