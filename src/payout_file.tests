@@ -127,6 +127,36 @@ test "a bad line is refused, with its number" {
   }
 }
 
+table Cell       | text: Str {
+  empty          | ""
+  blank          | " "
+  own_id         | "g1"
+  padded_id      | " g1 "
+  id_in_capitals | "G1"
+  other_id       | "g2"
+  fund           | "Water"
+  funds          | "Water=60%;School=40%"
+  number         | "3.00"
+}
+
+// The cells from `gift` to `cover` have no fixed form, so any of them may slip into another's
+// place.
+test "whatever follows a gift's amount is its id, a fund or its cover, or else is refused" {
+  (gift, funds, cover) = (each(Cell.all), each(Cell.all), each(Cell.all))
+  text = "{header}deposit,d1,2027-01-08,5,,,\ngift,g1,,5,{gift.text},{funds.text},{cover.text}"
+  if gift is not :empty | :blank | :own_id | :padded_id {
+    expect refusal(text).starts_with("line 3: ")
+    if cover is :empty | :blank | :number { expect refusal(text).ends_with("\"{gift.text}\"") }
+  } else if cover is not :empty | :blank | :number {
+    expect refusal(text) == "line 3: {Problem.bad_cover.message}"
+  } else {
+    :gift(read) = parsed(text).lines[0].item else panic("expected a gift")
+    expect read.given[0].fund
+      == if funds is :empty | :blank { "General" } else { funds.text.cut('=').0.trim() }
+    expect read.cover.sum(share => share.amount) == if cover is :number { 3 } else { 0 }
+  }
+}
+
 test "a bad settlement is refused, with the id at fault, wherever its header is" {
   cases: [(Str, Problem)] = [
     ("payment,x,,-5,g1,,", :cannot_be_held),
