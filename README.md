@@ -128,7 +128,7 @@ effect on the deposit, and the other lines have to add up to the deposit.
 | `type` | What it is |
 |-|-|
 | `deposit` | The sum that reached the bank, and its `date`. A file has exactly one. |
-| `gift` | All that the donor paid. `cover` is the part of that which was added for fees. `funds` says where the rest goes: `Water`, `Water=60.00;School=40.00`, `Water=60%;School=40%`, or blank for the general fund. |
+| `gift` | All that the donor paid. `cover` is the part of that which was added for fees. `funds` says where the rest goes: `Water`, `Water=60.00;School=40.00`, `Water=60%;School=40%`, or blank for the general fund. `gift` has to be blank or the line's own id, so that a fund that's typed one column early is refused. |
 | `fee` | Shared among the funds of the gift whose id is in `gift`. If that's blank, it's shared by what each fund was given in this deposit. |
 | `refund` | All or part of the gift whose id is in `gift`. |
 | `reserve` | Money that the processor holds back (negative) or releases (positive). |

@@ -35,6 +35,9 @@ table Problem    | message: Str {
   not_a_gift     | "only a gift can have funds or a cover"
 }
 
+// What a gift's own line has in its `gift` cell, which is most likely a fund one column early.
+data StrayText { text: Text }
+
 const padding = ascii_set(" \t")
 
 // Something for each of the columns that are read.
@@ -186,6 +189,8 @@ fn read_rows(file: Unparsed, edit funds: Funds, successors: Successors) -> Draft
     draft.add(row, edit funds, successors) catch e {
       reason: Text = match e {
         Problem(problem) => problem.message
+        StrayText(stray) =>
+          "a gift's \"gift\" cell must be blank or its own id, but has \"{stray.text}\""
         designations.Problem(:wrong_amounts) if draft.kind is :settlement =>
           Problem.wrong_parts.message
         designations.Problem(problem) => problem.message
@@ -238,7 +243,10 @@ fn Draft.add(edit self, row: Row, edit funds: Funds, successors: Successors) {
       @has_header = true
       return
     }
-    :gift => :gift(make_gift(amount, cover, row.funds, edit funds, successors))
+    :gift => {
+      if not row.gift.is_empty() and row.gift != id { fail StrayText { text: row.gift } }
+      :gift(make_gift(amount, cover, row.funds, edit funds, successors))
+    }
     :fee if not row.funds.is_empty() => :assigned_fee(assign(amount, row.funds, edit funds))
     :refund if not row.funds.is_empty() => {
       if amount >= 0 { fail Problem.refund_sign }
