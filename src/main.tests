@@ -1451,6 +1451,26 @@ test "a deposit counts once if its copy names the successor for the closed fund"
   })
 }
 
+test "a name with a dotless or a dotted i matches itself in another case" with scenarios {
+  lines = "deposit,po_1,2027-03-01,120.00,,,\ngift,g1,,100.00,,IŞIK,\ngift,g2,,20.00,g2,izmir,"
+  entry = """
+    TRNS|GENERAL JOURNAL|03/01/2027|Checking||120.00|po_1|Deposit po_1
+    SPL|GENERAL JOURNAL|03/01/2027|Donations|Okul|-100.00|po_1|Gifts
+    SPL|GENERAL JOURNAL|03/01/2027|Donations|İzmir|-20.00|po_1|Gifts
+    ENDTRNS
+    """
+  with_payouts([("a.csv", lines)], () => {
+    write_file("funds.txt", "General\nIşık\nİzmir\nOkul\n")
+    expect run_command("a.csv --funds funds.txt --close 2027-03-01:Işık=Okul")
+      == CommandResult { stdout: journal_of([entry]) }
+    expect run_command("a.csv --close 2027-03-01:Işık=Okul").stdout.contains("\tOkul\t-100.00\t")
+
+    write_file("funds.txt", "General\nKır\nKir\n")
+    expect run_command("a.csv --funds funds.txt")
+      == refusal(2, "funds.txt: line 3: Kir is already listed, as Kır")
+  })
+}
+
 test "a bad closing is refused before any payout file, and nothing is written" with scenarios {
   cases: [(Str, Str)] = [
     (
