@@ -62,7 +62,8 @@
   The funds come in order of name, then each reserve line, then each held line.
 - That order goes by the journal's spelling, and ignores the case of A to Z only. So a list that spells
   `école` as `École` can move that fund's lines.
-- Fund names that differ only in case, or in how an accent is encoded, are one fund, on a list too. With
+- Fund names that differ only in case, in how an accent is encoded, or among `i`, `I`, `ı` and `İ`, are
+  one fund, on a list too. That goes for those four with another accent, so `ı` with an acute is `í`. With
   no list, the general fund is spelled as its option is. Ids have to match exactly.
 - A second `--funds`, even for the same file, and an `--out` that ends in `.csv` are refused before any
   file is read. It's the name as typed that counts, and not where a link leads. Of several `--out`, only

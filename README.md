@@ -75,6 +75,9 @@ name. That goes for `--earlier` files too, so **keep a closed fund listed while 
 `--close` names it.** A fund that isn't used gets no line. A settlement's funds are matched in the
 same way.
 
+Wherever names are matched, with a list or without, `i`, `I`, `ı` and `İ` count as one letter, so that
+`IŞIK` is `Işık`. Other accents still count. So **`Kır` and `Kir` are one fund,** and a list can't have both.
+
 **Keep a list whose name ends in `.csv` out of `--earlier` folders** and their subfolders. It would be
 read as a payout file there, and stop the run.
 

@@ -1,8 +1,8 @@
 // The funds that --close has closed, and those that take their place.
 import time
-import unicode { name_key }
+import unicode
 import ./designations { Funds }
-import ./names { Name }
+import ./names { Name, fund_key }
 
 part proofs/closings
 
@@ -38,22 +38,22 @@ pub Problem is Shown {
 }
 
 pub type Closings { list: List<Closing> }
-  claim @list.all_distinct(closing => name_key(closing.fund))
+  claim @list.all_distinct(closing => fund_key(closing.fund))
   claim have_successors_first(@list)
 
 // If a fund's successor closes too, that closing comes first, whatever its date.
 spec fn have_successors_first(list: [Closing]) -> Bool {
   every at, closing in list {
-    every before in list[..=at] { name_key(before.successor) != name_key(closing.fund) }
+    every before in list[..=at] { fund_key(before.successor) != fund_key(closing.fund) }
   }
 }
 
 pub spec fn Closings.is_closed(self, fund: Str, date: time.Date) -> Bool {
-  @list.any(closing => name_key(closing.fund) == name_key(fund) and closing.date <= date)
+  @list.any(closing => fund_key(closing.fund) == fund_key(fund) and closing.date <= date)
 }
 
 pub spec fn Closings.ever_closes(self, fund: Str) -> Bool {
-  @list.any(closing => name_key(closing.fund) == name_key(fund))
+  @list.any(closing => fund_key(closing.fund) == fund_key(fund))
 }
 
 pub fn parse(values: [Text], funds: Funds) -> Closings {
@@ -63,13 +63,13 @@ pub fn parse(values: [Text], funds: Funds) -> Closings {
 }
 
 fn parse_closing(value: Str, funds: Funds) -> Closing {
-  claim if succeeds { name_key(result.fund) != name_key(funds.general) }
+  claim if succeeds { fund_key(result.fund) != fund_key(funds.general) }
 
   (day, some(both)) = value.cut(':') else fail Problem.bad_form(value)
   (first, some(second)) = both.cut('=') else fail Problem.bad_form(value)
   date = time.Date.parse(day) else fail Problem.bad_date(value, day)
   fund = parse_name(first, value, funds)
-  if name_key(fund) == name_key(funds.general) { fail Problem.general_fund(value, fund) }
+  if fund_key(fund) == fund_key(funds.general) { fail Problem.general_fund(value, fund) }
   Closing { date, fund, successor: parse_name(second, value, funds) }
 }
 
@@ -91,19 +91,19 @@ pub fn Closings.new(given: [Closing]) -> Closings {
   var waiting = Map<Text, Closing>()
   for at, closing in given {
     invariant are_by_fund(waiting) and every _, each in waiting { given.has(each) }
-    invariant every each in given[..at] { waiting.get(name_key(each.fund)) == each }
+    invariant every each in given[..at] { waiting.get(fund_key(each.fund)) == each }
 
-    if waiting.has(name_key(closing.fund)) { fail Problem.closed_twice(closing.fund) }
-    waiting[name_key(closing.fund)] = closing
+    if waiting.has(fund_key(closing.fund)) { fail Problem.closed_twice(closing.fund) }
+    waiting[fund_key(closing.fund)] = closing
   }
 
   var list = List<Closing>()
   for at, closing in given {
     invariant are_by_fund(waiting) and every _, each in waiting { given.has(each) }
-    invariant every each in given { list.has(each) or waiting.get(name_key(each.fund)) == each }
-    invariant every each in given[..at] { not waiting.has(name_key(each.fund)) }
+    invariant every each in given { list.has(each) or waiting.get(fund_key(each.fund)) == each }
+    invariant every each in given[..at] { not waiting.has(fund_key(each.fund)) }
     invariant every each in list { given.has(each) and is_done(each, waiting) }
-    invariant list.all_distinct(each => name_key(each.fund)) and have_successors_first(list)
+    invariant list.all_distinct(each => fund_key(each.fund)) and have_successors_first(list)
 
     list.append(take_chain(closing.fund, edit waiting).reversed())
   }
@@ -115,27 +115,27 @@ pub fn Closings.new(given: [Closing]) -> Closings {
 fn take_chain(first: Str, edit waiting: Map<Text, Closing>) -> List<Closing> {
   proved require are_by_fund(waiting)
   claim if succeeds {
-    is_taken(result, old waiting, waiting) and not waiting.has(name_key(first))
+    is_taken(result, old waiting, waiting) and not waiting.has(fund_key(first))
   }
 
   claim if succeeds {
     result.all(closing => is_done(closing, waiting)) and have_successors_first(result.reversed())
   }
 
-  var chain = List<Closing>(), next = name_key(first)
+  var chain = List<Closing>(), next = fund_key(first)
   while waiting.swap_remove(next) is some(closing) {
     invariant is_taken(chain, old waiting, waiting)
-    invariant name_key(first) == if chain.is_empty() { next } else { name_key(chain[0].fund) }
+    invariant fund_key(first) == if chain.is_empty() { next } else { fund_key(chain[0].fund) }
     invariant every i in 0..chain.size {
-      name_key(chain[i].successor)
-        == if i + 1 < chain.size { name_key(chain[i + 1].fund) } else { next }
+      fund_key(chain[i].successor)
+        == if i + 1 < chain.size { fund_key(chain[i + 1].fund) } else { next }
     }
 
-    next = name_key(closing.successor)
+    next = fund_key(closing.successor)
     chain.push(closing)
   }
 
-  if chain.find_where(closing => name_key(closing.fund) == next) is some(at) {
+  if chain.find_where(closing => fund_key(closing.fund) == next) is some(at) {
     fail Problem.circle(chain[at..].map(closing => "{closing.fund}"))
   }
 
@@ -144,9 +144,9 @@ fn take_chain(first: Str, edit waiting: Map<Text, Closing>) -> List<Closing> {
 
 // The funds that are closed on one day, each with the open fund that has its place.
 pub type Successors { by_key: Map<Text, Name> = Map() }
-  claim every _, successor in @by_key { not @by_key.has(name_key(successor)) }
+  claim every _, successor in @by_key { not @by_key.has(fund_key(successor)) }
 
-pub spec fn Successors.is_closed(self, fund: Str) -> Bool { @by_key.has(name_key(fund)) }
+pub spec fn Successors.is_closed(self, fund: Str) -> Bool { @by_key.has(fund_key(fund)) }
 
 pub fn Successors.new() -> Successors { Successors {} }
 
@@ -155,7 +155,7 @@ pub fn Successors.in_place_of(self, name: Str) -> Str {
   claim not @is_closed(result) and (@is_closed(name) or result == name)
 
   if @by_key.is_empty() { return name }
-  @by_key.get(name_key(name)) else name
+  @by_key.get(fund_key(name)) else name
 }
 
 pub fn Closings.on(self, date: time.Date) -> Successors {
@@ -169,22 +169,22 @@ pub fn Closings.on(self, date: time.Date) -> Successors {
   var by_key = Map<Text, Name>()
   for at, closing in @list {
     invariant every key: Text {
-      by_key.has(key) == @list[..at].any(each => name_key(each.fund) == key and each.date <= date)
+      by_key.has(key) == @list[..at].any(each => fund_key(each.fund) == key and each.date <= date)
     }
 
     invariant every _, successor in by_key {
-      not by_key.has(name_key(successor)) and @list[..at].any(each => each.successor == successor)
+      not by_key.has(fund_key(successor)) and @list[..at].any(each => each.successor == successor)
     }
 
     invariant every each in @list[..at] {
       each.date > date
-        or by_key.get(name_key(each.fund))
-          == (by_key.get(name_key(each.successor)) else each.successor)
+        or by_key.get(fund_key(each.fund))
+          == (by_key.get(fund_key(each.successor)) else each.successor)
     }
 
     if closing.date > date { continue }
-    successor = by_key.get(name_key(closing.successor)) else closing.successor
-    by_key[name_key(closing.fund)] = successor
+    successor = by_key.get(fund_key(closing.successor)) else closing.successor
+    by_key[fund_key(closing.fund)] = successor
   }
 
   Successors { by_key }

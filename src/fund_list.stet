@@ -1,7 +1,7 @@
 // Reads the bookkeeper's list of the funds that exist, which has a name on each line.
 import unicode
 import ./designations { Funds }
-import ./names { Name, Spellings }
+import ./names { Name, Spellings, fund_key }
 
 pub type Problem =
   | bad_name(line: Int)
@@ -24,9 +24,7 @@ pub spec fn is_listed(list: Str, fund: Str) -> Bool {
 }
 
 pub fn parse(text: Str, general: Name) -> Funds {
-  claim if succeeds {
-    unicode.name_key(result.general) == unicode.name_key(general)
-  }
+  claim if succeeds { fund_key(result.general) == fund_key(general) }
 
   claim if succeeds {
     every fund: Text {

@@ -3,13 +3,12 @@ import cli
 import file_details
 import io
 import system
-import unicode
 import ./closings { Closings }
 import ./designations { Funds }
 import ./fund_list
 import ./history { History, Source }
 import ./iif
-import ./names { Name }
+import ./names { Name, fund_key }
 import ./payout_file { Unparsed }
 import ./review { HeldLine }
 
@@ -249,7 +248,7 @@ fn run(options: Options) -> Exit {
   }
 
   claim before History.books(_, fund) {
-    unicode.name_key(fund) == unicode.name_key(options.general_fund)
+    fund_key(fund) == fund_key(options.general_fund)
       and (options.funds is not none or fund == options.general_fund)
   }
 
