@@ -108,6 +108,16 @@ test "a bad file gets a message and no entry" with scenarios {
   })
 }
 
+test "a mistyped settlement is told that its type may be settlement" with scenarios {
+  lines = "settlment,s1,2027-03-04,-20.00,,,\nrefund,r1,,-20.00,,General,"
+  with_payouts([("s.csv", lines)], () => {
+    expect run_command("s.csv") == refusal(
+      1,
+      "s.csv: line 2: the type must be deposit, settlement, gift, fee, refund or reserve",
+    )
+  })
+}
+
 test "a refund is traced to a gift in an earlier file, or a folder of them" with scenarios {
   with_tool(() => {
     write_file("in/notes.txt", "not a payout")
