@@ -127,6 +127,11 @@ test "a bad line is refused, with its number" {
   }
 }
 
+test "a line of an unknown type is told of every type that there is, and no other" {
+  message = refusal(header + "payment,p1,,5,,,").trim_prefix("line 2: the type must be ")
+  expect message.replace(" or ", ", ") == Kind.all.map(kind => kind.name).join(", ")
+}
+
 table Cell       | text: Str {
   empty          | ""
   blank          | " "
