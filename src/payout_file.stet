@@ -18,7 +18,7 @@ pub Invalid is Shown {
 }
 
 table Problem    | message: Str {
-  bad_type       | "the type must be deposit, gift, fee, refund or reserve"
+  bad_type       | "the type must be deposit, settlement, gift, fee, refund or reserve"
   no_id          | "the id is missing"
   bad_id         | "an id can't hold a control character"
   bad_amount     | "the amount must be a number such as 12.50 or -12.50"
