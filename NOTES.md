@@ -1,11 +1,5 @@
 # Notes
 
-## Open questions
-- **Who pays a refund or a fee that comes after a fund has closed, for a gift that the fund received?**
-  The closed fund does. The ticket for `--close` has the successor take its place in later entries, but
-  the successor never had that gift, and rules 4 and 6 come first. If you've moved the closed fund's
-  balance in your books, you'll have to move these too.
-
 ## Rules that must always hold
 1. Every journal entry balances to the cent.
 2. Every entry agrees with its deposit or settlement. A file whose lines don't add up to it gets no entry.
@@ -28,6 +22,7 @@
 14. Posting files together gives just the warnings to post again that posting each alone would give,
     less those about files that the run posts.
 15. Moving earlier files among an `--earlier` folder's visible subfolders changes no entry and no report.
+16. A closed fund pays the later refunds and fees of the gifts that it received.
 
 ## Other rules
 - The payout file is a CSV layout of our own, in one currency, so a processor's export has to be mapped

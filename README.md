@@ -56,6 +56,10 @@ files, a later one gets a warning for each that it depends on, and any of them i
 
 `--help` lists the options that rename the accounts and the general fund to match your books.
 
+Separate runs fit together only with **the same general fund and account options.** With others, a refund
+can come out of a fund that never had its gift, or a settlement out of an account that never held its
+line, with no warning.
+
 | Exit code | Meaning |
 |-|-|
 | 0 | The journal was written, or `--held` found nothing waiting. |
@@ -284,10 +288,10 @@ Only tested, by examples and by comparing the written journal with a separate, s
 - The text that's written: account names, the order of an entry's lines, how a fund is spelled with no
   list, the report's total, and the messages and exit codes.
 - **That the journals of separate runs fit together.** Posting one payout in each run gives the same
-  amounts as posting them all at once, if each run has every file up to its day and the same `--close`.
-  If a file turns up late, a fund can be overdrawn, or a refund left held, until you post again the files
-  that the run names. If a file is left out, a fund can be overdrawn or a line settled twice, with no
-  warning. See NOTES.md.
+  amounts as posting them all at once, if each run has every file up to its day, and the same `--close`,
+  general fund and account options. If a file turns up late, a fund can be overdrawn, or a refund left
+  held, until you post again the files that the run names. If a file is left out, a fund can be overdrawn
+  or a line settled twice, with no warning. See NOTES.md.
 - The warnings to post again, and that posting files together loses none about the other files.
 - That `--out` leaves the old file or the new one whatever fails, and never replaces an input or
   takes a name that ends in `.csv`.
