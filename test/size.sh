@@ -49,6 +49,18 @@ awk 'BEGIN { for (n = 99999; n >= 0; n--) print "F" n; print "B\nA\nGeneral" }' 
 "$PROGRAM" payouts/*.csv --funds funds.txt > listed.iif
 cmp journal.iif listed.iif
 
+# The even days are posted, and the odd ones are filed in 70 subfolders. Each odd day has refunds of
+# the day before's gifts, and so gets one warning.
+"$PROGRAM" payouts/*[02468].csv --earlier payouts > flat.iif 2> flat.err
+for day in $(seq 1 2 999); do
+  mkdir -p "filed/$((day % 7))/$((day % 20))"
+  ln "payouts/$day.csv" "filed/$((day % 7))/$((day % 20))"
+done
+"$PROGRAM" payouts/*[02468].csv --earlier filed > filed.iif 2> filed.err
+cmp flat.iif filed.iif
+cmp flat.err filed.err
+[ "$(grep -c ' depends on ' filed.err)" -eq 500 ]
+
 # A is closed halfway, and 5,000 closings lead from it to B. That's as if its donors had chosen B.
 closings=$(awk 'BEGIN {
   print "--close 2021-07-01:A=C0"
