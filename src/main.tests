@@ -19,6 +19,9 @@ const february = """
   reserve,h2,,10.00,,,
   """
 
+const january_file: (Str, Str) = ("in/jan.csv", january)
+const february_file: (Str, Str) = ("in/feb.csv", february)
+
 const january_entry = """
   TRNS|GENERAL JOURNAL|01/08/2027|Checking||139.71|d1|Deposit d1
   SPL|GENERAL JOURNAL|01/08/2027|Donations|General|-50.00|d1|Gifts
@@ -57,20 +60,25 @@ fn refusal(exit_code: u8, message: Str) -> CommandResult {
   CommandResult { exit_code, stderr: "payout-journal: {message}\n" }
 }
 
-fn with_tool(scene: fn()) {
-  (first, second) = (file_of(january), file_of(february))
-  files: [(Str, [u8])] = [("in/jan.csv", first), ("in/feb.csv", second)]
-  scenarios.run(main, autostart: false, files: files, scene)
+// Writes a payout file that has these lines below its headings.
+fn write_payout(name: Str, lines: Str) { write_file(name, file_of(lines)) }
+
+// Plays the scene on a machine that has the program, and these payout files by name.
+fn with_payouts(files: [(Str, Str)], scene: fn()) {
+  scenarios.run(main, autostart: false, () => {
+    for (name, lines) in files { write_payout(name, lines) }
+    scene()
+  })
 }
 
 test "a payout becomes a journal entry" with scenarios {
-  with_tool(() => {
+  with_payouts([january_file], () => {
     expect run_command("in/jan.csv") == CommandResult { stdout: journal_of([january_entry]) }
   })
 }
 
 test "a refund with no known gift is held, and the user is told" with scenarios {
-  with_tool(() => {
+  with_payouts([february_file], () => {
     expect run_command("in/feb.csv") == CommandResult {
       exit_code: 3,
       stdout: journal_of([untraced_february_entry]),
@@ -80,7 +88,7 @@ test "a refund with no known gift is held, and the user is told" with scenarios 
 }
 
 test "the accounts and the general fund can be renamed" with scenarios {
-  with_tool(() => {
+  with_payouts([january_file, february_file], () => {
     options = "--bank-account B --gift-account G --cover-account C --fee-account F "
       + "--reserve-account R --general-fund Any"
     renamed = january_entry
@@ -98,8 +106,7 @@ test "the accounts and the general fund can be renamed" with scenarios {
 }
 
 test "a bad file gets a message and no entry" with scenarios {
-  with_tool(() => {
-    write_file("short.csv", file_of(january.replace("139.71", "139.70")))
+  with_payouts([("short.csv", january.replace("139.71", "139.70"))], () => {
     expect run_command("short.csv")
       == refusal(1, "short.csv: the deposit is 139.70, but its lines add up to 139.71")
     write_file("latin.csv", [0xe9])
@@ -119,7 +126,7 @@ test "a mistyped settlement is told that its type may be settlement" with scenar
 }
 
 test "a refund is traced to a gift in an earlier file, or a folder of them" with scenarios {
-  with_tool(() => {
+  with_payouts([january_file, february_file], () => {
     write_file("in/notes.txt", "not a payout")
     write_file("in/._jan.csv", "nor this")
     traced = CommandResult { stdout: journal_of([february_entry]) }
@@ -132,7 +139,7 @@ test "a refund is traced to a gift in an earlier file, or a folder of them" with
 }
 
 test "several files get an entry each, by date" with scenarios {
-  with_tool(() => {
+  with_payouts([january_file, february_file], () => {
     expect run_command("in/feb.csv in/jan.csv in/feb.csv")
       == CommandResult { stdout: journal_of([january_entry, february_entry]) }
     expect run_command("").exit_code == 2
@@ -140,8 +147,8 @@ test "several files get an entry each, by date" with scenarios {
 }
 
 test "no file after --earlier gets an entry, as when a shell expands old/*.csv" with scenarios {
-  with_tool(() => {
-    write_file("in/dec.csv", file_of("deposit,d0,2026-12-08,5,,,\ngift,g0,,5,,,"))
+  with_payouts([january_file, february_file], () => {
+    write_payout("in/dec.csv", "deposit,d0,2026-12-08,5,,,\ngift,g0,,5,,,")
     expect run_command("in/feb.csv --earlier in/dec.csv in/jan.csv")
       == CommandResult { stdout: journal_of([february_entry]) }
   })
@@ -163,10 +170,8 @@ fn Mention.is_earlier(self) -> Bool { @lead is :long | :short }
 
 test "just the files before --earlier get entries, or else a lone one after it" (mentions: Mentions)
     with scenarios {
-  scenarios.run(main, autostart: false, () => {
-    for n in 0..=3 {
-      write_file("{n}.csv", file_of("deposit,d{n},2027-01-08,0,,,"))
-    }
+  with_payouts([], () => {
+    for n in 0..=3 { write_payout("{n}.csv", "deposit,d{n},2027-01-08,0,,,") }
 
     ran = run_command(mentions.map(each => "{each.lead.text}{each.file}.csv").join(" "))
 
@@ -181,8 +186,8 @@ test "just the files before --earlier get entries, or else a lone one after it" 
 }
 
 test "a payout that turns up late names the entry that it puts out of date" with scenarios {
-  with_tool(() => {
-    write_file("in/late.csv", file_of("deposit,d0,2027-02-08,-100,,,\nrefund,r0,,-100,g1,,"))
+  with_payouts([january_file, february_file], () => {
+    write_payout("in/late.csv", "deposit,d0,2027-02-08,-100,,,\nrefund,r0,,-100,g1,,")
     expect run_command("in/late.csv -e in -o j.iif") == CommandResult {
       stderr: "payout-journal: deposit d2: refund r1 for gift g1 depends on d0. "
         + "If it was posted without d0's file, post d2 again and replace its entry\n",
@@ -195,8 +200,8 @@ test "a payout that turns up late names the entry that it puts out of date" with
 test "a gift that turns up late names the entry that held its refund or fee" with scenarios {
   // On the gift's own day, d0 comes before the gift's deposit.
   (kind, date) = (each("refund", "fee"), each("2027-01-08", "2027-01-09"))
-  with_tool(() => {
-    write_file("first.csv", file_of("deposit,d0,{date},-5,,,\n{kind},x,,-5,g1,,"))
+  with_payouts([january_file], () => {
+    write_payout("first.csv", "deposit,d0,{date},-5,,,\n{kind},x,,-5,g1,,")
     expect run_command("first.csv").exit_code == 3
     expect run_command("in/jan.csv -e first.csv").stderr.contains("post d0 again")
   })
@@ -257,8 +262,8 @@ test "two lines that depend on different posted files get a warning each" with s
 }
 
 test "a refund's fund is spelled as its gift's was" with scenarios {
-  with_tool(() => {
-    write_file("in/feb.csv", file_of(february.replace("-15", "-10") + "\ngift,g3,,5,,WATER,"))
+  with_payouts([january_file], () => {
+    write_payout("in/feb.csv", february.replace("-15", "-10") + "\ngift,g3,,5,,WATER,")
     expect run_command("in/jan.csv").stdout.contains("Donations\tWater")
     expect run_command("in/feb.csv -e in").stdout.contains("Donation Refunds\tWater")
   })
@@ -278,31 +283,31 @@ table Typing | text: Str {
 test "every journal spells a fund as the first did, whatever the files are named" (
   gifts: TypedGifts,
 ) with scenarios {
-  scenarios.run(main, autostart: false, () => {
+  with_payouts([], () => {
     var day = 1
     for at, gift in gifts {
       if not gift.is_same_day { day += 1 }
       file = "in/{gift.file}-{at}.csv"
       deposit = "deposit,d{9 - day}{at},2027-01-0{day},5,,,"
-      write_file(file, file_of("gift,g{at},,5,,{gift.spelling.text},\n{deposit}"))
+      write_payout(file, "gift,g{at},,5,,{gift.spelling.text},\n{deposit}")
       expect run_command("{file} -e in").stdout.contains(gifts[0].spelling.text)
     }
   })
 }
 
 test "files that conflict get no entries" with scenarios {
-  with_tool(() => {
-    write_file("changed.csv", file_of(january.replace("Water", "Wells")))
+  with_payouts([january_file, february_file], () => {
+    write_payout("changed.csv", january.replace("Water", "Wells"))
     expect run_command("in/jan.csv changed.csv")
       == refusal(1, "changed.csv: deposit d1 differs from the one in in/jan.csv")
-    write_file("in/AGAIN.CSV", file_of(january.replace("d1", "d3")))
+    write_payout("in/AGAIN.CSV", january.replace("d1", "d3"))
     expect run_command("in/feb.csv -e in/")
       == refusal(1, "in/AGAIN.CSV: gift g1 is already in in/jan.csv")
   })
 }
 
 test "--out saves the journal, and a run that's refused leaves it alone" with scenarios {
-  with_tool(() => {
+  with_payouts([january_file, february_file], () => {
     expect run_command("in/jan.csv --out j.iif") == CommandResult {}
     expect read_file("j.iif") == journal_of([january_entry])
     write_file("empty.csv", "")
@@ -314,8 +319,7 @@ test "--out saves the journal, and a run that's refused leaves it alone" with sc
 }
 
 test "--out never replaces an input" with scenarios {
-  with_tool(() => {
-    write_file("jan.txt", file_of(january))
+  with_payouts([january_file, february_file, ("jan.txt", january)], () => {
     expect run_command(each("jan.txt -o ./jan.txt", "in/feb.csv -e jan.txt -o jan.txt"))
       == refusal(2, "jan.txt: --out would overwrite this input")
     expect read_file("jan.txt") == file_of(january)
@@ -330,14 +334,12 @@ const three_funds = "General\nSchool\nWater\n"
 
 // A payout with one gift of 100.00, which is on line 3.
 fn gift_to(funds_cell: Str) -> Text {
-  file_of("deposit,po_1,2027-01-04,100.00,,,\ngift,g1,,100.00,,{funds_cell},")
+  "deposit,po_1,2027-01-04,100.00,,,\ngift,g1,,100.00,,{funds_cell},"
 }
 
 test "a bad list of funds is refused before any payout file is looked at" with scenarios {
   command = "{each("good.csv", "typo.csv", "gone.csv", "good.csv -e gone")} --funds funds.txt"
-  with_tool(() => {
-    write_file("good.csv", gift_to("Water"))
-    write_file("typo.csv", gift_to("Watr"))
+  with_payouts([("good.csv", gift_to("Water")), ("typo.csv", gift_to("Watr"))], () => {
     expect run_command(command) == refusal(2, "funds.txt: no such file or folder")
     write_file("funds.txt", [0xe9])
     expect run_command(command) == refusal(2, "funds.txt: the file isn't UTF-8")
@@ -362,9 +364,8 @@ test "a bad list of funds is refused before any payout file is looked at" with s
 
 test "a mistyped fund is refused, and nothing is written" with scenarios {
   name = each("Watr", "Water 60%, School 40%", "-Water")
-  with_tool(() => {
+  with_payouts([("a.csv", gift_to("\"{name}\""))], () => {
     write_file("funds.txt", three_funds)
-    write_file("a.csv", gift_to("\"{name}\""))
     refused = refusal(1, "a.csv: line 3: \"{name}\" isn't on the list of funds")
     expect run_command("a.csv --funds funds.txt") == refused
     expect run_command("a.csv --funds funds.txt --out j.iif") == refused
@@ -373,12 +374,11 @@ test "a mistyped fund is refused, and nothing is written" with scenarios {
 }
 
 test "an unlisted fund is refused even in an earlier file, and with a part of zero" with scenarios {
-  with_tool(() => {
+  with_payouts([("a.csv", gift_to("Water"))], () => {
     write_file("funds.txt", three_funds)
-    write_file("a.csv", gift_to("Water"))
-    write_file(
+    write_payout(
       "late.csv",
-      file_of("deposit,po_0,2027-01-02,10.00,,,\ngift,g0,,10.00,,Water=100%;Organ=0%,"),
+      "deposit,po_0,2027-01-02,10.00,,,\ngift,g0,,10.00,,Water=100%;Organ=0%,",
     )
     expect run_command("a.csv --funds funds.txt --earlier late.csv")
       == refusal(1, "late.csv: line 3: \"Organ\" isn't on the list of funds")
@@ -387,9 +387,9 @@ test "an unlisted fund is refused even in an earlier file, and with a part of ze
 
 test "a fund that's typed one column early is refused, even in an earlier file" with scenarios {
   command = "{each("a.csv", "in/jan.csv -e a.csv", "--held a.csv")} {each("", "--funds funds.txt")}"
-  with_tool(() => {
+  with_payouts([january_file], () => {
     write_file("funds.txt", three_funds)
-    write_file("a.csv", file_of("deposit,po_1,2027-01-04,100.00,,,\ngift,g7,,100.00,Water,,"))
+    write_payout("a.csv", "deposit,po_1,2027-01-04,100.00,,,\ngift,g7,,100.00,Water,,")
     expect run_command("{command} -o j.iif") == refusal(
       1,
       "a.csv: line 3: a gift's \"gift\" cell must be blank or its own id, but has \"Water\"",
@@ -399,11 +399,10 @@ test "a fund that's typed one column early is refused, even in an earlier file" 
 }
 
 test "with a list, an older file that turns up late doesn't respell a fund" with scenarios {
-  with_tool(() => {
+  with_payouts([("old/a.csv", gift_to("Water"))], () => {
     write_file("funds.txt", three_funds)
-    write_file("old/a.csv", gift_to("Water"))
-    write_file("old/late.csv", file_of("deposit,po_0,2027-01-02,10.00,,,\ngift,g0,,10.00,,WATER,"))
-    write_file("b.csv", file_of("deposit,po_2,2027-01-05,-80.00,,,\nrefund,r1,,-80.00,g1,,"))
+    write_payout("old/late.csv", "deposit,po_0,2027-01-02,10.00,,,\ngift,g0,,10.00,,WATER,")
+    write_payout("b.csv", "deposit,po_2,2027-01-05,-80.00,,,\nrefund,r1,,-80.00,g1,,")
     entry = """
       TRNS|GENERAL JOURNAL|01/05/2027|Checking||-80.00|po_2|Deposit po_2
       SPL|GENERAL JOURNAL|01/05/2027|Donation Refunds|Water|80.00|po_2|Refunds
@@ -432,25 +431,23 @@ test "the journal spells each fund as the list does, the general fund too" with 
     SPL|GENERAL JOURNAL|01/04/2027|Held for Review||5.00|po_1|Held for review: refund r1 for gift g9 (no known gift)
     ENDTRNS
     """
-  with_tool(() => {
+  with_payouts([("a.csv", lines)], () => {
     write_file("funds.txt", "\u{feff}Roof, east\r\n\r\n  Water \r\nSchool\r\nUnrestricted")
-    write_file("a.csv", file_of(lines))
     expect run_command("a.csv --funds funds.txt --general-fund unrestricted") == CommandResult {
       exit_code: 3,
       stdout: journal_of([entry]),
       stderr: "payout-journal: deposit po_1: -5.00 held for review: refund r1 for gift g9 (no known gift)\n",
     }
 
-    write_file("fees.csv", file_of("deposit,po_2,2027-01-05,-1,,,\nfee,f2,,-1,,,"))
+    write_payout("fees.csv", "deposit,po_2,2027-01-05,-1,,,\nfee,f2,,-1,,,")
     expect run_command("fees.csv --funds funds.txt --general-fund unrestricted").stdout
       .contains("Processing Fees\tUnrestricted\t1.00")
   })
 }
 
 test "the funds come in order of their listed names, and not in the list's order" with scenarios {
-  with_tool(() => {
+  with_payouts([("a.csv", gift_to("école=25;Île=25;WATER=25;School=25"))], () => {
     write_file("funds.txt", "Île\nWater\nÉcole\nGeneral\nschool\n")
-    write_file("a.csv", gift_to("école=25;Île=25;WATER=25;School=25"))
     lines = run_command("a.csv --funds funds.txt").stdout.lines()
     expect lines[4..8].map(line => line.split('\t').list()[4]).join(" ") == "school Water École Île"
   })
@@ -460,11 +457,11 @@ test "every journal spells a fund as the list does, in whatever order the files 
   listed: Typing,
   gifts: TypedGifts,
 ) with scenarios {
-  scenarios.run(main, autostart: false, () => {
+  with_payouts([], () => {
     write_file("funds.txt", "General\n{listed.text}\n")
     for at, gift in gifts {
       deposit = "deposit,d{at},2027-01-0{1 + gift.file % 9},5,,,"
-      write_file("in/{at}.csv", file_of("gift,g{at},,5,,{gift.spelling.text},\n{deposit}"))
+      write_payout("in/{at}.csv", "gift,g{at},,5,,{gift.spelling.text},\n{deposit}")
       expect run_command("in/{at}.csv -e in --funds funds.txt").stdout.contains("\t{listed.text}\t")
     }
   })
@@ -481,9 +478,7 @@ fn check_with_list(
 ) {
   payouts = model.payouts_for(plans, settlings)
   if payouts.is_empty() { return }
-  for payout in payouts {
-    write_file("in/{payout.id}.csv", file_of(payout.lines.join("\n")))
-  }
+  for payout in payouts { write_payout("in/{payout.id}.csv", payout.lines.join("\n")) }
 
   write_file("funds.txt", list.written(left_out))
 
@@ -508,7 +503,7 @@ test "a list changes nothing in a run but how the funds are spelled" (
   list: FundList,
   earlier: u8,
 ) with scenarios {
-  scenarios.run(main, autostart: false, () => check_with_list(plans, list, earlier))
+  with_payouts([], () => check_with_list(plans, list, earlier))
 }
 
 test "a list moves no odd cent of a divided gift, or of its fees and refunds" (
@@ -516,7 +511,7 @@ test "a list moves no odd cent of a divided gift, or of its fees and refunds" (
   list: FundList,
   earlier: u8,
 ) with scenarios {
-  scenarios.run(main, autostart: false, () => check_with_list(gift.plans(), list, earlier))
+  with_payouts([], () => check_with_list(gift.plans(), list, earlier))
 }
 
 test "a run is refused just if a gift in any of its files names an unlisted fund" (
@@ -525,12 +520,11 @@ test "a run is refused just if a gift in any of its files names an unlisted fund
   earlier: u8,
 ) with scenarios {
   left_out = each("A", "B", "C")
-  scenarios.run(main, autostart: false, () => check_with_list(plans, list, earlier, left_out))
+  with_payouts([], () => check_with_list(plans, list, earlier, left_out))
 }
 
 test "--out never replaces the list of funds" with scenarios {
-  with_tool(() => {
-    write_file("a.csv", gift_to("Water"))
+  with_payouts([("a.csv", gift_to("Water"))], () => {
     write_file("funds.txt", three_funds)
     expect run_command("a.csv --funds funds.txt --out {each("funds.txt", "./funds.txt")}")
       == refusal(2, "funds.txt: --out would overwrite this input")
@@ -544,7 +538,7 @@ fn csv_refusal(name: Str) -> CommandResult {
 
 test "--out can't end in .csv, as it does when the journal's name is forgotten" with scenarios {
   (name, mode) = (each("in/jan.csv", "new.csv", "NEW.Csv"), each("", "--held"))
-  with_tool(() => {
+  with_payouts([january_file, february_file], () => {
     had = read_file(name)
     expect run_command("{mode} -o {name} in/feb.csv") == csv_refusal(name)
     expect run_command("{mode} -o {name}") == csv_refusal(name)
@@ -554,7 +548,7 @@ test "--out can't end in .csv, as it does when the journal's name is forgotten" 
 
 test "--funds can't be given twice" with scenarios {
   again = each("--funds two.txt", "--funds=two.txt", "--funds one.txt")
-  with_tool(() => {
+  with_payouts([january_file], () => {
     write_file("one.txt", three_funds)
     write_file("two.txt", "Food\n" + three_funds)
     expect run_command("in/jan.csv --funds one.txt {again} --out one.txt")
@@ -593,7 +587,7 @@ test "a run replaces no .csv file, and none that its command line names for anot
   options: Uses,
 ) with scenarios {
   command = "a.csv {options.map(option => option.typed()).join(" ")}"
-  scenarios.run(main, autostart: false, () => {
+  with_payouts([], () => {
     for out in Kept.all {
       for file in Kept.all { write_file(file.name, file.text()) }
 
@@ -611,14 +605,17 @@ test "a run replaces no .csv file, and none that its command line names for anot
 }
 
 test "whatever fails, the saved journal is the old one or the new one" with scenarios {
-  with_tool(() => {
+  with_payouts([january_file, february_file], () => {
     expect run_command("in/jan.csv -o j.iif") == CommandResult {}
     check_all_or_nothing("in/feb.csv -e in -o j.iif")
   })
 }
 
 test "two runs that save at once leave one whole journal" with scenarios {
-  with_tool(() => check_concurrent("in/jan.csv -o j.iif", "in/feb.csv -e in -o j.iif"))
+  with_payouts(
+    [january_file, february_file],
+    () => check_concurrent("in/jan.csv -o j.iif", "in/feb.csv -e in -o j.iif"),
+  )
 }
 
 // Posts these files with the folder `in`, and with the accounts named as the model names them.
@@ -649,7 +646,7 @@ test "a series of runs, one for each payout, posts each line once and overdraws 
   is_downloaded_twice: Bool,
 ) with scenarios {
   payouts = model.payouts_for(plans)
-  scenarios.run(main, autostart: false, () => {
+  with_payouts([], () => {
     var books = List<Debits>()
     for at, payout in payouts {
       for arrived in payouts.filter(each => is_backlog or each.day <= payout.day) {
@@ -695,16 +692,13 @@ fn only_entry(posted: CommandResult) -> Debits {
 
 fn check_refunds_run_by_run(pieces: [Piece]) {
   var books = Map<Text, Debits>(), asked = 0
-  write_file(
-    "in/g.csv",
-    file_of("deposit,g,2027-01-01,0.21,,,\ngift,g1,,0.21,,A=0.11;B=0.07;C=0.03,"),
-  )
+  write_payout("in/g.csv", "deposit,g,2027-01-01,0.21,,,\ngift,g1,,0.21,,A=0.11;B=0.07;C=0.03,")
   keep_books(edit books, "g")
   for at in List.filled_by(pieces.size, i => i).sorted_by(i => pieces[i].arrival) {
     amount = "-0.{pieces[at].cents.zero_pad(2)}"
-    write_file(
+    write_payout(
       "in/d{at}.csv",
-      file_of("deposit,d{at},2027-01-0{pieces[at].day},{amount},,,\nrefund,r{at},,{amount},g1,,"),
+      "deposit,d{at},2027-01-0{pieces[at].day},{amount},,,\nrefund,r{at},,{amount},g1,,",
     )
     keep_books(edit books, "d{at}")
     asked += pieces[at].cents
@@ -723,7 +717,7 @@ fn check_refunds_run_by_run(pieces: [Piece]) {
 test "refunds that are posted run by run stay in proportion, however their files arrive" (
   pieces: Pieces,
 ) with scenarios {
-  scenarios.run(main, autostart: false, () => check_refunds_run_by_run(pieces))
+  with_payouts([], () => check_refunds_run_by_run(pieces))
 }
 
 test "a refund that turns up between two of the same day overdraws no fund" with scenarios {
@@ -733,14 +727,14 @@ test "a refund that turns up between two of the same day overdraws no fund" with
     Piece { cents: 9, day: 1, arrival: 1 },
   ]
 
-  scenarios.run(main, autostart: false, () => check_refunds_run_by_run(pieces))
+  with_payouts([], () => check_refunds_run_by_run(pieces))
 }
 
 fn check_books_in_any_order(plans: Plans, arrivals: [u8; 5]) {
   payouts = model.payouts_for(plans)
   var books = Map<Text, Debits>()
   for at in List.filled_by(payouts.size, i => i).sorted_by(i => arrivals[i]) {
-    write_file("in/{payouts[at].id}.csv", file_of(payouts[at].lines.join("\n")))
+    write_payout("in/{payouts[at].id}.csv", payouts[at].lines.join("\n"))
     keep_books(edit books, payouts[at].id)
   }
 
@@ -751,14 +745,14 @@ test "however the files arrive, posting again what each run names ends with the 
   plans: Plans,
   arrivals: [u8; 5],
 ) with scenarios {
-  scenarios.run(main, autostart: false, () => check_books_in_any_order(plans, arrivals))
+  with_payouts([], () => check_books_in_any_order(plans, arrivals))
 }
 
 test "a divided gift ends with the right books, even if its fees and refunds arrive first" (
   gift: model.BusyGift,
   arrivals: [u8; 5],
 ) with scenarios {
-  scenarios.run(main, autostart: false, () => check_books_in_any_order(gift.plans(), arrivals))
+  with_payouts([], () => check_books_in_any_order(gift.plans(), arrivals))
 }
 
 fn paths_of(payouts: [model.ModelPayout]) -> Text {
@@ -772,7 +766,7 @@ fn warnings_to_post_again(ran: CommandResult) -> List<Text> {
 fn check_warnings(payouts: [model.ModelPayout], is_posted: [Bool]) {
   var posted = List<model.ModelPayout>(), expected = List<Text>()
   for at, payout in payouts {
-    write_file("in/{payout.id}.csv", file_of(payout.lines.join("\n")))
+    write_payout("in/{payout.id}.csv", payout.lines.join("\n"))
     if is_posted[at] {
       posted.push(payout)
       continue
@@ -801,7 +795,7 @@ test "files that are posted together give the warnings that each would alone, in
   is_posted: [Bool; 9],
 ) with scenarios {
   payouts = model.payouts_for(tangle.plans(), settlings)
-  scenarios.run(main, autostart: false, () => check_warnings(payouts, is_posted))
+  with_payouts([], () => check_warnings(payouts, is_posted))
 }
 
 // A file arrives before one of three runs. If `is_posted_again`, each later run posts it too.
@@ -815,7 +809,7 @@ fn check_books_in_batches(payouts: [model.ModelPayout], arrivals: [Arrival]) {
     var arrived = List<Text>(), batch = List<model.ModelPayout>()
     for at, payout in payouts {
       if arrivals[at].run == run {
-        write_file("in/{payout.id}.csv", file_of(payout.lines.join("\n")))
+        write_payout("in/{payout.id}.csv", payout.lines.join("\n"))
         arrived.push(payout.id)
         batch.push(payout)
       } else if arrivals[at].run < run and arrivals[at].is_posted_again {
@@ -842,38 +836,34 @@ test "however the files are grouped into runs, doing just what each warning says
   arrivals: [Arrival; 5],
 ) with scenarios {
   payouts = model.payouts_for(tangle.plans())
-  scenarios.run(main, autostart: false, () => check_books_in_batches(payouts, arrivals))
+  with_payouts([], () => check_books_in_batches(payouts, arrivals))
 }
 
 const first_gift = "deposit,po_1,2027-01-04,103.00,,,\ngift,g1,,103.00,,Water=60%;School=40%,3.00"
 const mistyped = "deposit,po_2,2027-02-01,-45.01,,,\nrefund,r1,,-30.00,G1,,\nfee,f7,,-15.01,G1,,"
 const full_refund = "deposit,po_3,2027-03-01,-103.00,,,\nrefund,r2,,-103.00,g1,,"
 
+// The folder `old` has a gift, and a refund and a fee that are held since they mistype its id.
+const held_files: [(Str, Str)] = [("old/a.csv", first_gift), ("old/b.csv", mistyped)]
+
 const r1_is_held = "deposit po_2: -30.00 held for review: refund r1 for gift G1 (no known gift)\n"
 const f7_is_held = "deposit po_2: -15.01 held for review: fee f7 for gift G1 (no known gift)\n"
 
-// The folder `old` has a gift, and a refund and a fee that are held since they mistype its id.
-fn with_held_lines(scene: fn()) {
-  (first, second) = (file_of(first_gift), file_of(mistyped))
-  files: [(Str, [u8])] = [("old/a.csv", first), ("old/b.csv", second)]
-  scenarios.run(main, autostart: false, files: files, scene)
-}
-
 test "--held lists the held lines of every file, and gives no warnings" with scenarios {
   files = each("-e old", "old/a.csv -e old", "old/b.csv", "-e old/a.csv old/a.csv old/b.csv")
-  with_held_lines(() => {
+  with_payouts(held_files, () => {
     expect run_command("--held {files}")
       == CommandResult { exit_code: 3, stdout: "{r1_is_held}{f7_is_held}total: -45.01\n" }
   })
 }
 
 test "--held exits with 0 just if it lists no line" with scenarios {
-  with_held_lines(() => {
+  with_payouts(held_files, () => {
     write_file("empty/notes.txt", "")
     expect run_command("--held old/a.csv") == CommandResult { stdout: "total: 0.00\n" }
     expect run_command("--held -e empty") == CommandResult { stdout: "total: 0.00\n" }
     expect run_command("--held") == refusal(2, "name the payout files to report on (see --help)")
-    write_file("zero.csv", file_of("deposit,d,2027-01-01,0,,,\nfee,f,,0,x,,"))
+    write_payout("zero.csv", "deposit,d,2027-01-01,0,,,\nfee,f,,0,x,,")
     expect run_command("--held zero.csv") == CommandResult {
       exit_code: 3,
       stdout: "deposit d: 0.00 held for review: fee f for gift x (no known gift)\ntotal: 0.00\n",
@@ -902,7 +892,7 @@ test "the files in an --earlier folder's subfolders are read too, but not hidden
 }
 
 test "a message gives a file's path through the subfolders" with scenarios {
-  with_held_lines(() => {
+  with_payouts(held_files, () => {
     write_file("old/2027/march/c.csv", "")
     expect run_command("--held -e {each("old", "old/")}")
       == refusal(1, "old/2027/march/c.csv: there's no column named type")
@@ -910,8 +900,8 @@ test "a message gives a file's path through the subfolders" with scenarios {
 }
 
 test "a subfolder that can't be read stops the run, unless it's hidden" with scenarios {
-  with_held_lines(() => {
-    write_file("old/2027/march/c.csv", file_of(full_refund))
+  with_payouts(held_files, () => {
+    write_payout("old/2027/march/c.csv", full_refund)
     write_file("old/.trash/c.csv", "")
     scenarios.main_host().edit_disk(disk => disk.denied.push("old/.trash"))
     expect run_command("old/a.csv -e old").exit_code == 0
@@ -924,12 +914,9 @@ test "a subfolder that can't be read stops the run, unless it's hidden" with sce
 
 test "the report's total may be larger than any one file's" with scenarios {
   most = "-92233720368547758.07"
-  with_held_lines(() => {
+  with_payouts([], () => {
     for n in 1..=2 {
-      write_file(
-        "big/{n}.csv",
-        file_of("deposit,d{n},2027-01-01,{most},,,\nrefund,r{n},,{most},,,"),
-      )
+      write_payout("big/{n}.csv", "deposit,d{n},2027-01-01,{most},,,\nrefund,r{n},,{most},,,")
     }
 
     expect run_command("--held -e big").stdout.lines()[2] == "total: -184467440737095516.14"
@@ -937,11 +924,11 @@ test "the report's total may be larger than any one file's" with scenarios {
 }
 
 test "--out saves the report, but never over an input" with scenarios {
-  with_held_lines(() => {
+  with_payouts(held_files, () => {
     expect run_command("--held -e old -o held.txt") == CommandResult { exit_code: 3 }
     expect read_file("held.txt") == "{r1_is_held}{f7_is_held}total: -45.01\n"
     expect run_command("--held -e old -o old/a.csv") == csv_refusal("old/a.csv")
-    write_file("a.txt", file_of(first_gift))
+    write_payout("a.txt", first_gift)
     expect run_command("--held -e a.txt -o a.txt")
       == refusal(2, "a.txt: --out would overwrite this input")
     expect run_command("--held -e old -o gone/held.txt")
@@ -967,9 +954,9 @@ const r2_is_held =
   "deposit po_3: -103.00 held for review: refund r2 for gift g1 (more than is left of the gift)\n"
 
 test "a settlement moves held lines from the review account to a gift's funds" with scenarios {
-  with_held_lines(() => {
-    write_file("old/c.csv", file_of(full_refund))
-    write_file("s.csv", file_of(both_settled))
+  with_payouts(held_files, () => {
+    write_payout("old/c.csv", full_refund)
+    write_payout("s.csv", both_settled)
     expect run_command("s.csv --earlier old") == CommandResult {
       stdout: journal_of([both_settled_entry]),
       stderr: "payout-journal: deposit po_3: refund r2 for gift g1 depends on s1. "
@@ -987,9 +974,9 @@ test "a settled refund uses up its gift, and later refunds know it" with scenari
     SPL|GENERAL JOURNAL|03/01/2027|Held for Review||103.00|po_3|Held for review: refund r2 for gift g1 (more than is left of the gift)
     ENDTRNS
     """
-  with_held_lines(() => {
-    write_file("old/s.csv", file_of(both_settled))
-    write_file("c.csv", file_of(full_refund))
+  with_payouts(held_files, () => {
+    write_payout("old/s.csv", both_settled)
+    write_payout("c.csv", full_refund)
     expect run_command("c.csv --earlier old") == CommandResult {
       exit_code: 3,
       stdout: journal_of([entry]),
@@ -999,20 +986,20 @@ test "a settled refund uses up its gift, and later refunds know it" with scenari
 }
 
 test "a settled line stays in its deposit's entry, but no longer needs review" with scenarios {
-  with_held_lines(() => {
+  with_payouts(held_files, () => {
     stdout = run_command("old/b.csv -e old").stdout
-    write_file("old/s.csv", file_of(r1_settled))
+    write_payout("old/s.csv", r1_settled)
     expect run_command("old/b.csv -e old")
       == CommandResult { exit_code: 3, stdout, stderr: "payout-journal: {f7_is_held}" }
-    write_file("old/s.csv", file_of(both_settled))
+    write_payout("old/s.csv", both_settled)
     expect run_command("old/b.csv -e old") == CommandResult { stdout }
   })
 }
 
 test "--held leaves out the lines that are settled" with scenarios {
-  with_held_lines(() => {
-    write_file("old/s.csv", file_of(r1_settled))
-    write_file("old/c.csv", file_of(full_refund))
+  with_payouts(held_files, () => {
+    write_payout("old/s.csv", r1_settled)
+    write_payout("old/c.csv", full_refund)
     expect run_command("--held --earlier old")
       == CommandResult { exit_code: 3, stdout: "{f7_is_held}{r2_is_held}total: -118.01\n" }
   })
@@ -1070,11 +1057,11 @@ test "a settlement that doesn't fit what's held stops the run, even after --earl
   ]
 
   command = each("s.csv -e old", "old/a.csv -e old -e s.csv", "--held -e old s.csv")
-  with_held_lines(() => {
-    write_file("old/c.csv", file_of(full_refund))
-    write_file("old/d.csv", file_of("deposit,po_4,2027-03-01,29.99,,,\ngift,g2,,29.99,,,"))
+  with_payouts(held_files, () => {
+    write_payout("old/c.csv", full_refund)
+    write_payout("old/d.csv", "deposit,po_4,2027-03-01,29.99,,,\ngift,g2,,29.99,,,")
     for (date, amount, lines, reason) in cases {
-      write_file("s.csv", file_of("settlement,a1,2027-{date},{amount},,,\n{lines}"))
+      write_payout("s.csv", "settlement,a1,2027-{date},{amount},,,\n{lines}")
       expect run_command("{command} -o j.iif") == refusal(1, "s.csv: {reason}")
       expect read_file("j.iif") is none
     }
@@ -1082,9 +1069,9 @@ test "a settlement that doesn't fit what's held stops the run, even after --earl
 }
 
 test "no line is settled twice" with scenarios {
-  with_held_lines(() => {
-    write_file("old/s.csv", file_of(r1_settled))
-    write_file("t.csv", file_of("settlement,s2,2027-02-11,-30.00,,,\nrefund,r1,,-30.00,g1,,"))
+  with_payouts(held_files, () => {
+    write_payout("old/s.csv", r1_settled)
+    write_payout("t.csv", "settlement,s2,2027-02-11,-30.00,,,\nrefund,r1,,-30.00,g1,,")
     expect run_command("t.csv --earlier old")
       == refusal(1, "t.csv: refund r1 is already settled by s1")
   })
@@ -1093,9 +1080,9 @@ test "no line is settled twice" with scenarios {
 const late_gift = "deposit,po_0,2027-01-02,50.00,,,\ngift,G1,,50.00,,Food,"
 
 test "a settlement is refused once a late file has brought its line's gift" with scenarios {
-  with_held_lines(() => {
-    write_file("old/s.csv", file_of(r1_settled))
-    write_file("late.csv", file_of(late_gift))
+  with_payouts(held_files, () => {
+    write_payout("old/s.csv", r1_settled)
+    write_payout("late.csv", late_gift)
     expect run_command("late.csv --earlier old") == refusal(
       1,
       "old/s.csv: refund r1 isn't held: deposit po_2 posts it to the funds. "
@@ -1106,16 +1093,16 @@ test "a settlement is refused once a late file has brought its line's gift" with
 
 test "a settlement's copies count once or conflict, and its id can't be a deposit's"
     with scenarios {
-  with_held_lines(() => {
-    write_file("s.csv", file_of(both_settled))
-    write_file("old/s.csv", file_of(both_settled))
+  with_payouts(held_files, () => {
+    write_payout("s.csv", both_settled)
+    write_payout("old/s.csv", both_settled)
     expect run_command("s.csv s.csv -e old")
       == CommandResult { stdout: journal_of([both_settled_entry]) }
-    write_file("old/s.csv", file_of(r1_settled))
+    write_payout("old/s.csv", r1_settled)
     expect run_command("s.csv -e old")
       == refusal(1, "old/s.csv: settlement s1 differs from the one in s.csv")
     for date in ["2027-01-31", "2027-02-01"] {
-      write_file("s.csv", file_of("settlement,po_2,{date},0,,,"))
+      write_payout("s.csv", "settlement,po_2,{date},0,,,")
       expect run_command("s.csv -e old")
         == refusal(1, "s.csv: settlement po_2 has the id of the deposit in old/b.csv")
     }
@@ -1123,9 +1110,9 @@ test "a settlement's copies count once or conflict, and its id can't be a deposi
 }
 
 test "a payout that turns up late names the settlement that it puts out of date" with scenarios {
-  with_held_lines(() => {
-    write_file("old/s.csv", file_of(both_settled))
-    write_file("late.csv", file_of("deposit,z,2027-02-10,-0.01,,,\nrefund,r0,,-0.01,g1,,"))
+  with_payouts(held_files, () => {
+    write_payout("old/s.csv", both_settled)
+    write_payout("late.csv", "deposit,z,2027-02-10,-0.01,,,\nrefund,r0,,-0.01,g1,,")
     expect run_command("late.csv -e old -o j.iif") == CommandResult {
       stderr: "payout-journal: settlement s1: refund r1 for gift g1 depends on z. "
         + "If it was posted without z's file, post s1 again and replace its entry\n",
@@ -1151,9 +1138,9 @@ test "a settlement may name funds, and follows its day's deposits" with scenario
     SPL|GENERAL JOURNAL|02/01/2027|Donation Refunds|Water|20.00|a1|Refunds
     ENDTRNS
     """
-  with_held_lines(() => {
+  with_payouts(held_files, () => {
     write_file("funds.txt", three_funds)
-    write_file("s.csv", file_of(lines))
+    write_payout("s.csv", lines)
     expect run_command("s.csv old/b.csv --funds funds.txt")
       == CommandResult { stdout: journal_of([entries]) }
 
@@ -1161,7 +1148,7 @@ test "a settlement may name funds, and follows its day's deposits" with scenario
     expect run_command("s.csv old/b.csv -e old").stdout == journal_of([entries])
     expect run_command("s.csv old/b.csv").stdout == journal_of([entries.replace("Water", "water")])
 
-    write_file("s.csv", file_of(lines.replace("WATER", "Watr")))
+    write_payout("s.csv", lines.replace("WATER", "Watr"))
     expect run_command("old/b.csv -e s.csv --funds funds.txt")
       == refusal(1, "s.csv: line 4: f7: \"Watr\" isn't on the list of funds")
   })
@@ -1176,10 +1163,10 @@ test "a held refund may be split between what's left of its gift and a fund" wit
     SPL|GENERAL JOURNAL|03/05/2027|Donation Refunds|Water|43.80|s2|Refunds
     ENDTRNS
     """
-  with_held_lines(() => {
-    write_file("old/s.csv", file_of(both_settled))
-    write_file("old/c.csv", file_of(full_refund))
-    write_file("old/t.csv", file_of(lines))
+  with_payouts(held_files, () => {
+    write_payout("old/s.csv", both_settled)
+    write_payout("old/c.csv", full_refund)
+    write_payout("old/t.csv", lines)
     expect run_command("old/t.csv --earlier old") == CommandResult { stdout: journal_of([entry]) }
     expect run_command("--held --earlier old") == CommandResult { stdout: "total: 0.00\n" }
   })
@@ -1188,9 +1175,7 @@ test "a held refund may be split between what's left of its gift and a fund" wit
 fn check_settled_books(plans: Plans, settlings: Settlings) {
   payouts = model.payouts_for(plans, settlings)
   if payouts.is_empty() { return }
-  for payout in payouts {
-    write_file("in/{payout.id}.csv", file_of(payout.lines.join("\n")))
-  }
+  for payout in payouts { write_payout("in/{payout.id}.csv", payout.lines.join("\n")) }
 
   books = model.read_journal(
     post_files(payouts.reversed().map(payout => "in/{payout.id}.csv").join(" ")).stdout
@@ -1219,18 +1204,14 @@ test "with settlements, the journals and the report match the model and each oth
   plans: Plans,
   settlings: Settlings,
 ) with scenarios {
-  scenarios.run(main, autostart: false, () => check_settled_books(plans, settlings))
+  with_payouts([], () => check_settled_books(plans, settlings))
 }
 
 test "a divided gift's refunds and fees match the model, whether they're settled or not" (
   gift: model.BusyGift,
   settlings: Settlings,
 ) with scenarios {
-  scenarios.run(
-    main,
-    autostart: false,
-    () => check_settled_books(gift.plans_with_held_lines(), settlings),
-  )
+  with_payouts([], () => check_settled_books(gift.plans_with_held_lines(), settlings))
 }
 
 table Shelf   | path: Str {
@@ -1257,9 +1238,9 @@ fn check_filings(payouts: [model.ModelPayout], filings: [(Filing, Filing)]) {
     }
   }
 
-  write_file(
+  write_payout(
     "new.csv",
-    file_of("deposit,new,2027-02-01,2.99,,,\ngift,new,,3,,A=1;B=1;C=1,\nrefund,new,,-0.01,g0,,"),
+    "deposit,new,2027-02-01,2.99,,,\ngift,new,,3,,A=1;B=1;C=1,\nrefund,new,,-0.01,g0,,",
   )
   expect run_command("new.csv -e one") == run_command("new.csv -e two")
   for folder in ["one", "two"] {
@@ -1273,7 +1254,7 @@ test "moving earlier files among subfolders changes no entry and no report" (
   filings: [(Filing, Filing); 9],
 ) with scenarios {
   payouts = model.payouts_for(tangle.plans(), settlings)
-  scenarios.run(main, autostart: false, () => check_filings(payouts, filings))
+  with_payouts([], () => check_filings(payouts, filings))
 }
 
 test "a list spells and checks a settlement's funds, and moves none of its cents" (
@@ -1283,20 +1264,16 @@ test "a list spells and checks a settlement's funds, and moves none of its cents
   earlier: u8,
 ) with scenarios {
   (plans, left_out) = (gift.plans_with_held_lines(), each<Text?>(none, "C"))
-  scenarios.run(
-    main,
-    autostart: false,
-    () => check_with_list(plans, list, earlier, left_out, settlings),
-  )
+  with_payouts([], () => check_with_list(plans, list, earlier, left_out, settlings))
 }
 
 test "README.md's steps put the books right when a late file brings a settled line's gift"
     with scenarios {
-  with_held_lines(() => {
-    write_file("old/s.csv", file_of(r1_settled))
-    write_file("old/c.csv", file_of(full_refund))
-    write_file("old/t.csv", file_of("settlement,s2,2027-03-05,-103,,,\nrefund,r2,,-103,,General,"))
-    write_file("old/late.csv", file_of(late_gift))
+  with_payouts(held_files, () => {
+    write_payout("old/s.csv", r1_settled)
+    write_payout("old/c.csv", full_refund)
+    write_payout("old/t.csv", "settlement,s2,2027-03-05,-103,,,\nrefund,r2,,-103,,General,")
+    write_payout("old/late.csv", late_gift)
     expect run_command("--held -e old").stderr.contains("old/s.csv: refund r1 isn't held")
 
     // Without the first settlement, g1 has enough left for r2, so the second has to go too.
@@ -1326,14 +1303,6 @@ const before_closing_entry = """
   SPL|GENERAL JOURNAL|02/28/2027|Processing Fees|Roof|1.79|po_1|Processing fees
   ENDTRNS
   """
-
-// Writes each of these files, with a line of headings, and then plays the scene.
-fn with_payouts(files: [(Str, Str)], scene: fn()) {
-  scenarios.run(main, autostart: false, () => {
-    for (name, lines) in files { write_file(name, file_of(lines)) }
-    scene()
-  })
-}
 
 test "from a fund's closing day on, its successor gets its gifts, covers and fees" with scenarios {
   on_the_day = """
@@ -1510,9 +1479,7 @@ test "a bad closing is refused before any payout file, and nothing is written" w
 fn check_closed_books(plans: Plans, settlings: Settlings, closed: ModelClosings, list: FundList) {
   payouts = model.payouts_for(plans, settlings, closed)
   if payouts.is_empty() { return }
-  for payout in payouts {
-    write_file("in/{payout.id}.csv", file_of(payout.lines.join("\n")))
-  }
+  for payout in payouts { write_payout("in/{payout.id}.csv", payout.lines.join("\n")) }
 
   files = payouts.reversed().map(payout => "in/{payout.id}.csv").join(" ")
   posted = post_files("{files} {closed.options()}")
@@ -1548,7 +1515,7 @@ test "with closings, the journals match the model, and the entries before them d
   closed: ModelClosings,
   list: FundList,
 ) with scenarios {
-  scenarios.run(main, autostart: false, () => check_closed_books(plans, settlings, closed, list))
+  with_payouts([], () => check_closed_books(plans, settlings, closed, list))
 }
 
 test "a divided gift's fees and refunds match the model, whenever its funds close" (
@@ -1558,5 +1525,5 @@ test "a divided gift's fees and refunds match the model, whenever its funds clos
   list: FundList,
 ) with scenarios {
   plans = gift.plans_with_held_lines()
-  scenarios.run(main, autostart: false, () => check_closed_books(plans, settlings, closed, list))
+  with_payouts([], () => check_closed_books(plans, settlings, closed, list))
 }
