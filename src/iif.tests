@@ -61,8 +61,7 @@ test "no text from a payout file begins a cell as a formula does" {
 
 fn check_against_model(plans: Plans) {
   expected = model.payouts_for(plans)
-  written =
-    model.read_journal(journal_for(expected.map(payout => payout.lines.join("\n")).reversed()))
+  written = model.read_journal(journal_for(expected.map(payout => payout.text()).reversed()))
   expect written.all(debits => debits.values().sum() == 0)
   expect written == expected.map(payout => payout.debits)
 }

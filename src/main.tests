@@ -3,7 +3,7 @@ import server/scenarios {
   CommandResult, check_all_or_nothing, check_concurrent, read_file, run_command, write_file,
 }
 import ./helpers { file_of }
-import ./model { Debits, FundList, ModelClosings, Plans, Settlings }
+import ./model { Debits, FundList, ModelClosings, ModelPayout, Plans, Settlings }
 
 const january = """
   deposit,d1,2027-01-08,139.71,,,
@@ -188,10 +188,8 @@ test "just the files before --earlier get entries, or else a lone one after it" 
 test "a payout that turns up late names the entry that it puts out of date" with scenarios {
   with_payouts([january_file, february_file], () => {
     write_payout("in/late.csv", "deposit,d0,2027-02-08,-100,,,\nrefund,r0,,-100,g1,,")
-    expect run_command("in/late.csv -e in -o j.iif") == CommandResult {
-      stderr: "payout-journal: deposit d2: refund r1 for gift g1 depends on d0. "
-        + "If it was posted without d0's file, post d2 again and replace its entry\n",
-    }
+    expect run_command("in/late.csv -e in -o j.iif")
+      == CommandResult { stderr: post_again("deposit d2", "refund r1 for gift g1", "d0") }
 
     expect run_command("in/feb.csv -e in").exit_code == 3
   })
@@ -478,11 +476,11 @@ fn check_with_list(
 ) {
   payouts = model.payouts_for(plans, settlings)
   if payouts.is_empty() { return }
-  for payout in payouts { write_payout("in/{payout.id}.csv", payout.lines.join("\n")) }
+  write_modeled(payouts)
 
   write_file("funds.txt", list.written(left_out))
 
-  posted = payouts[Int(earlier) % payouts.size..].map(payout => "in/{payout.id}.csv").join(" ")
+  posted = paths_of(payouts[Int(earlier) % payouts.size..])
   without = run_command("{posted} -e in")
   expect without.exit_code is 0 | 3
   faults = payouts.filter_map(payout => {
@@ -618,6 +616,15 @@ test "two runs that save at once leave one whole journal" with scenarios {
   )
 }
 
+// Writes each of the model's payouts into the folder `in`.
+fn write_modeled(payouts: [ModelPayout]) {
+  for payout in payouts { write_payout("in/{payout.id}.csv", payout.text()) }
+}
+
+fn paths_of(payouts: [ModelPayout]) -> Text {
+  payouts.map(payout => "in/{payout.id}.csv").join(" ")
+}
+
 // Posts these files with the folder `in`, and with the accounts named as the model names them.
 fn post_files(files: Str) -> CommandResult {
   run_command(
@@ -650,9 +657,8 @@ test "a series of runs, one for each payout, posts each line once and overdraws 
     var books = List<Debits>()
     for at, payout in payouts {
       for arrived in payouts.filter(each => is_backlog or each.day <= payout.day) {
-        text = file_of(arrived.lines.join("\n"))
-        write_file("in/{arrived.id}.csv", text)
-        if is_downloaded_twice { write_file("in/copy of {arrived.id}.csv", text) }
+        write_modeled([arrived])
+        if is_downloaded_twice { write_payout("in/copy of {arrived.id}.csv", arrived.text()) }
       }
 
       posted = post(payout.id)
@@ -734,7 +740,7 @@ fn check_books_in_any_order(plans: Plans, arrivals: [u8; 5]) {
   payouts = model.payouts_for(plans)
   var books = Map<Text, Debits>()
   for at in List.filled_by(payouts.size, i => i).sorted_by(i => arrivals[i]) {
-    write_payout("in/{payouts[at].id}.csv", payouts[at].lines.join("\n"))
+    write_modeled([payouts[at]])
     keep_books(edit books, payouts[at].id)
   }
 
@@ -755,18 +761,14 @@ test "a divided gift ends with the right books, even if its fees and refunds arr
   with_payouts([], () => check_books_in_any_order(gift.plans(), arrivals))
 }
 
-fn paths_of(payouts: [model.ModelPayout]) -> Text {
-  payouts.map(payout => "in/{payout.id}.csv").join(" ")
-}
-
 fn warnings_to_post_again(ran: CommandResult) -> List<Text> {
   ran.stderr.lines().filter(line => line.contains(" depends on ")).map(line => "{line}\n")
 }
 
-fn check_warnings(payouts: [model.ModelPayout], is_posted: [Bool]) {
-  var posted = List<model.ModelPayout>(), expected = List<Text>()
+fn check_warnings(payouts: [ModelPayout], is_posted: [Bool]) {
+  write_modeled(payouts)
+  var posted = List<ModelPayout>(), expected = List<Text>()
   for at, payout in payouts {
-    write_payout("in/{payout.id}.csv", payout.lines.join("\n"))
     if is_posted[at] {
       posted.push(payout)
       continue
@@ -803,13 +805,13 @@ data Arrival { run: RunNumber, is_posted_again: Bool }
 type RunNumber = Int where 0 <= it <= 2
 
 // This bookkeeper replaces an entry only if a warning names a file that it was posted without.
-fn check_books_in_batches(payouts: [model.ModelPayout], arrivals: [Arrival]) {
+fn check_books_in_batches(payouts: [ModelPayout], arrivals: [Arrival]) {
   var books = Map<Text, Debits>()
   for run in 0..=2 {
-    var arrived = List<Text>(), batch = List<model.ModelPayout>()
+    var arrived = List<Text>(), batch = List<ModelPayout>()
     for at, payout in payouts {
       if arrivals[at].run == run {
-        write_payout("in/{payout.id}.csv", payout.lines.join("\n"))
+        write_modeled([payout])
         arrived.push(payout.id)
         batch.push(payout)
       } else if arrivals[at].run < run and arrivals[at].is_posted_again {
@@ -959,8 +961,7 @@ test "a settlement moves held lines from the review account to a gift's funds" w
     write_payout("s.csv", both_settled)
     expect run_command("s.csv --earlier old") == CommandResult {
       stdout: journal_of([both_settled_entry]),
-      stderr: "payout-journal: deposit po_3: refund r2 for gift g1 depends on s1. "
-        + "If it was posted without s1's file, post po_3 again and replace its entry\n",
+      stderr: post_again("deposit po_3", "refund r2 for gift g1", "s1"),
     }
 
     expect run_command("s.csv -e old --review-account Suspense").stdout
@@ -1113,10 +1114,8 @@ test "a payout that turns up late names the settlement that it puts out of date"
   with_payouts(held_files, () => {
     write_payout("old/s.csv", both_settled)
     write_payout("late.csv", "deposit,z,2027-02-10,-0.01,,,\nrefund,r0,,-0.01,g1,,")
-    expect run_command("late.csv -e old -o j.iif") == CommandResult {
-      stderr: "payout-journal: settlement s1: refund r1 for gift g1 depends on z. "
-        + "If it was posted without z's file, post s1 again and replace its entry\n",
-    }
+    expect run_command("late.csv -e old -o j.iif")
+      == CommandResult { stderr: post_again("settlement s1", "refund r1 for gift g1", "z") }
   })
 }
 
@@ -1175,11 +1174,9 @@ test "a held refund may be split between what's left of its gift and a fund" wit
 fn check_settled_books(plans: Plans, settlings: Settlings) {
   payouts = model.payouts_for(plans, settlings)
   if payouts.is_empty() { return }
-  for payout in payouts { write_payout("in/{payout.id}.csv", payout.lines.join("\n")) }
+  write_modeled(payouts)
 
-  books = model.read_journal(
-    post_files(payouts.reversed().map(payout => "in/{payout.id}.csv").join(" ")).stdout
-  )
+  books = model.read_journal(post_files(paths_of(payouts.reversed())).stdout)
   expect books == payouts.map(payout => payout.debits)
 
   for payout in payouts {
@@ -1226,9 +1223,9 @@ table Shelf   | path: Str {
 // case. That one has the same name, unless it has to share a folder with the first.
 data Filing { original: Shelf, download: Shelf }
 
-fn check_filings(payouts: [model.ModelPayout], filings: [(Filing, Filing)]) {
+fn check_filings(payouts: [ModelPayout], filings: [(Filing, Filing)]) {
   for at, payout in payouts {
-    text = file_of(payout.lines.join("\n"))
+    text = file_of(payout.text())
     (first, second) = filings[at]
     shares_folder = first.original == first.download or second.original == second.download
     name = if shares_folder { "copy of {payout.id}" } else { payout.id }
@@ -1479,9 +1476,9 @@ test "a bad closing is refused before any payout file, and nothing is written" w
 fn check_closed_books(plans: Plans, settlings: Settlings, closed: ModelClosings, list: FundList) {
   payouts = model.payouts_for(plans, settlings, closed)
   if payouts.is_empty() { return }
-  for payout in payouts { write_payout("in/{payout.id}.csv", payout.lines.join("\n")) }
+  write_modeled(payouts)
 
-  files = payouts.reversed().map(payout => "in/{payout.id}.csv").join(" ")
+  files = paths_of(payouts.reversed())
   posted = post_files("{files} {closed.options()}")
   if closed.has_circle() {
     expect posted.exit_code == 2 and posted.stdout == ""

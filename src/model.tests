@@ -79,6 +79,9 @@ pub data ModelPayout {
   waiting: List<ModelHeld> = [],
 }
 
+// The file's lines, without its headings.
+pub fn ModelPayout.text(self) -> Text { @lines.join("\n") }
+
 fn dollars(cents: Int) -> Text {
   "{if cents < 0 { "-" } else { "" }}{cents.abs() / 100}.{(cents.abs() % 100).zero_pad(2)}"
 }
