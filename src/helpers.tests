@@ -15,9 +15,16 @@ pub fn listed(parts: [Share]) -> Text {
   parts.map(share => "{share.fund} {share.amount}").join(", ")
 }
 
-pub fn file_of(lines: Str) -> Text { "type,id,date,amount,gift,funds,cover\n{lines}\n" }
+pub const headings = "type,id,date,amount,gift,funds,cover\n"
 
-pub fn payout_of(lines: Str) -> Payout {
+pub fn file_of(lines: Str) -> Text { "{headings}{lines}\n" }
+
+// Parses whole files in turn, as one run with no options would, so the first spells a fund for all.
+pub fn parse_files(files: [Text]) -> List<Payout> {
   var funds = Funds("General")
-  payout_file.parse(Unparsed(file_of(lines)), edit funds, Closings([]))
+  files.map(text => payout_file.parse(Unparsed(text), edit funds, Closings([])))
 }
+
+pub fn parsed(file: Text) -> Payout { parse_files([file])[0] }
+
+pub fn payout_of(lines: Str) -> Payout { parsed(file_of(lines)) }

@@ -1,17 +1,11 @@
 // Compares the written journal with the model's.
-import ./closings { Closings }
-import ./designations { Funds }
-import ./helpers { file_of }
+import ./helpers { file_of, parse_files }
 import ./history { History, Source }
 import ./model { BusyGift, Plans }
-import ./payout_file { Unparsed }
 
 fn journal_for(files: [Text]) -> Text {
-  var funds = Funds("General"), sources = List<Source>()
-  for lines in files {
-    payout = payout_file.parse(Unparsed(file_of(lines)), edit funds, Closings([]))
-    sources.push(Source { file: "payout.csv", payout, gets_entry: true })
-  }
+  payouts = parse_files(files.map(lines => file_of(lines)))
+  sources = payouts.map(payout => Source { file: "payout.csv", payout, gets_entry: true })
 
   chart = Chart {
     bank: "bank",

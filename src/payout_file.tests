@@ -1,11 +1,4 @@
-import ./helpers { listed }
-
-const header = "type,id,date,amount,gift,funds,cover\n"
-
-fn parsed(text: Str) -> Payout {
-  var funds = Funds("General")
-  parse(Unparsed(text), edit funds, Closings([]))
-}
+import ./helpers { headings, listed, parsed }
 
 fn refusal(text: Str) -> Text {
   _ = parsed(text) catch e { return "{e}" }
@@ -14,7 +7,7 @@ fn refusal(text: Str) -> Text {
 
 test "reads each type of line" {
   payout = parsed(
-    header + """
+    headings + """
       gift,g1,,103.00,,Water=60%;School=40%,3.00
       fee,f1,,-3.29,g1,,
       deposit,d1,2027-01-08,64.71,,,
@@ -38,7 +31,7 @@ test "reads a spreadsheet's file, with other columns in another order" {
     + "\r\n,,,,,,,\r\n"
     + "\"Lee, Ann\", 5 ,GIFT, g1,yesterday,,,\"Food, shelter\"\r\n"
   expect parsed(text)
-    == parsed(header + "deposit,d1,2027-01-08,5,,,\ngift,g1,,5,,\"Food, shelter\",")
+    == parsed(headings + "deposit,d1,2027-01-08,5,,,\ngift,g1,,5,,\"Food, shelter\",")
 }
 
 test "other columns may share a name" {
@@ -57,7 +50,7 @@ table Heading | text: Str {
 data OtherColumn { heading: Heading, position: u8, cell: Text }
 
 test "other columns change nothing, whatever they're named or hold" (others: List<OtherColumn>) {
-  text = header + "deposit,d1,2027-01-08,4,,,\ngift,g1,,5,,Water,1\nfee,f1,,-1,g1,,"
+  text = headings + "deposit,d1,2027-01-08,4,,,\ngift,g1,,5,,Water,1\nfee,f1,,-1,g1,,"
   var out = csv.Writer.for_programs(',')
   for at, row in csv.rows(text, ',') {
     var cells = copy row
@@ -73,25 +66,25 @@ test "other columns change nothing, whatever they're named or hold" (others: Lis
 }
 
 test "a column that's read can't be there twice" {
-  expect refusal(header.replace("\n", each(",funds", ", Amount")))
+  expect refusal(headings.replace("\n", each(",funds", ", Amount")))
     == "line 1: two columns have the same name"
 }
 
 test "a file that doesn't explain one deposit is refused" {
-  deposit = header + "deposit,d1,2027-01-08,5,,,\n"
+  deposit = headings + "deposit,d1,2027-01-08,5,,,\n"
   expect refusal(deposit + "gift,g1,,5.01,,,")
     == "the deposit is 5.00, but its lines add up to 5.01"
   expect refusal(deposit) == "the deposit is 5.00, but its lines add up to 0.00"
   expect refusal(deposit + "deposit,d2,2027-01-08,5,,,")
     == "line 3: a file can have only one deposit"
-  expect refusal(header + "gift,g1,,5,,,") == "there's no deposit line"
-  expect refusal(header.replace("funds", "fund")) == "there's no column named funds"
+  expect refusal(headings + "gift,g1,,5,,,") == "there's no deposit line"
+  expect refusal(headings.replace("funds", "fund")) == "there's no column named funds"
   expect refusal("") == "there's no column named type"
 }
 
 test "amounts whose totals wouldn't fit are refused" {
   expect refusal(
-    header + """
+    headings + """
       deposit,d1,2027-01-08,1,,,
       gift,g1,,92233720368547758.07,,,
       fee,f1,,-92233720368547758.07,,,
@@ -118,17 +111,20 @@ test "a bad line is refused, with its number" {
     ("fee,f1,,-5,g1,,1", :not_a_gift),
   ]
 
-  for (line, problem) in cases { expect refusal(header + line) == "line 2: {problem.message}" }
-  expect refusal(header + "gift,g1,,5,,A=99%,")
+  for (line, problem) in cases {
+    expect refusal(headings + line) == "line 2: {problem.message}"
+  }
+
+  expect refusal(headings + "gift,g1,,5,,A=99%,")
     == "line 2: the funds' percentages don't add up to 100"
-  expect parsed(header + each("gift,g1,,1,500.00,,,", "gift,g1,,5", "gift,\"g1")) fails Invalid {
+  expect parsed(headings + each("gift,g1,,1,500.00,,,", "gift,g1,,5", "gift,\"g1")) fails Invalid {
     line: 2,
     ..,
   }
 }
 
 test "a line of an unknown type is told of every type that there is, and no other" {
-  message = refusal(header + "payment,p1,,5,,,").trim_prefix("line 2: the type must be ")
+  message = refusal(headings + "payment,p1,,5,,,").trim_prefix("line 2: the type must be ")
   expect message.replace(" or ", ", ") == Kind.all.map(kind => kind.name).join(", ")
 }
 
@@ -148,7 +144,7 @@ table Cell       | text: Str {
 // place.
 test "whatever follows a gift's amount is its id, a fund or its cover, or else is refused" {
   (gift, funds, cover) = (each(Cell.all), each(Cell.all), each(Cell.all))
-  text = "{header}deposit,d1,2027-01-08,5,,,\ngift,g1,,5,{gift.text},{funds.text},{cover.text}"
+  text = "{headings}deposit,d1,2027-01-08,5,,,\ngift,g1,,5,{gift.text},{funds.text},{cover.text}"
   if gift is not :empty | :blank | :own_id | :padded_id {
     expect refusal(text).starts_with("line 3: ")
     if cover is :empty | :blank | :number { expect refusal(text).ends_with("\"{gift.text}\"") }
@@ -183,24 +179,24 @@ test "a bad settlement is refused, with the id at fault, wherever its header is"
 
   settlement = "Settlement,s1,2027-02-10,-5,,,"
   for (line, problem) in cases {
-    expect refusal("{header}{settlement}\n{line}") == "line 3: x: {problem.message}"
-    expect refusal("{header}{line}\n{settlement}") == "line 2: x: {problem.message}"
+    expect refusal("{headings}{settlement}\n{line}") == "line 3: x: {problem.message}"
+    expect refusal("{headings}{line}\n{settlement}") == "line 2: x: {problem.message}"
   }
 
-  expect refusal("{header}{settlement}\nfee,f1,,-4,g1,,0.00")
+  expect refusal("{headings}{settlement}\nfee,f1,,-4,g1,,0.00")
     == "s1: the settlement is -5.00, but its lines add up to -4.00"
-  expect refusal(header + "settlement,s1,,0,,,") == "line 2: s1: {Problem.undated.message}"
+  expect refusal(headings + "settlement,s1,,0,,,") == "line 2: s1: {Problem.undated.message}"
 }
 
 test "a settlement shares its file with no deposit or other settlement" {
   (deposit, settlement) = ("deposit,d1,2027-02-10,0,,,\n", "settlement,s1,2027-02-10,0,,,\n")
   reason = "a settlement needs a file of its own"
-  expect refusal(header + settlement + deposit) == "line 3: d1: {reason}"
-  expect refusal(header + each(deposit, settlement) + settlement) == "line 3: s1: {reason}"
+  expect refusal(headings + settlement + deposit) == "line 3: d1: {reason}"
+  expect refusal(headings + each(deposit, settlement) + settlement) == "line 3: s1: {reason}"
 }
 
 fn assigned(amount: Str, funds: Str) -> Text {
-  payout = parsed("{header}fee,f1,,{amount},,{funds},\nsettlement,s1,2027-02-10,{amount},,,")
+  payout = parsed("{headings}fee,f1,,{amount},,{funds},\nsettlement,s1,2027-02-10,{amount},,,")
   :assigned_fee(fee) = payout.lines[0].item else panic("expected an assigned fee")
   listed(fee.parts)
 }
