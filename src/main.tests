@@ -4,44 +4,41 @@ import server/scenarios {
 }
 import ./helpers { file_of }
 import ./model { Debits, FundList, ModelClosings, ModelPayout, Plans, Settlings }
+import ./end_to_end/fixtures {
+  f7_is_held, february, february_entry, february_file, first_gift, full_refund, gift_to, held_files,
+  january, january_entry, january_file, r1_is_held, three_funds,
+}
+import ./end_to_end/model_runs {
+  debited, is_any_fund_overdrawn, only_entry, paths_of, post, post_files, write_modeled,
+}
 
-const january = """
-  deposit,d1,2027-01-08,139.71,,,
-  gift,g1,,103.00,,Water=60%;School=40%,3.00
-  fee,f1,,-3.29,g1,,
-  gift,g2,,50.00,,,
-  reserve,h1,,-10.00,,,
-  """
+// Plays the scene on a machine that has the program, and these payout files by name.
+pub fn with_payouts(files: [(Str, Str)], scene: fn()) {
+  scenarios.run(main, autostart: false, () => {
+    for (name, lines) in files { write_payout(name, lines) }
+    scene()
+  })
+}
 
-const february = """
-  deposit,d2,2027-02-08,-15.00,,,
-  refund,r1,,-25.00,g1,,
-  reserve,h2,,10.00,,,
-  """
+// Writes a payout file that has these lines below its headings.
+pub fn write_payout(name: Str, lines: Str) { write_file(name, file_of(lines)) }
 
-const january_file: (Str, Str) = ("in/jan.csv", january)
-const february_file: (Str, Str) = ("in/feb.csv", february)
+// The entries are written with | for a tab.
+pub fn journal_of(entries: [Str]) -> Text {
+  columns = "TRNSTYPE|DATE|ACCNT|CLASS|AMOUNT|DOCNUM|MEMO"
+  "!TRNS|{columns}\n!SPL|{columns}\n!ENDTRNS\n{entries.join("\n")}\n".replace("|", "\t")
+}
 
-const january_entry = """
-  TRNS|GENERAL JOURNAL|01/08/2027|Checking||139.71|d1|Deposit d1
-  SPL|GENERAL JOURNAL|01/08/2027|Donations|General|-50.00|d1|Gifts
-  SPL|GENERAL JOURNAL|01/08/2027|Donations|School|-40.00|d1|Gifts
-  SPL|GENERAL JOURNAL|01/08/2027|Fees Covered by Donors|School|-1.20|d1|Added by donors to cover fees
-  SPL|GENERAL JOURNAL|01/08/2027|Processing Fees|School|1.32|d1|Processing fees
-  SPL|GENERAL JOURNAL|01/08/2027|Donations|Water|-60.00|d1|Gifts
-  SPL|GENERAL JOURNAL|01/08/2027|Fees Covered by Donors|Water|-1.80|d1|Added by donors to cover fees
-  SPL|GENERAL JOURNAL|01/08/2027|Processing Fees|Water|1.97|d1|Processing fees
-  SPL|GENERAL JOURNAL|01/08/2027|Processor Reserve||10.00|d1|Processor's reserve: h1 held back
-  ENDTRNS
-  """
+pub fn refusal(exit_code: u8, message: Str) -> CommandResult {
+  CommandResult { exit_code, stderr: "payout-journal: {message}\n" }
+}
 
-const february_entry = """
-  TRNS|GENERAL JOURNAL|02/08/2027|Checking||-15.00|d2|Deposit d2
-  SPL|GENERAL JOURNAL|02/08/2027|Donation Refunds|School|10.00|d2|Refunds
-  SPL|GENERAL JOURNAL|02/08/2027|Donation Refunds|Water|15.00|d2|Refunds
-  SPL|GENERAL JOURNAL|02/08/2027|Processor Reserve||-10.00|d2|Processor's reserve: h2 released
-  ENDTRNS
-  """
+// The warning that the entry of `header`, such as "deposit mar", may be out of date.
+pub fn post_again(header: Str, line: Str, posted: Str) -> Text {
+  id = header.cut(' ').1 else panic("expected a type and an id")
+  "payout-journal: {header}: {line} depends on {posted}. "
+    + "If it was posted without {posted}'s file, post {id} again and replace its entry\n"
+}
 
 const untraced_february_entry = """
   TRNS|GENERAL JOURNAL|02/08/2027|Checking||-15.00|d2|Deposit d2
@@ -49,27 +46,6 @@ const untraced_february_entry = """
   SPL|GENERAL JOURNAL|02/08/2027|Held for Review||25.00|d2|Held for review: refund r1 for gift g1 (no known gift)
   ENDTRNS
   """
-
-// The entries are written with | for a tab.
-fn journal_of(entries: [Str]) -> Text {
-  columns = "TRNSTYPE|DATE|ACCNT|CLASS|AMOUNT|DOCNUM|MEMO"
-  "!TRNS|{columns}\n!SPL|{columns}\n!ENDTRNS\n{entries.join("\n")}\n".replace("|", "\t")
-}
-
-fn refusal(exit_code: u8, message: Str) -> CommandResult {
-  CommandResult { exit_code, stderr: "payout-journal: {message}\n" }
-}
-
-// Writes a payout file that has these lines below its headings.
-fn write_payout(name: Str, lines: Str) { write_file(name, file_of(lines)) }
-
-// Plays the scene on a machine that has the program, and these payout files by name.
-fn with_payouts(files: [(Str, Str)], scene: fn()) {
-  scenarios.run(main, autostart: false, () => {
-    for (name, lines) in files { write_payout(name, lines) }
-    scene()
-  })
-}
 
 test "a payout becomes a journal entry" with scenarios {
   with_payouts([january_file], () => {
@@ -205,13 +181,6 @@ test "a gift that turns up late names the entry that held its refund or fee" wit
   })
 }
 
-// The warning that the entry of `header`, such as "deposit mar", may be out of date.
-fn post_again(header: Str, line: Str, posted: Str) -> Text {
-  id = header.cut(' ').1 else panic("expected a type and an id")
-  "payout-journal: {header}: {line} depends on {posted}. "
-    + "If it was posted without {posted}'s file, post {id} again and replace its entry\n"
-}
-
 test "a line that depends on two posted files gets a warning for each" with scenarios {
   files: [(Str, Str)] = [
     ("all/jan.csv", "deposit,jan,2027-01-04,100.00,,,\ngift,g1,,100.00,,Water,"),
@@ -326,13 +295,6 @@ test "--out never replaces an input" with scenarios {
     expect run_command("in/feb.csv -e in -o in/jan.csv") == csv_refusal("in/jan.csv")
     expect read_file("in/jan.csv") == file_of(january)
   })
-}
-
-const three_funds = "General\nSchool\nWater\n"
-
-// A payout with one gift of 100.00, which is on line 3.
-fn gift_to(funds_cell: Str) -> Text {
-  "deposit,po_1,2027-01-04,100.00,,,\ngift,g1,,100.00,,{funds_cell},"
 }
 
 test "a bad list of funds is refused before any payout file is looked at" with scenarios {
@@ -616,36 +578,6 @@ test "two runs that save at once leave one whole journal" with scenarios {
   )
 }
 
-// Writes each of the model's payouts into the folder `in`.
-fn write_modeled(payouts: [ModelPayout]) {
-  for payout in payouts { write_payout("in/{payout.id}.csv", payout.text()) }
-}
-
-fn paths_of(payouts: [ModelPayout]) -> Text {
-  payouts.map(payout => "in/{payout.id}.csv").join(" ")
-}
-
-// Posts these files with the folder `in`, and with the accounts named as the model names them.
-fn post_files(files: Str) -> CommandResult {
-  run_command(
-    "{files} --earlier in --bank-account bank --gift-account gifts "
-      + "--cover-account cover --fee-account fees --refund-account refunds "
-      + "--reserve-account reserve --review-account review"
-  )
-}
-
-fn post(id: Str) -> CommandResult { post_files("in/{id}.csv") }
-
-fn debited(books: [Debits], account: Str, fund: Str) -> Int {
-  books.sum(entry => entry.get((account, fund)) else 0)
-}
-
-fn is_any_fund_overdrawn(books: [Debits]) -> Bool {
-  ["A", "B", "C", "GENERAL"].any(
-    fund => ["gifts", "cover", "refunds"].sum(account => debited(books, account, fund)) > 0
-  )
-}
-
 // A day's files arrive together. With a backlog, they're all there before the first run.
 test "a series of runs, one for each payout, posts each line once and overdraws no fund" (
   plans: Plans,
@@ -689,11 +621,6 @@ fn keep_books(edit books: Map<Text, Debits>, deposit_id: Str) {
   }
 
   books[deposit_id] = only_entry(posted)
-}
-
-fn only_entry(posted: CommandResult) -> Debits {
-  [entry] = model.read_journal(posted.stdout) else panic("expected one entry")
-  entry
 }
 
 fn check_refunds_run_by_run(pieces: [Piece]) {
@@ -840,16 +767,6 @@ test "however the files are grouped into runs, doing just what each warning says
   payouts = model.payouts_for(tangle.plans())
   with_payouts([], () => check_books_in_batches(payouts, arrivals))
 }
-
-const first_gift = "deposit,po_1,2027-01-04,103.00,,,\ngift,g1,,103.00,,Water=60%;School=40%,3.00"
-const mistyped = "deposit,po_2,2027-02-01,-45.01,,,\nrefund,r1,,-30.00,G1,,\nfee,f7,,-15.01,G1,,"
-const full_refund = "deposit,po_3,2027-03-01,-103.00,,,\nrefund,r2,,-103.00,g1,,"
-
-// The folder `old` has a gift, and a refund and a fee that are held since they mistype its id.
-const held_files: [(Str, Str)] = [("old/a.csv", first_gift), ("old/b.csv", mistyped)]
-
-const r1_is_held = "deposit po_2: -30.00 held for review: refund r1 for gift G1 (no known gift)\n"
-const f7_is_held = "deposit po_2: -15.01 held for review: fee f7 for gift G1 (no known gift)\n"
 
 test "--held lists the held lines of every file, and gives no warnings" with scenarios {
   files = each("-e old", "old/a.csv -e old", "old/b.csv", "-e old/a.csv old/a.csv old/b.csv")
