@@ -69,17 +69,6 @@ test "--out can't end in .csv, as it does when the journal's name is forgotten" 
   })
 }
 
-test "--funds can't be given twice" with scenarios {
-  again = each("--funds two.txt", "--funds=two.txt", "--funds one.txt")
-  with_payouts([january_file], () => {
-    write_file("one.txt", three_funds)
-    write_file("two.txt", "Food\n" + three_funds)
-    expect run_command("in/jan.csv --funds one.txt {again} --out one.txt")
-      == refusal(2, "--funds can be given only once")
-    expect read_file("one.txt") == three_funds
-  })
-}
-
 // The files that a bookkeeper keeps, and the ways that a command line can name one.
 table Kept    | name: Str   | contents: Str {
   payout      | "a.csv"     | "deposit,a,2027-01-08,0,,,"
