@@ -3,7 +3,7 @@ import server/scenarios { CommandResult, read_file, run_command, write_file }
 import ../helpers { file_of }
 import ../main { journal_of, refusal, with_payouts, write_payout }
 import ../model { ModelPayout, Settlings }
-import ./fixtures { february_entry, february_file, full_refund, held_files, january_file }
+import ./fixtures { february_entry, february_file, full_refund, gift_to, held_files, january_file }
 
 test "a refund is traced to a gift in an earlier file, or a folder of them" with scenarios {
   with_payouts([january_file, february_file], () => {
@@ -18,11 +18,50 @@ test "a refund is traced to a gift in an earlier file, or a folder of them" with
   })
 }
 
+test "a refund's odd cents follow on from those in the earlier files" with scenarios {
+  files: [(Str, Str)] = [
+    ("a.csv", "deposit,po_1,2027-01-04,3.30,,,\ngift,g1,,3.30,,A=1.00;B=1.00;C=1.00,0.30"),
+    ("b.csv", "deposit,po_2,2027-01-05,-1.00,,,\nrefund,r1,,-1.00,g1,,"),
+    ("c.csv", "deposit,po_3,2027-01-06,-1.00,,,\nrefund,r2,,-1.00,g1,,"),
+    ("d.csv", "deposit,po_4,2027-01-07,-1.10,,,\nrefund,r3,,-1.10,g1,,"),
+  ]
+  entries = """
+    TRNS|GENERAL JOURNAL|01/06/2027|Checking||-1.00|po_3|Deposit po_3
+    SPL|GENERAL JOURNAL|01/06/2027|Donation Refunds|A|0.33|po_3|Refunds
+    SPL|GENERAL JOURNAL|01/06/2027|Donation Refunds|B|0.34|po_3|Refunds
+    SPL|GENERAL JOURNAL|01/06/2027|Donation Refunds|C|0.33|po_3|Refunds
+    ENDTRNS
+    TRNS|GENERAL JOURNAL|01/07/2027|Checking||-1.10|po_4|Deposit po_4
+    SPL|GENERAL JOURNAL|01/07/2027|Donation Refunds|A|0.37|po_4|Refunds
+    SPL|GENERAL JOURNAL|01/07/2027|Donation Refunds|B|0.36|po_4|Refunds
+    SPL|GENERAL JOURNAL|01/07/2027|Donation Refunds|C|0.37|po_4|Refunds
+    ENDTRNS
+    """
+  with_payouts(files, () => {
+    expect run_command("d.csv c.csv --earlier a.csv b.csv")
+      == CommandResult { stdout: journal_of([entries]) }
+  })
+}
+
+const water_refund = "deposit,po_2,2027-02-01,-25.00,,,\nrefund,r1,,-25.00,g1,,"
+
 test "no file after --earlier gets an entry, as when a shell expands old/*.csv" with scenarios {
   with_payouts([january_file, february_file], () => {
     write_payout("in/dec.csv", "deposit,d0,2026-12-08,5,,,\ngift,g0,,5,,,")
     expect run_command("in/feb.csv --earlier in/dec.csv in/jan.csv")
       == CommandResult { stdout: journal_of([february_entry]) }
+  })
+}
+
+test "several files after --earlier, with none before it, are refused" with scenarios {
+  files: [(Str, Str)] = [
+    ("a.csv", gift_to("WATER")),
+    ("b.csv", water_refund),
+    ("c.csv", "deposit,po_3,2027-03-01,5.00,,,\ngift,g2,,5.00,,,"),
+  ]
+  with_payouts(files, () => {
+    expect run_command("--earlier a.csv b.csv c.csv")
+      == refusal(2, "name the payout files to post, before any --earlier (see --help)")
   })
 }
 
@@ -96,6 +135,22 @@ test "a subfolder that can't be read stops the run, unless it's hidden" with sce
     expect run_command("old/a.csv -e old -o j.iif")
       == refusal(2, "old/2027/march: access is denied")
     expect read_file("j.iif") is none
+  })
+}
+
+test "of two copies in a folder, the first by its own name spells a fund" with scenarios {
+  files: [(Str, Str)] = [
+    ("old/2026/b.csv", gift_to("water")),
+    ("old/2027/a.csv", gift_to("WATER")),
+    ("new.csv", water_refund),
+  ]
+  entry = """
+    TRNS|GENERAL JOURNAL|02/01/2027|Checking||-25.00|po_2|Deposit po_2
+    SPL|GENERAL JOURNAL|02/01/2027|Donation Refunds|WATER|25.00|po_2|Refunds
+    ENDTRNS
+    """
+  with_payouts(files, () => {
+    expect run_command("--earlier old new.csv") == CommandResult { stdout: journal_of([entry]) }
   })
 }
 

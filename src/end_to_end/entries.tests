@@ -46,6 +46,69 @@ test "the accounts and the general fund can be renamed" with scenarios {
   })
 }
 
+test "each kind of line goes to its own account, whatever that's called" with scenarios {
+  lines = """
+    deposit,po_1,2027-01-04,126.71,,,
+    gift,g1,,103.00,,Water=60.00%;School=40.00%,3.00
+    fee,f1,,-3.29,g1,,
+    gift,g2,,50.00,,,
+    refund,r1,,-10.00,g2,,
+    refund,r2,,-7.00,,,
+    reserve,h1,,-10.00,,,
+    reserve,h0,,4.00,,,
+    """
+  options = "--general-fund Any --bank-account Bank --gift-account Income --cover-account Extra "
+    + "--fee-account Costs --refund-account Returns --reserve-account Kept --review-account Suspense"
+  entry = """
+    TRNS|GENERAL JOURNAL|01/04/2027|Bank||126.71|po_1|Deposit po_1
+    SPL|GENERAL JOURNAL|01/04/2027|Income|Any|-50.00|po_1|Gifts
+    SPL|GENERAL JOURNAL|01/04/2027|Returns|Any|10.00|po_1|Refunds
+    SPL|GENERAL JOURNAL|01/04/2027|Income|School|-40.00|po_1|Gifts
+    SPL|GENERAL JOURNAL|01/04/2027|Extra|School|-1.20|po_1|Added by donors to cover fees
+    SPL|GENERAL JOURNAL|01/04/2027|Costs|School|1.32|po_1|Processing fees
+    SPL|GENERAL JOURNAL|01/04/2027|Income|Water|-60.00|po_1|Gifts
+    SPL|GENERAL JOURNAL|01/04/2027|Extra|Water|-1.80|po_1|Added by donors to cover fees
+    SPL|GENERAL JOURNAL|01/04/2027|Costs|Water|1.97|po_1|Processing fees
+    SPL|GENERAL JOURNAL|01/04/2027|Kept||10.00|po_1|Processor's reserve: h1 held back
+    SPL|GENERAL JOURNAL|01/04/2027|Kept||-4.00|po_1|Processor's reserve: h0 released
+    SPL|GENERAL JOURNAL|01/04/2027|Suspense||7.00|po_1|Held for review: refund r2 (no known gift)
+    ENDTRNS
+    """
+  with_payouts([("a.csv", lines)], () => {
+    expect run_command("a.csv {options}") == CommandResult {
+      exit_code: 3,
+      stdout: journal_of([entry]),
+      stderr: "payout-journal: deposit po_1: -7.00 held for review: refund r2 (no known gift)\n",
+    }
+  })
+}
+
+test "a spreadsheet's file is posted, with its deposit last and its id made safe" with scenarios {
+  rows: [Str] = [
+    "\u{feff}Donor, Amount,Type,ID,Date,Gift,Cover,Funds",
+    ",-0.01,Fee,f1,,,,",
+    `"Lee, Ann", 20 ,GIFT,g1,yesterday,,,"Food, shelter"`,
+    ",,,,,,,",
+    "Bo,15,gift,g2,,,5,School",
+    ",-1.5,fee,f2,,,,",
+    ",0.51,fee,f3,,,,",
+    ",34.00,Deposit,=po,2027-01-05,,,",
+  ]
+  entry = """
+    TRNS|GENERAL JOURNAL|01/05/2027|Checking||34.00|'=po|Deposit =po
+    SPL|GENERAL JOURNAL|01/05/2027|Donations|Food, shelter|-20.00|'=po|Gifts
+    SPL|GENERAL JOURNAL|01/05/2027|Processing Fees|Food, shelter|0.67|'=po|Processing fees
+    SPL|GENERAL JOURNAL|01/05/2027|Donations|School|-10.00|'=po|Gifts
+    SPL|GENERAL JOURNAL|01/05/2027|Fees Covered by Donors|School|-5.00|'=po|Added by donors to cover fees
+    SPL|GENERAL JOURNAL|01/05/2027|Processing Fees|School|0.33|'=po|Processing fees
+    ENDTRNS
+    """
+  with_payouts([], () => {
+    write_file("a.csv", rows.join("\r\n"))
+    expect run_command("a.csv") == CommandResult { stdout: journal_of([entry]) }
+  })
+}
+
 test "several files get an entry each, by date" with scenarios {
   with_payouts([january_file, february_file], () => {
     expect run_command("in/feb.csv in/jan.csv in/feb.csv")
@@ -61,6 +124,22 @@ test "a bad file gets a message and no entry" with scenarios {
     write_file("latin.csv", [0xe9])
     expect run_command("latin.csv") == refusal(1, "latin.csv: the file isn't UTF-8")
     expect run_command("none.csv") == refusal(2, "none.csv: no such file or folder")
+  })
+}
+
+test "a deposit that's a cent short of its gift and fee is refused" with scenarios {
+  lines = "deposit,po_1,2027-01-04,96.70,,,\ngift,g1,,100.00,,Water,\nfee,f1,,-3.29,g1,,"
+  with_payouts([("a.csv", lines)], () => {
+    expect run_command("a.csv")
+      == refusal(1, "a.csv: the deposit is 96.70, but its lines add up to 96.71")
+  })
+}
+
+test "a settlement in a deposit's file is refused, with its id" with scenarios {
+  lines = "deposit,po_1,2027-01-04,5.00,,,\ngift,g1,,5.00,,,\nsettlement,s1,2027-01-05,0.00,,,"
+  with_payouts([("a.csv", lines)], () => {
+    expect run_command("a.csv")
+      == refusal(1, "a.csv: line 4: s1: a settlement needs a file of its own")
   })
 }
 

@@ -1,7 +1,7 @@
 // The report that --held writes. settlements.tests has what a settlement does to it.
 import server/scenarios { CommandResult, run_command, write_file }
 import ../main { refusal, with_payouts, write_payout }
-import ./fixtures { f7_is_held, held_files, r1_is_held }
+import ./fixtures { f7_is_held, gift_to, held_files, r1_is_held }
 
 test "--held lists the held lines of every file, and gives no warnings" with scenarios {
   files = each("-e old", "old/a.csv -e old", "old/b.csv", "-e old/a.csv old/a.csv old/b.csv")
@@ -22,6 +22,13 @@ test "--held exits with 0 just if it lists no line" with scenarios {
       exit_code: 3,
       stdout: "deposit d: 0.00 held for review: fee f for gift x (no known gift)\ntotal: 0.00\n",
     }
+  })
+}
+
+test "files that conflict get no report" with scenarios {
+  with_payouts([("a.csv", gift_to("WATER")), ("b.csv", gift_to("Food"))], () => {
+    expect run_command("--held a.csv b.csv")
+      == refusal(1, "b.csv: deposit po_1 differs from the one in a.csv")
   })
 }
 
