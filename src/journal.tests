@@ -17,7 +17,7 @@ test "each fund's totals come together, and then what belongs to no fund" {
     kind: :deposit,
     id: "d1",
     date: time.Date { year: 2027, month: 1, day: 8 },
-    amount: 90,
+    amount: 94,
   }
 
   splits = Entry(header, allocation).splits
