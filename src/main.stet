@@ -1,15 +1,16 @@
-// The command line, the files and the exit codes. No other module reaches outside the program.
+// The command line, and the steps of a run.
 import cli
-import file_details
 import io
 import system
 import ./closings { Closings }
 import ./designations { Funds }
+import ./failure { Exit, Failure }
 import ./fund_list
 import ./history { History, Source }
 import ./iif
+import ./inputs { Argument, Input, NamedFile }
 import ./names { Name, fund_key }
-import ./payout_file { Unparsed }
+import ./payout_file
 import ./review { HeldLine }
 
 // Writes a balanced journal entry, in IIF, for each payout file from a donation processor.
@@ -33,12 +34,6 @@ Options is cli.Cli {
   out as "-o --out FILE", funds as "--funds FILE", close as "--close DATE:FUND=SUCCESSOR"
 }
 
-type Argument =
-  | file(cli.File)     // a payout file, or a settlement of held lines
-  | earlier(cli.File)  // an earlier file, or a folder of them. More may follow
-
-Argument is cli.Cli { file as "FILE", earlier as "-e --earlier PATH" }
-
 fn Options.chart(self) -> iif.Chart {
   iif.Chart {
     bank: @bank_account,
@@ -51,54 +46,13 @@ fn Options.chart(self) -> iif.Chart {
   }
 }
 
-table Exit     | code: u8 {
-  done         | 0
-  bad_input    | 1
-  file_error   | 2
-  needs_review | 3
+fn read_funds(list: NamedFile?, general_fund: Name) -> Funds {
+  file = list else return Funds(general_fund)
+  text = file.read(if_not_utf8: :file_error)
+  fund_list.parse(text, general_fund) catch e { fail file.failure(:file_error, "{e}") }
 }
 
-data Failure { exit: Exit, message: Text }
-
-// `name` is the path as messages show it, and `argument` counts the FILEs and PATHs before its own.
-data Input { path: Path, name: Text, argument: Size = 0, gets_entry: Bool }
-
-fn Input.failure(self, exit: Exit, reason: Str) -> Failure {
-  Failure { exit, message: "{@name}: {reason}" }
-}
-
-data Loaded { input: Input, contents: Unparsed }
-
-// One with no header comes first, since it's about to be refused.
-fn Loaded.is_before(self, other: Loaded) -> Bool {
-  theirs = other.contents.header else return false
-  ours = @contents.header else return true
-  if ours.sort_key() != theirs.sort_key() { return ours.sort_key() < theirs.sort_key() }
-  @rank_among_copies() < other.rank_among_copies()
-}
-
-// The first copy of a payout may be what spells a fund, so its subfolder mustn't decide which that
-// is.
-fn Loaded.rank_among_copies(self) -> (Size, Str, Str) {
-  (@input.argument, file_name(@input.name), @contents.text)
-}
-
-fn Input.read(self, if_not_utf8: Exit) -> Text {
-  bytes = io.read(@path) catch e { fail @failure(:file_error, "{e.reason}") }
-  bytes.into_text() else fail @failure(if_not_utf8, "the file isn't UTF-8")
-}
-
-fn Input.load(self) -> Loaded {
-  Loaded { input: self, contents: Unparsed(@read(if_not_utf8: :bad_input)) }
-}
-
-fn read_funds(list: Input?, general_fund: Name) -> Funds {
-  input = list else return Funds(general_fund)
-  text = input.read(if_not_utf8: :file_error)
-  fund_list.parse(text, general_fund) catch e { fail input.failure(:file_error, "{e}") }
-}
-
-fn read_sources(inputs: [Input], take funds: Funds, closed: Closings) -> List<Source> {
+fn read_sources(found: [Input], take funds: Funds, closed: Closings) -> List<Source> {
   claim if succeeds {
     every source in result { payout_file.are_allowed(source.payout.lines, old funds) }
   }
@@ -107,103 +61,26 @@ fn read_sources(inputs: [Input], take funds: Funds, closed: Closings) -> List<So
     every source in result { payout_file.respects(source.payout, closed) }
   }
 
-  // The oldest is parsed first, so that with no list a fund keeps its spelling as newer files
-  // arrive.
-  var files = inputs.map(input => input.load())
-  files.sort_with((first, second) => first.is_before(second))
-
+  files = inputs.load_oldest_first(found)
   var sources = List<Source>()
-  for file in take files {
+  for loaded in take files {
     invariant funds.extends(old funds)
 
-    input = file.input
-    payout = payout_file.parse(file.contents, edit funds, closed) catch e {
-      fail input.failure(:bad_input, "{e}")
+    input = loaded.input
+    payout = payout_file.parse(loaded.contents, edit funds, closed) catch e {
+      fail input.file.failure(:bad_input, "{e}")
     }
 
-    sources.push(Source { file: input.name, payout, gets_entry: input.gets_entry })
+    sources.push(Source { file: input.file.shown, payout, gets_entry: input.gets_entry })
   }
 
   sources
 }
 
-fn find_inputs(arguments: [Argument], wants_entries: Bool) -> List<Input> {
-  // A shell turns `--earlier old/*.csv` into one option and many FILEs, which mustn't be posted
-  // again. But a run needs something to post, so a lone FILE may stand anywhere.
-  first_earlier = arguments.find_where(argument => argument is :earlier(_)) else arguments.size
-  has_lone_file = arguments.count(argument => argument is :file(_)) == 1
-
-  var inputs = List<Input>()
-  for at, argument in arguments {
-    match argument {
-      :file(file) if at < first_earlier or has_lone_file => inputs.push(Input {
-        path: file.path(),
-        name: file.text(),
-        argument: at,
-        gets_entry: wants_entries,
-      })
-      :file(file) | :earlier(file) => {
-        found = earlier_inputs(file.path(), file.text(), at) catch io.Error(e) {
-          fail Failure { exit: :file_error, message: "{file.text()}: {e.reason}" }
-        }
-
-        inputs.append(found)
-      }
-    }
-  }
-
-  if not wants_entries and arguments.is_empty() {
-    fail Failure { exit: :file_error, message: "name the payout files to report on (see --help)" }
-  }
-
-  if wants_entries and not inputs.any(input => input.gets_entry) {
-    fail Failure {
-      exit: :file_error,
-      message: "name the payout files to post, before any --earlier (see --help)",
-    }
-  }
-
-  inputs
-}
-
-fn earlier_inputs(path: Path, name: Str, argument: Size) -> List<Input> {
-  if not leads_to_folder(path) { return [Input { path, name, argument, gets_entry: false }] }
-
-  // io.walk would look up hidden names too, and stop at one that it can't.
-  var inputs = List<Input>(), waiting = io.list_names(path).reversed()
-  while waiting.pop() is some(below) {
-    if file_name(below).starts_with(".") { continue }
-    input = Input {
-      path: path.inside(below) else panic("a listing's names stay in their folder"),
-      name: "{name.trim_suffix("/")}/{below}",
-      argument,
-      gets_entry: false,
-    }
-
-    {
-      if file_details.metadata(input.path, follow: false)?.kind is some(:folder) {
-        waiting.append(io.list_names(input.path).reversed().map(each => "{below}/{each}"))
-      } else if has_csv_ending(below) and not leads_to_folder(input.path) {
-        inputs.push(input)
-      }
-    } catch e {
-      fail input.failure(:file_error, "{e.reason}")
-    }
-  }
-
-  inputs
-}
-
-fn leads_to_folder(path: Path) -> Bool { io.stat(path)?.kind is some(:folder) }
-
-fn file_name(path: Str) -> Str { path.cut_last('/').1 else path }
-
-fn has_csv_ending(name: Str) -> Bool { name.lower_ascii().ends_with(".csv") }
-
 // With the journal's name forgotten, a shell turns `-o payouts/*.csv` into a payout file to
 // replace.
 fn check_output_name(name: Str) {
-  if has_csv_ending(name) {
+  if inputs.has_csv_ending(name) {
     fail Failure {
       exit: :file_error,
       message: "{name}: --out can't end in .csv, since it could replace a payout file",
@@ -281,15 +158,14 @@ fn run(options: Options) -> Exit {
   refuse_second_list(Env.args())
   if options.out is some(file) { check_output_name(file.text()) }
 
-  list =
-    options.funds.map(file => Input { path: file.path(), name: file.text(), gets_entry: false })
+  list = options.funds.map(file => NamedFile(file))
   funds = read_funds(list, options.general_fund)
   closed = closings.parse(options.close, funds) catch e {
     fail Failure { exit: :file_error, message: "{e}" }
   }
 
-  inputs = find_inputs(options.payouts, wants_entries: not options.held)
-  sources = read_sources(inputs, funds, closed)
+  found = inputs.find(options.payouts, wants_entries: not options.held)
+  sources = read_sources(found, funds, closed)
   payouts = History(sources) catch conflict {
     fail Failure { exit: :bad_input, message: "{conflict}" }
   }
@@ -310,7 +186,7 @@ fn run(options: Options) -> Exit {
       iif.render(books.entries, options.chart())
     },
     options.out?.path(),
-    if list is some(input) { inputs + [input] } else { inputs },
+    found.map(input => input.file) + if list is some(file) { [file] } else { [] },
   ) catch io.Error(e) {
     output = if options.held { "report" } else { "journal" }
     fail Failure { exit: :file_error, message: "can't write the {output}: {e.reason}" }
@@ -324,8 +200,8 @@ fn run(options: Options) -> Exit {
   report_held(books.waiting)
 }
 
-fn write_output(text: Str, out: Path?, inputs: [Input]) {
-  for input in inputs {
+fn write_output(text: Str, out: Path?, files: [NamedFile]) {
+  for input in files {
     if out is some(path) and io.is_same_file(path, input.path) {
       fail input.failure(:file_error, "--out would overwrite this input")
     }
