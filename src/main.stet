@@ -1,6 +1,5 @@
 // The command line, and the steps of a run.
 import cli
-import io
 import system
 import ./closings { Closings }
 import ./designations { Funds }
@@ -10,6 +9,7 @@ import ./history { History, Source }
 import ./iif
 import ./inputs { Argument, Input, NamedFile }
 import ./names { Name, fund_key }
+import ./output { Output }
 import ./payout_file
 import ./review { HeldLine }
 
@@ -77,17 +77,6 @@ fn read_sources(found: [Input], take funds: Funds, closed: Closings) -> List<Sou
   sources
 }
 
-// With the journal's name forgotten, a shell turns `-o payouts/*.csv` into a payout file to
-// replace.
-fn check_output_name(name: Str) {
-  if inputs.has_csv_ending(name) {
-    fail Failure {
-      exit: :file_error,
-      message: "{name}: --out can't end in .csv, since it could replace a payout file",
-    }
-  }
-}
-
 // cli keeps just the last value of an option. It can collect them all in a List, but --help would
 // then say that this one can be repeated.
 fn refuse_second_list(arguments: [system.Setting]) {
@@ -106,7 +95,7 @@ fn run(options: Options) -> Exit {
   }
 
   claim before review.report(listed) { last History.books returned made and made.waiting == listed }
-  claim before write_output(text, _, _) {
+  claim before Output.write(_, text, _, _) {
     if options.held {
       last review.report returned made and made == text
     } else {
@@ -114,7 +103,7 @@ fn run(options: Options) -> Exit {
     }
   }
 
-  claim before write_output(_, _, _) {
+  claim before Output.write(_, _, _, _) {
     payout_file.parse never failed and History.new never failed and History.books never failed
   }
 
@@ -150,13 +139,13 @@ fn run(options: Options) -> Exit {
   }
 
   // A run succeeds only if it wrote its output, and its exit code never hides a held line.
-  claim if succeeds { write_output returned _ }
+  claim if succeeds { Output.write returned _ }
   claim if succeeds {
     last History.books returned made and result == exit_for(made.waiting, options.held)
   }
 
   refuse_second_list(Env.args())
-  if options.out is some(file) { check_output_name(file.text()) }
+  out = Output(options.out)
 
   list = options.funds.map(file => NamedFile(file))
   funds = read_funds(list, options.general_fund)
@@ -179,35 +168,15 @@ fn run(options: Options) -> Exit {
     fail Failure { exit: :bad_input, message: "{refusal.file}: {refusal.reason}" }
   }
 
-  write_output(
-    if options.held {
-      review.report(books.waiting)
-    } else {
-      iif.render(books.entries, options.chart())
-    },
-    options.out?.path(),
-    found.map(input => input.file) + if list is some(file) { [file] } else { [] },
-  ) catch io.Error(e) {
-    output = if options.held { "report" } else { "journal" }
-    fail Failure { exit: :file_error, message: "can't write the {output}: {e.reason}" }
-  }
-
+  files_read = found.map(input => input.file) + if list is some(file) { [file] } else { [] }
   if options.held {
+    out.write(review.report(books.waiting), "report", files_read)
     return if books.waiting.is_empty() { :done } else { :needs_review }
   }
 
+  out.write(iif.render(books.entries, options.chart()), "journal", files_read)
   report_dependents(payouts)
   report_held(books.waiting)
-}
-
-fn write_output(text: Str, out: Path?, files: [NamedFile]) {
-  for input in files {
-    if out is some(path) and io.is_same_file(path, input.path) {
-      fail input.failure(:file_error, "--out would overwrite this input")
-    }
-  }
-
-  io.save_or_print(out, add => add(text))
 }
 
 // Nothing is remembered between runs, so only the user knows whether these have been posted.

@@ -38,6 +38,16 @@ test "--out saves the report, but never over an input" with scenarios {
   })
 }
 
+test "--out is refused for its name before any file is read, and as an input only after all are"
+    with scenarios {
+  with_payouts([("jan.txt", january)], () => {
+    expect run_command("gone.csv --funds gone.txt -o j.csv") == csv_refusal("j.csv")
+    write_file("empty.csv", "")
+    expect run_command("jan.txt empty.csv -o jan.txt")
+      == refusal(1, "empty.csv: there's no column named type")
+  })
+}
+
 test "--out never replaces an input" with scenarios {
   with_payouts([january_file, february_file, ("jan.txt", january)], () => {
     expect run_command(each("jan.txt -o ./jan.txt", "in/feb.csv -e jan.txt -o jan.txt"))
