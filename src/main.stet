@@ -5,7 +5,7 @@ import ./closings { Closings }
 import ./designations { Funds }
 import ./failure { Exit, Failure }
 import ./fund_list
-import ./history { History, Source }
+import ./history { Books, History, Source }
 import ./iif
 import ./inputs { Argument, Input, NamedFile }
 import ./names { Name, fund_key }
@@ -46,47 +46,15 @@ fn Options.chart(self) -> iif.Chart {
   }
 }
 
-fn read_funds(list: NamedFile?, general_fund: Name) -> Funds {
-  file = list else return Funds(general_fund)
-  text = file.read(if_not_utf8: :file_error)
-  fund_list.parse(text, general_fund) catch e { fail file.failure(:file_error, "{e}") }
+fn main() -> u8 {
+  options = cli.read<Options>("payout-journal") catch e { return cli.report(e) }
+  exit = run(options) catch failure {
+    warn(failure.message)
+    failure.exit
+  }
+
+  exit.code
 }
-
-fn read_sources(found: [Input], take funds: Funds, closed: Closings) -> List<Source> {
-  claim if succeeds {
-    every source in result { payout_file.are_allowed(source.payout.lines, old funds) }
-  }
-
-  claim if succeeds and not closed.ever_closes(old funds.general) {
-    every source in result { payout_file.respects(source.payout, closed) }
-  }
-
-  files = inputs.load_oldest_first(found)
-  var sources = List<Source>()
-  for loaded in take files {
-    invariant funds.extends(old funds)
-
-    input = loaded.input
-    payout = payout_file.parse(loaded.contents, edit funds, closed) catch e {
-      fail input.file.failure(:bad_input, "{e}")
-    }
-
-    sources.push(Source { file: input.file.shown, payout, gets_entry: input.gets_entry })
-  }
-
-  sources
-}
-
-// cli keeps just the last value of an option. It can collect them all in a List, but --help would
-// then say that this one can be repeated.
-fn refuse_second_list(arguments: [system.Setting]) {
-  options = arguments[..arguments.find_where(argument => argument == "--") else arguments.size]
-  if options.count(option => option.cut('=').0 == "--funds") > 1 {
-    fail Failure { exit: :file_error, message: "--funds can be given only once" }
-  }
-}
-
-fn warn(message: Str) { Log.line("payout-journal: {system.unquoted_line(message)}") }
 
 fn run(options: Options) -> Exit {
   // The output is made from the books that were proved, and only if no file was refused.
@@ -149,38 +117,89 @@ fn run(options: Options) -> Exit {
 
   list = options.funds.map(file => NamedFile(file))
   funds = read_funds(list, options.general_fund)
-  closed = closings.parse(options.close, funds) catch e {
-    fail Failure { exit: :file_error, message: "{e}" }
-  }
-
+  closed = read_closings(options.close, funds)
   found = inputs.find(options.payouts, wants_entries: not options.held)
-  sources = read_sources(found, funds, closed)
-  payouts = History(sources) catch conflict {
-    fail Failure { exit: :bad_input, message: "{conflict}" }
-  }
+  payouts = put_in_order(read_sources(found, funds, closed))
 
   // Putting the payouts in order adds no fund.
   prove every source in payouts.sources { payout_file.are_allowed(source.payout.lines, funds) }
   prove every source in payouts.sources { payout_file.respects(source.payout, closed) }
   prove payout_file.are_allowed(history.lines_in(payouts.sources), funds)
 
-  books = payouts.books(funds.general) catch refusal {
+  books = make_books(payouts, funds.general)
+  if options.held {
+    out.write(review.report(books.waiting), "report", files_read(found, list))
+  } else {
+    out.write(iif.render(books.entries, options.chart()), "journal", files_read(found, list))
+    warn_to_post_again(payouts)
+    warn_of_held_lines(books.waiting)
+  }
+
+  choose_exit(books.waiting, is_report: options.held)
+}
+
+// cli keeps just the last value of an option. It can collect them all in a List, but --help would
+// then say that this one can be repeated.
+fn refuse_second_list(arguments: [system.Setting]) {
+  options = arguments[..arguments.find_where(argument => argument == "--") else arguments.size]
+  if options.count(option => option.cut('=').0 == "--funds") > 1 {
+    fail Failure { exit: :file_error, message: "--funds can be given only once" }
+  }
+}
+
+fn read_funds(list: NamedFile?, general_fund: Name) -> Funds {
+  file = list else return Funds(general_fund)
+  text = file.read(if_not_utf8: :file_error)
+  fund_list.parse(text, general_fund) catch e { fail file.failure(:file_error, "{e}") }
+}
+
+fn read_closings(values: [Text], funds: Funds) -> Closings {
+  closings.parse(values, funds) catch e { fail Failure { exit: :file_error, message: "{e}" } }
+}
+
+fn read_sources(found: [Input], take funds: Funds, closed: Closings) -> List<Source> {
+  claim if succeeds {
+    every source in result { payout_file.are_allowed(source.payout.lines, old funds) }
+  }
+
+  claim if succeeds and not closed.ever_closes(old funds.general) {
+    every source in result { payout_file.respects(source.payout, closed) }
+  }
+
+  files = inputs.load_oldest_first(found)
+  var sources = List<Source>()
+  for loaded in take files {
+    invariant funds.extends(old funds)
+
+    input = loaded.input
+    payout = payout_file.parse(loaded.contents, edit funds, closed) catch e {
+      fail input.file.failure(:bad_input, "{e}")
+    }
+
+    sources.push(Source { file: input.file.shown, payout, gets_entry: input.gets_entry })
+  }
+
+  sources
+}
+
+fn put_in_order(take sources: List<Source>) -> History {
+  History(sources) catch conflict { fail Failure { exit: :bad_input, message: "{conflict}" } }
+}
+
+fn make_books(payouts: History, general_fund: Str) -> Books {
+  payouts.books(general_fund) catch refusal {
     fail Failure { exit: :bad_input, message: "{refusal.file}: {refusal.reason}" }
   }
+}
 
-  files_read = found.map(input => input.file) + if list is some(file) { [file] } else { [] }
-  if options.held {
-    out.write(review.report(books.waiting), "report", files_read)
-    return if books.waiting.is_empty() { :done } else { :needs_review }
-  }
-
-  out.write(iif.render(books.entries, options.chart()), "journal", files_read)
-  report_dependents(payouts)
-  report_held(books.waiting)
+fn files_read(found: [Input], list: NamedFile?) -> List<NamedFile> {
+  var files = found.map(input => input.file)
+  if list is some(file) { files.push(file) }
+  files
 }
 
 // Nothing is remembered between runs, so only the user knows whether these have been posted.
-fn report_dependents(payouts: History) {
+fn warn_to_post_again(payouts: History) {
   for dependent in payouts.dependents() {
     (id, posted) = (dependent.header.id, dependent.posted_id)
     warn(
@@ -190,27 +209,22 @@ fn report_dependents(payouts: History) {
   }
 }
 
+fn warn_of_held_lines(waiting: [HeldLine]) {
+  for each in waiting {
+    if each.has_entry { warn(each.description()) }
+  }
+}
+
+fn warn(message: Str) { Log.line("payout-journal: {system.unquoted_line(message)}") }
+
 // A report covers every deposit, and a journal just those that it has entries for.
 spec fn exit_for(waiting: [HeldLine], is_report: Bool) -> Exit {
   if waiting.any(each => is_report or each.has_entry) { :needs_review } else { :done }
 }
 
-fn report_held(waiting: [HeldLine]) -> Exit {
-  claim result == exit_for(waiting, is_report: false)
+fn choose_exit(waiting: [HeldLine], is_report: Bool) -> Exit {
+  claim result == exit_for(waiting, is_report)
 
-  for each in waiting {
-    if each.has_entry { warn(each.description()) }
-  }
-
-  if waiting.any(each => each.has_entry) { :needs_review } else { :done }
-}
-
-fn main() -> u8 {
-  options = cli.read<Options>("payout-journal") catch e { return cli.report(e) }
-  exit = run(options) catch failure {
-    warn(failure.message)
-    failure.exit
-  }
-
-  exit.code
+  shows_any = if is_report { not waiting.is_empty() } else { waiting.any(each => each.has_entry) }
+  if shows_any { :needs_review } else { :done }
 }
