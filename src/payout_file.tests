@@ -195,6 +195,22 @@ test "a settlement shares its file with no deposit or other settlement" {
   expect refusal(headings + each(deposit, settlement) + settlement) == "line 3: s1: {reason}"
 }
 
+test "a line with several faults is refused for its cells before its place in the file" {
+  (deposit, settlement) = ("deposit,d1,2027-02-10,0,,,\n", "settlement,s1,2027-02-10,0,,,\n")
+  cases: [(Str, Str, Str)] = [
+    (deposit, "settlement,x,,0,,Water,", "only a gift can have funds or a cover"),
+    (deposit, "settlement,x,,0,,,", "x: a settlement needs a file of its own"),
+    (deposit, "deposit,x,,0,,,", "a file can have only one deposit"),
+    (settlement, "deposit,x,,0,,,1", "x: only a gift can have funds or a cover"),
+    (settlement, "gift,,,5,,,", "the id is missing"),
+    (settlement, "payment,,,5,,,", "a settlement's lines must be refunds or fees"),
+  ]
+
+  for (first, line, reason) in cases {
+    expect refusal("{headings}{first}{line}") == "line 3: {reason}"
+  }
+}
+
 fn assigned(amount: Str, funds: Str) -> Text {
   payout = parsed("{headings}fee,f1,,{amount},,{funds},\nsettlement,s1,2027-02-10,{amount},,,")
   :assigned_fee(fee) = payout.lines[0].item else panic("expected an assigned fee")
