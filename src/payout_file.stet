@@ -17,40 +17,69 @@ pub Invalid is Shown {
   }
 }
 
-table Problem    | message: Str {
-  bad_type       | "the type must be deposit, settlement, gift, fee, refund or reserve"
-  no_id          | "the id is missing"
-  bad_id         | "an id can't hold a control character"
-  bad_amount     | "the amount must be a number such as 12.50 or -12.50"
-  bad_date       | "a deposit needs a date such as 2027-01-31"
-  second_deposit | "a file can have only one deposit"
-  undated        | "a settlement needs a date such as 2027-01-31"
-  second_header  | "a settlement needs a file of its own"
-  cannot_be_held | "a settlement's lines must be refunds or fees"
-  gift_or_funds  | "a settlement's line needs either a gift or funds, and no cover"
-  wrong_parts    | "the funds' amounts don't add up to the line's amount without its sign"
-  gift_sign      | "a gift's amount must be more than zero"
-  refund_sign    | "a refund's amount must be less than zero"
-  bad_cover      | "the cover must be a number from zero up to less than the gift's amount"
-  not_a_gift     | "only a gift can have funds or a cover"
+// What can be wrong with a row.
+type Problem =
+  // In either kind of file:
+  | no_id
+  | bad_id
+  | bad_amount
+  | bad_cover
+  | refund_sign
+  | not_a_gift
+  | undated(HeaderKind)
+  | second_header(first: HeaderKind)
+  // In a deposit's:
+  | bad_type
+  | stray_settlement(id: Text)
+  | gift_sign
+  | stray_text(Text)  // A gift's own `gift` cell has this, most likely a fund one column early.
+  // In a settlement's:
+  | cannot_be_held
+  | gift_or_funds
+  | wrong_parts
+
+Problem is Shown {
+  fn text(self) -> Text {
+    match self {
+      :no_id => "the id is missing"
+      :bad_id => "an id can't hold a control character"
+      :bad_amount => "the amount must be a number such as 12.50 or -12.50"
+      :bad_cover => "the cover must be a number from zero up to less than the gift's amount"
+      :refund_sign => "a refund's amount must be less than zero"
+      :not_a_gift => "only a gift can have funds or a cover"
+      :undated(kind) => "a {kind.name} needs a date such as 2027-01-31"
+      :second_header(:deposit) => "a file can have only one deposit"
+      :second_header(:settlement) => needs_own_file
+      :bad_type => "the type must be deposit, settlement, gift, fee, refund or reserve"
+      :stray_settlement(id) => blame(:settlement, id, needs_own_file)
+      :gift_sign => "a gift's amount must be more than zero"
+      :stray_text(text) => "a gift's \"gift\" cell must be blank or its own id, but has \"{text}\""
+      :cannot_be_held => "a settlement's lines must be refunds or fees"
+      :gift_or_funds => "a settlement's line needs either a gift or funds, and no cover"
+      :wrong_parts => "the funds' amounts don't add up to the line's amount without its sign"
+    }
+  }
 }
 
-// What a gift's own line has in its `gift` cell, which is most likely a fund one column early.
-data StrayText { text: Text }
+const needs_own_file = "a settlement needs a file of its own"
 
 const padding = ascii_set(" \t")
 
 // Something for each of the columns that are read.
-data Columns<T> { kind: T, id: T, date: T, amount: T, gift: T, funds: T, cover: T }
+data Columns<T> { type_name: T, id: T, date: T, amount: T, gift: T, funds: T, cover: T }
 type Row = Columns<Text>
 
 // `positions` says where those columns are among a row's `width` cells.
 type Rows { reader: csv.Reader, positions: Columns<Int>, width: Size }
 
-type Kind = deposit | settlement | gift | fee | refund | reserve
+// What a row's `type` cell may say.
+type RowType = deposit | settlement | gift | fee | refund | reserve
+
+// The cells that are parsed alike in every type of row. A blank cover is zero.
+data Basics { id: Text, amount: Money, cover: Money }
 
 // What has been read of a file so far.
-type Draft { kind: HeaderKind, has_header: Bool = false, lines: List<Line> = [] }
+type Draft { has_header: Bool = false, lines: List<Line> = [] }
 
 // A file that has been read only as far as its header, which says how to read the other lines even
 // if it comes last. If `header` is none, `parse` says what's wrong with the file.
@@ -69,13 +98,13 @@ pub fn parse(file: Unparsed, edit funds: Funds, closings: Closings) -> Payout fa
   claim if succeeds and not closings.ever_closes(funds.general) { respects(result, closings) }
 
   successors = file.header.map(header => closings.on(header.date)) else Successors()
-  Draft { kind, lines, .. } = read_rows(file, edit funds, successors) catch csv.ParseError(e) {
+  lines = read_rows(file, edit funds, successors) catch csv.ParseError(e) {
     fail Invalid { line: e.line, reason: "{e.kind.message()}" }
   }
 
   found = file.header else fail Invalid { line: none, reason: "there's no deposit line" }
   Payout(found, lines) catch problem {
-    fail Invalid { line: none, reason: blame(kind, found.id, "{problem}") }
+    fail Invalid { line: none, reason: blame(found.kind, found.id, "{problem}") }
   }
 }
 
@@ -103,7 +132,7 @@ fn header_row(text: Str) -> (HeaderKind, Row)? {
   loop {
     row = try (rows.next() catch _ { none })
     for kind in HeaderKind.all {
-      if row.kind.equals_no_case_ascii(kind.name) { return (kind, row) }
+      if row.type_name.equals_no_case_ascii(kind.name) { return (kind, row) }
     }
   }
 }
@@ -127,7 +156,7 @@ fn Rows.new(text: Str) -> Rows {
   var reader = csv.reader(text, ',')
   _ = reader.next()  // An empty file leaves no headings, and is refused for that.
   positions = Columns<Int> {
-    kind: find_column("type", reader),
+    type_name: find_column("type", reader),
     id: find_column("id", reader),
     date: find_column("date", reader),
     amount: find_column("amount", reader),
@@ -160,7 +189,7 @@ fn Rows.next(edit self) -> Row? {
     if cells.all(cell => cell.is_blank()) { continue }
 
     return Row {
-      kind: @cell(@positions.kind),
+      type_name: @cell(@positions.type_name),
       id: @cell(@positions.id),
       date: @cell(@positions.date),
       amount: @cell(@positions.amount),
@@ -175,93 +204,115 @@ fn Rows.next(edit self) -> Row? {
 
 fn Rows.cell(self, at: Int) -> Str { @reader.row[at].trim_chars(padding) }
 
-fn read_rows(file: Unparsed, edit funds: Funds, successors: Successors) -> Draft {
-  claim if succeeds {
-    funds.extends(old funds) and are_allowed(result.lines, funds)
-  }
+fn read_rows(file: Unparsed, edit funds: Funds, successors: Successors) -> List<Line> {
+  claim if succeeds { funds.extends(old funds) and are_allowed(result, funds) }
 
   claim if succeeds and not successors.is_closed(funds.general) {
-    give_to_open_funds(result.lines, successors)
+    give_to_open_funds(result, successors)
   }
 
-  var rows = Rows(file.text), draft = Draft { kind: file.kind }
+  var rows = Rows(file.text), draft = Draft {}
   while rows.next() is some(row) {
-    draft.add(row, edit funds, successors) catch e {
+    draft.add(row, file.kind, edit funds, successors) catch e {
       reason: Text = match e {
-        Problem(problem) => problem.message
-        StrayText(stray) =>
-          "a gift's \"gift\" cell must be blank or its own id, but has \"{stray.text}\""
-        designations.Problem(:wrong_amounts) if draft.kind is :settlement =>
-          Problem.wrong_parts.message
+        Problem(problem) => "{problem}"
         designations.Problem(problem) => problem.message
         designations.Unlisted(fund) => "\"{fund.name}\" isn't on the list of funds"
       }
 
-      fail Invalid { line: rows.reader.line, reason: blame(draft.kind, row.id, reason) }
+      fail Invalid { line: rows.reader.line, reason: blame(file.kind, row.id, reason) }
     }
   }
 
-  draft
+  draft.lines
 }
 
-fn Draft.add(edit self, row: Row, edit funds: Funds, successors: Successors) {
+fn Draft.add(edit self, row: Row, kind: HeaderKind, edit funds: Funds, successors: Successors) {
   claim funds.extends(old funds)
   claim if are_allowed(old @lines, old funds) { are_allowed(@lines, funds) }
   claim if give_to_open_funds(old @lines, successors) and not successors.is_closed(funds.general) {
     give_to_open_funds(@lines, successors)
   }
 
-  kind = Kind.from_name(row.kind.lower_ascii())
-    else fail if @kind is :settlement { Problem.cannot_be_held } else { Problem.bad_type }
-  id = parse_id(row.id) else fail Problem.no_id
-  amount = money.parse(row.amount) else fail Problem.bad_amount
-  cover: Money = if row.cover.is_empty() {
-    0
-  } else {
-    money.parse(row.cover) else fail Problem.bad_cover
+  match kind {
+    :deposit => @add_to_deposit(row, edit funds, successors)
+    :settlement => @add_to_settlement(row, edit funds)
   }
+}
 
-  if @kind is :settlement and kind is not :deposit | :settlement {
-    if kind is not :fee | :refund { fail Problem.cannot_be_held }
-    if cover != 0 or row.gift.is_empty() == row.funds.is_empty() { fail Problem.gift_or_funds }
-  } else if kind is not :gift and (cover != 0 or not row.funds.is_empty()) {
-    fail Problem.not_a_gift
-  }
+// A deposit's file holds one deposit, and any gifts, fees, refunds and reserves.
+fn Draft.add_to_deposit(edit self, row: Row, edit funds: Funds, successors: Successors) {
+  row_type = type_of(row) else fail Problem.bad_type
+  Basics { id, amount, cover } = basics_of(row)
+  if row_type is not :gift { refuse_funds_and_cover(row, cover) }
 
-  item: Item = match kind {
-    :deposit if @kind is :deposit => {
-      if @has_header { fail Problem.second_deposit }
-      if header_of(row, :deposit) is none { fail Problem.bad_date }
-      @has_header = true
-      return
-    }
-    :deposit => fail Problem.second_header
-    :settlement => {
-      @kind = :settlement  // A deposit's file that has one too is refused as a bad settlement.
-      if @has_header { fail Problem.second_header }
-      if header_of(row, :settlement) is none { fail Problem.undated }
-      @has_header = true
-      return
-    }
+  item: Item = match row_type {
+    :deposit => return @add_header(row, :deposit)
+    :settlement => fail Problem.stray_settlement(id)
     :gift => {
-      if not row.gift.is_empty() and row.gift != id { fail StrayText { text: row.gift } }
+      if not row.gift.is_empty() and row.gift != id { fail Problem.stray_text(row.gift) }
       :gift(make_gift(amount, cover, row.funds, edit funds, successors))
     }
-    :fee if not row.funds.is_empty() => :assigned_fee(assign(amount, row.funds, edit funds))
-    :refund if not row.funds.is_empty() => {
-      if amount >= 0 { fail Problem.refund_sign }
-      :assigned_refund(assign(amount, row.funds, edit funds))
-    }
-    :fee => :fee(Fee { amount, gift_id: parse_id(row.gift) })
-    :refund => {
-      outgoing = Outgoing.of(amount) else fail Problem.refund_sign
-      :refund(Refund { amount: outgoing, gift_id: parse_id(row.gift) })
-    }
+    :fee => :fee(make_fee(amount, row.gift))
+    :refund => :refund(make_refund(amount, row.gift))
     :reserve => :reserve(amount)
   }
 
   @lines.push(Line { id, item })
 }
+
+// A settlement's file holds one settlement, and fees and refunds that each name a gift or funds.
+fn Draft.add_to_settlement(edit self, row: Row, edit funds: Funds) {
+  row_type = type_of(row) else fail Problem.cannot_be_held
+  Basics { id, amount, cover } = basics_of(row)
+  if row_type is :deposit | :settlement { refuse_funds_and_cover(row, cover) }
+
+  item: Item = match row_type {
+    :settlement => return @add_header(row, :settlement)
+    :deposit => fail Problem.second_header(:settlement)
+    :gift | :reserve => fail Problem.cannot_be_held
+    :fee | :refund if cover != 0 or row.gift.is_empty() == row.funds.is_empty() =>
+      fail Problem.gift_or_funds
+    :fee if row.funds.is_empty() => :fee(make_fee(amount, row.gift))
+    :refund if row.funds.is_empty() => :refund(make_refund(amount, row.gift))
+    :fee => :assigned_fee(assign(amount, row.funds, edit funds))
+    :refund => :assigned_refund(assign(outgoing(amount), row.funds, edit funds))
+  }
+
+  @lines.push(Line { id, item })
+}
+
+fn Draft.add_header(edit self, row: Row, kind: HeaderKind) {
+  if @has_header { fail Problem.second_header(kind) }
+  if header_of(row, kind) is none { fail Problem.undated(kind) }
+  @has_header = true
+}
+
+fn type_of(row: Row) -> RowType? { RowType.from_name(row.type_name.lower_ascii()) }
+
+fn basics_of(row: Row) -> Basics {
+  Basics {
+    id: parse_id(row.id) else fail Problem.no_id,
+    amount: money.parse(row.amount) else fail Problem.bad_amount,
+    cover: if row.cover.is_empty() {
+      0
+    } else {
+      money.parse(row.cover) else fail Problem.bad_cover
+    },
+  }
+}
+
+fn refuse_funds_and_cover(row: Row, cover: Money) {
+  if cover != 0 or not row.funds.is_empty() { fail Problem.not_a_gift }
+}
+
+fn make_fee(amount: Money, gift_cell: Str) -> Fee { Fee { amount, gift_id: parse_id(gift_cell) } }
+
+fn make_refund(amount: Money, gift_cell: Str) -> Refund {
+  Refund { amount: outgoing(amount), gift_id: parse_id(gift_cell) }
+}
+
+fn outgoing(amount: Money) -> Outgoing { Outgoing.of(amount) else fail Problem.refund_sign }
 
 fn make_gift(
   amount: Money,
@@ -301,7 +352,15 @@ fn assign(amount: Money, designation: Str, edit funds: Funds) -> Assignment {
   claim if succeeds { result.parts.all(share => funds.allows(share.fund)) }
   claim funds.extends(old funds)
 
-  var parts = funds.designate(amount.abs(), designation, Successors())
+  // designate's own message for this speaks of a gift and its cover.
+  var parts = funds.designate(
+    amount.abs(),
+    designation,
+    Successors(),
+  ) catch designations.Problem.wrong_amounts {
+    fail Problem.wrong_parts
+  }
+
   if amount < 0 { parts = shares.negated(parts) }
   Assignment(parts)
 }

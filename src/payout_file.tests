@@ -100,7 +100,7 @@ test "a bad line is refused, with its number" {
     ("gift,g\t1,,5,,,", :bad_id),
     ("refund,r1,,-5,\"g\n1\",,", :bad_id),
     ("gift,g1,,,,,", :bad_amount),
-    ("deposit,d1,2027-02-30,5,,,", :bad_date),
+    ("deposit,d1,2027-02-30,5,,,", :undated(:deposit)),
     ("gift,g1,,0,,,", :gift_sign),
     ("refund,r1,,5,g1,,", :refund_sign),
     ("refund,r1,,0,g1,,", :refund_sign),
@@ -111,9 +111,7 @@ test "a bad line is refused, with its number" {
     ("fee,f1,,-5,g1,,1", :not_a_gift),
   ]
 
-  for (line, problem) in cases {
-    expect refusal(headings + line) == "line 2: {problem.message}"
-  }
+  for (line, problem) in cases { expect refusal(headings + line) == "line 2: {problem}" }
 
   expect refusal(headings + "gift,g1,,5,,A=99%,")
     == "line 2: the funds' percentages don't add up to 100"
@@ -125,7 +123,7 @@ test "a bad line is refused, with its number" {
 
 test "a line of an unknown type is told of every type that there is, and no other" {
   message = refusal(headings + "payment,p1,,5,,,").trim_prefix("line 2: the type must be ")
-  expect message.replace(" or ", ", ") == Kind.all.map(kind => kind.name).join(", ")
+  expect message.replace(" or ", ", ") == RowType.all.map(kind => kind.name).join(", ")
 }
 
 table Cell       | text: Str {
@@ -149,7 +147,7 @@ test "whatever follows a gift's amount is its id, a fund or its cover, or else i
     expect refusal(text).starts_with("line 3: ")
     if cover is :empty | :blank | :number { expect refusal(text).ends_with("\"{gift.text}\"") }
   } else if cover is not :empty | :blank | :number {
-    expect refusal(text) == "line 3: {Problem.bad_cover.message}"
+    expect refusal(text) == "line 3: {Problem.bad_cover}"
   } else {
     :gift(read) = parsed(text).lines[0].item else panic("expected a gift")
     expect read.given[0].fund
@@ -179,13 +177,13 @@ test "a bad settlement is refused, with the id at fault, wherever its header is"
 
   settlement = "Settlement,s1,2027-02-10,-5,,,"
   for (line, problem) in cases {
-    expect refusal("{headings}{settlement}\n{line}") == "line 3: x: {problem.message}"
-    expect refusal("{headings}{line}\n{settlement}") == "line 2: x: {problem.message}"
+    expect refusal("{headings}{settlement}\n{line}") == "line 3: x: {problem}"
+    expect refusal("{headings}{line}\n{settlement}") == "line 2: x: {problem}"
   }
 
   expect refusal("{headings}{settlement}\nfee,f1,,-4,g1,,0.00")
     == "s1: the settlement is -5.00, but its lines add up to -4.00"
-  expect refusal(headings + "settlement,s1,,0,,,") == "line 2: s1: {Problem.undated.message}"
+  expect refusal(headings + "settlement,s1,,0,,,") == "line 2: s1: {Problem.undated(:settlement)}"
 }
 
 test "a settlement shares its file with no deposit or other settlement" {
