@@ -343,76 +343,6 @@ spec fn is_entry_for(entry: Entry, posted: Posted, general_fund: Str) -> Bool {
     }
 }
 
-// A payout that gets no entry, though what becomes of `line` depends on one that's being posted.
-pub data Dependent { header: Header, line: Line, posted_id: Text }
-
-// A fee depends on its gift, and a refund on its gift and that gift's refunds before it. So these
-// payouts' entries are out of date if they were written before the posted one's file arrived. Any
-// posted file may be the late one, so a payout is listed once for each that it depends on.
-pub fn History.dependents(self) -> List<Dependent> {
-  last = @sources.find_last_where(source => not source.gets_entry) else return []
-  given_in = @positions_of_posted_gifts()
-  var refunded_in = Map<Text, List<Size>>(), found = List<Dependent>()
-  for at, source in @sources[..=last] {
-    if not source.gets_entry {
-      found.append(@dependencies_of(source.payout, given_in, refunded_in))
-      continue
-    }
-
-    for line in source.payout.lines {
-      if line.item is :refund(refund) and refund.gift_id is some(gift_id) {
-        edit positions = refunded_in.get_or_insert(gift_id, [])
-        if positions.last() != at { positions.push(at) }
-      }
-    }
-  }
-
-  found
-}
-
-// The maps give, by a gift's id, the positions of the posted payouts that have it or have refunded
-// it so far.
-fn History.dependencies_of(
-  self,
-  payout: Payout,
-  given_in: Map<Text, Size>,
-  refunded_in: Map<Text, List<Size>>,
-) -> List<Dependent> {
-  var first_lines = Map<Size, read Line>(), refunded = Set<Text>()
-  for line in payout.lines {
-    gift_id = line.gift_id() else continue
-    if given_in.get(gift_id) is some(at) and @sources[at].payout.header.date <= payout.header.date {
-      _ = first_lines.get_or_insert(at, line)
-    }
-
-    // Further refunds of one gift would only go through the same payouts again.
-    if line.item is :refund(_)
-        and refunded_in.get(gift_id) is some(positions)
-        and refunded.add(gift_id) {
-      for at in positions { _ = first_lines.get_or_insert(at, line) }
-    }
-  }
-
-  first_lines.keys().sorted().map(at => Dependent {
-    header: payout.header,
-    line: first_lines[at],
-    posted_id: @sources[at].payout.header.id,
-  })
-}
-
-// The keys are the gifts' ids.
-fn History.positions_of_posted_gifts(self) -> Map<Text, Size> {
-  var positions = Map<Text, Size>()
-  for at, source in @sources {
-    if not source.gets_entry { continue }
-    for line in source.payout.lines {
-      if line.item is :gift(_) { positions[line.id] = at }
-    }
-  }
-
-  positions
-}
-
 // A folder of earlier files may well hold the new one too, or a second download of an old one.
 fn one_for_each_id(take sources: List<Source>) -> List<Source> {
   claim if succeeds { result.all_distinct(source => source.payout.header.id) }

@@ -1,10 +1,12 @@
 import ./helpers { payout_of }
 
-fn wanted(file: Str, lines: Str) -> Source {
+pub fn wanted(file: Str, lines: Str) -> Source {
   Source { file, payout: payout_of(lines), gets_entry: true }
 }
 
-fn earlier(file: Str, lines: Str) -> Source { Source { ..wanted(file, lines), gets_entry: false } }
+pub fn earlier(file: Str, lines: Str) -> Source {
+  Source { ..wanted(file, lines), gets_entry: false }
+}
 
 // Describes each entry as in "d2: A 0.01, review 5.00".
 fn summaries(take sources: List<Source>) -> List<Text> {
@@ -14,9 +16,9 @@ fn summaries(take sources: List<Source>) -> List<Text> {
   })
 }
 
-const gift = "deposit,d5,2027-01-05,1,,,\ngift,g1,,1,,A=50%;B=50%,"
+pub const gift = "deposit,d5,2027-01-05,1,,,\ngift,g1,,1,,A=50%;B=50%,"
 
-fn refund(id: Str, date: Str, amount: Str) -> Text {
+pub fn refund(id: Str, date: Str, amount: Str) -> Text {
   "deposit,{id},{date},-{amount},,,\nrefund,{id},,-{amount},g1,,"
 }
 
@@ -64,59 +66,4 @@ test "a line that comes twice is refused, but types don't share ids" {
   expect summaries([wanted("a", twice)]) fails :repeated_line("refund x", "a", "a")
   expect summaries([wanted("a", "deposit,x,2027-01-05,4,,,\ngift,x,,5,,,\nfee,x,,-1,x,,")])
     == ["x: General -5.00, General 1.00"]
-}
-
-fn dependencies(history: History) -> List<Text> {
-  history.dependents()
-    .map(each => "{each.header.id}'s {each.line.description()} on {each.posted_id}")
-}
-
-test "a refund puts only later refunds of its gift out of date, in payouts with no entry" {
-  history = History([
-    earlier("a", gift),
-    earlier("before", refund("d6", "2027-01-06", "0.10")),
-    wanted("posted", refund("d7", "2027-01-06", "0.10")),
-    earlier("twice", refund("d8", "2027-01-06", "0.10") + "\nrefund,x,,-1,g1,,\nreserve,x,,1,,,"),
-    earlier("other gift", refund("d9", "2027-01-06", "0.10").replace("g1", "g2")),
-    wanted("also posted", refund("d2", "2027-01-07", "0.10")),
-    earlier("next day", refund("d1", "2027-01-08", "0.10")),
-  ])
-
-  expect dependencies(history) == [
-    "d8's refund d8 for gift g1 on d7",
-    "d1's refund d1 for gift g1 on d7",
-    "d1's refund d1 for gift g1 on d2",
-  ]
-}
-
-test "a gift puts its refunds and fees out of date, from its own day on" {
-  history = History([
-    earlier("day before", refund("d9", "2027-01-04", "0.10")),
-    earlier("same day", refund("d1", "2027-01-05", "0.10")),
-    wanted("posted", gift),
-    earlier("other gift", refund("d6", "2027-01-06", "0.10").replace("g1", "g2")),
-    earlier("fee", refund("d7", "2027-01-06", "0.10").replace("refund", "fee")),
-  ])
-
-  expect dependencies(history)
-    == ["d1's refund d1 for gift g1 on d5", "d7's fee d7 for gift g1 on d5"]
-}
-
-fn settlement(id: Str, date: Str, kind: Str) -> Text {
-  "settlement,{id},{date},-0.10,,,\n{kind},{id},,-0.10,g1,,"
-}
-
-test "a settled refund puts later refunds out of date, but not those of its day's deposits" {
-  history = History([
-    earlier("a", gift),
-    earlier("same day", refund("z", "2027-01-06", "0.10")),
-    earlier("before", settlement("s1", "2027-01-06", "refund")),
-    wanted("posted", settlement("s2", "2027-01-06", "refund")),
-    earlier("after", settlement("s3", "2027-01-06", "refund")),
-    earlier("fee", settlement("s4", "2027-01-06", "fee")),
-    earlier("next day", refund("d1", "2027-01-07", "0.10")),
-  ])
-
-  expect dependencies(history)
-    == ["s3's refund s3 for gift g1 on s2", "d1's refund d1 for gift g1 on s2"]
 }

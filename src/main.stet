@@ -2,6 +2,7 @@
 import cli
 import system
 import ./closings { Closings }
+import ./dependents
 import ./designations { Funds }
 import ./failure { Exit, Failure }
 import ./fund_list
@@ -131,7 +132,7 @@ fn run(options: Options) -> Exit {
     out.write(review.report(books.waiting), "report", files_read(found, list))
   } else {
     out.write(iif.render(books.entries, options.chart()), "journal", files_read(found, list))
-    warn_to_post_again(payouts)
+    for dependent in dependents.find(payouts) { warn(dependent.warning()) }
     warn_of_held_lines(books.waiting)
   }
 
@@ -196,17 +197,6 @@ fn files_read(found: [Input], list: NamedFile?) -> List<NamedFile> {
   var files = found.map(input => input.file)
   if list is some(file) { files.push(file) }
   files
-}
-
-// Nothing is remembered between runs, so only the user knows whether these have been posted.
-fn warn_to_post_again(payouts: History) {
-  for dependent in payouts.dependents() {
-    (id, posted) = (dependent.header.id, dependent.posted_id)
-    warn(
-      "{dependent.header.name()}: {dependent.line.description()} depends on {posted}. "
-        + "If it was posted without {posted}'s file, post {id} again and replace its entry"
-    )
-  }
 }
 
 fn warn_of_held_lines(waiting: [HeldLine]) {
