@@ -1,5 +1,6 @@
 // Replays payouts in order, so that each refund meets its gift as earlier refunds left it.
 import time
+import ./copies { covers, deposited_in }
 import ./gift_register { GiftRegister }
 import ./journal { Account, Entry, Held, debits_to }
 import ./payouts { Header, Line, Payout, assigned_refunds }
@@ -13,26 +14,6 @@ part proofs/history
 // A payout that gets no entry is only there for its gifts and refunds.
 pub data Source { file: Text, payout: Payout, gets_entry: Bool }
 
-pub type Conflict =
-  | changed_deposit(id: Text, first_file: Text, second_file: Text)
-  | changed_settlement(id: Text, first_file: Text, second_file: Text)
-  | shared_id(id: Text, deposit_file: Text, settlement_file: Text)
-  | repeated_line(line: Text, first_file: Text, second_file: Text)
-
-pub Conflict is Shown {
-  fn text(self) -> Text {
-    match self {
-      :changed_deposit(id, first, second) =>
-        "{second}: deposit {id} differs from the one in {first}"
-      :changed_settlement(id, first, second) =>
-        "{second}: settlement {id} differs from the one in {first}"
-      :shared_id(id, deposit, settlement) =>
-        "{settlement}: settlement {id} has the id of the deposit in {deposit}"
-      :repeated_line(line, first, second) => "{second}: {line} is already in {first}"
-    }
-  }
-}
-
 // The deposits and settlements of one run, in the journal's order.
 pub type History { pub readonly sources: List<Source> }
   // No deposit or settlement is there twice, and nor is a deposit's line.
@@ -42,14 +23,6 @@ pub type History { pub readonly sources: List<Source> }
 
 pub spec fn lines_in(sources: [Source]) -> [Line] {
   sources.flat_map(source => source.payout.lines)
-}
-
-spec fn deposited_in(sources: [Source]) -> [Line] {
-  sources.flat_map(source => if source.payout.header.is_settlement() {
-    []
-  } else {
-    source.payout.lines
-  })
 }
 
 spec fn are_by_date(sources: [Source]) -> Bool {
@@ -64,19 +37,10 @@ pub fn History.new(take sources: List<Source>) -> History {
     covers(result.sources, sources) and covers(sources, result.sources)
   }
 
-  var ordered = one_for_each_id(sources)
+  var ordered = copies.one_for_each_id(sources)
   ordered.sort_by(source => source.payout.header.sort_key())
-  refuse_repeated_lines(ordered)
+  copies.refuse_repeated_lines(ordered)
   History { sources: ordered }
-}
-
-// Whether `sources` has each payout in `others`, with an entry if it gets one there.
-pub spec fn covers(sources: [Source], others: [Source]) -> Bool {
-  every other in others {
-    any source in sources {
-      source.payout == other.payout and (source.gets_entry or not other.gets_entry)
-    }
-  }
 }
 
 // What became of each line of each payout.
@@ -341,58 +305,4 @@ spec fn is_entry_for(entry: Entry, posted: Posted, general_fund: Str) -> Bool {
         )
       }
     }
-}
-
-// A folder of earlier files may well hold the new one too, or a second download of an old one.
-fn one_for_each_id(take sources: List<Source>) -> List<Source> {
-  claim if succeeds { result.all_distinct(source => source.payout.header.id) }
-  claim if succeeds { covers(result, sources) and covers(sources, result) }
-
-  var kept = List<Source>(), positions = Map<Text, Size>()
-  for source in take sources {
-    invariant every i, each in kept { positions.get(each.payout.header.id) == i }
-
-    id = source.payout.header.id
-    if positions.get(id) is some(at) {
-      edit first = kept[at]
-      if first.payout != source.payout { fail conflict_between(first, source) }
-      if source.gets_entry { first.gets_entry = true }
-    } else {
-      positions[id] = kept.size
-      kept.push(source)
-    }
-  }
-
-  kept
-}
-
-// These have the same id.
-fn conflict_between(first: Source, second: Source) -> Conflict {
-  id = first.payout.header.id
-  match (first.payout.header.kind, second.payout.header.kind) {
-    (:deposit, :deposit) => :changed_deposit(id, first.file, second.file)
-    (:settlement, :settlement) => :changed_settlement(id, first.file, second.file)
-    (:deposit, :settlement) => :shared_id(id, first.file, second.file)
-    (:settlement, :deposit) => :shared_id(id, second.file, first.file)
-  }
-}
-
-// A settlement's lines have the names of those that they settle, so Review checks them.
-fn refuse_repeated_lines(sources: [Source]) {
-  claim succeeds == deposited_in(sources).all_distinct(line => line.name())
-
-  var files = Map<Text, Str>()
-  for done, source in sources {
-    invariant files.keys() == deposited_in(sources[..done]).map(each => each.name())
-
-    if source.payout.header.is_settlement() { continue }
-    for at, line in source.payout.lines {
-      invariant files.keys()
-        == (deposited_in(sources[..done]) + source.payout.lines[..at]).map(each => each.name())
-
-      name = line.name()
-      if files.get(name) is some(first) { fail Conflict.repeated_line(name, first, source.file) }
-      files[name] = source.file
-    }
-  }
 }
