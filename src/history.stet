@@ -3,8 +3,9 @@ import time
 import ./copies { covers, deposited_in }
 import ./gift_register { GiftRegister }
 import ./journal { Account, Entry, Held, debits_to }
-import ./payouts { Header, Line, Payout, assigned_refunds }
+import ./payouts { Line, Payout, assigned_refunds }
 import ./posting
+import ./refusals { Refusal }
 import ./review { Fault, HeldLine, Review }
 import ./rules { Past, Posting, cents_held, has_name }
 import ./shares
@@ -49,9 +50,6 @@ pub spec data Posted { source: Source, postings: List<Posting> }
 
 // `waiting` has the held lines that no file settles, in the journal's order.
 pub data Books { entries: List<Entry>, waiting: List<HeldLine> }
-
-// A settlement that doesn't fit what's held.
-pub data Refusal { file: Text, reason: Text }
 
 pub fn History.books(self, general_fund: Str) -> Books {
   // Only a settlement can be refused.
@@ -127,7 +125,7 @@ pub fn History.books(self, general_fund: Str) -> Books {
       allocation = posting.allocate(source.payout, edit register, general_fund, proof_only(past))
       spec before = review
       source.update_review(edit review, allocation.held) catch fault {
-        fail Refusal { file: source.file, reason: @explain(fault, source.payout.header) }
+        fail Refusal(source, fault, @sources)
       }
 
       if source.gets_entry { wanted.push(Entry(source.payout.header, allocation)) }
@@ -184,23 +182,6 @@ fn Source.update_review(self, edit review: Review, untraced: [Held]) fails Fault
       review.hold(HeldLine { deposit_id: @payout.header.id, held, has_entry: @gets_entry })
     }
   }
-}
-
-// Review sees only the lines that have been held, so it can't say why another wasn't.
-fn History.explain(self, fault: Fault, settlement: Header) -> Text {
-  :not_held(name) = fault else return "{fault}"
-  source = @sources.first_where(
-    each => not each.payout.header.is_settlement()
-      and each.payout.lines.any(line => line.name() == name)
-  ) else return "{fault}: no deposit has it"
-
-  deposit = source.payout.header
-  if deposit.date > settlement.date {
-    return "{fault}: {deposit.name()} has it, but is dated after the settlement"
-  }
-
-  "{fault}: {deposit.name()} posts it to the funds. "
-    + "If a late file has brought its gift, README.md says how to put the books right"
 }
 
 spec fn History.is_posted_whole(self) -> Bool { @sources.all(source => source.gets_entry) }
