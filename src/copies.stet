@@ -1,6 +1,5 @@
 // Keeps anything from counting twice: weeds out copies of a payout, and finds files that conflict.
-import ./history { Source }
-import ./payouts { Line }
+import ./payouts { Line, Source }
 
 pub type Conflict =
   | changed_deposit(id: Text, first_file: Text, second_file: Text)

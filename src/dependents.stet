@@ -1,6 +1,6 @@
 // Works out the warnings to post an entry again, for when a file turns up late.
-import ./history { History, Source }
-import ./payouts { Header, Line, Payout }
+import ./history { History }
+import ./payouts { Header, Line, Payout, Source }
 
 // A payout that gets no entry, though what becomes of `line` depends on one that's being posted.
 pub data Dependent { header: Header, line: Line, posted_id: Text }

@@ -1,7 +1,8 @@
 // Compares the written journal with the model's.
 import ./helpers { file_of, parse_files }
-import ./history { History, Source }
+import ./history { History }
 import ./model { BusyGift, Plans }
+import ./payouts { Source }
 
 fn journal_for(files: [Text]) -> Text {
   payouts = parse_files(files.map(lines => file_of(lines)))

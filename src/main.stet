@@ -6,13 +6,15 @@ import ./dependents
 import ./designations { Funds }
 import ./failure { Exit, Failure }
 import ./fund_list
-import ./history { Books, History, Source }
+import ./history { Books, History }
 import ./iif
 import ./inputs { Argument, Input, NamedFile }
 import ./names { Name, fund_key }
 import ./output { Output }
 import ./payout_file
+import ./payouts { Source }
 import ./review { HeldLine }
+import ./rules
 
 // Writes a balanced journal entry, in IIF, for each payout file from a donation processor.
 data Options {
@@ -120,19 +122,19 @@ fn run(options: Options) -> Exit {
   funds = read_funds(list, options.general_fund)
   closed = read_closings(options.close, funds)
   found = inputs.find(options.payouts, wants_entries: not options.held)
-  payouts = put_in_order(read_sources(found, funds, closed))
+  history = put_in_order(read_sources(found, funds, closed))
 
   // Putting the payouts in order adds no fund.
-  prove every source in payouts.sources { payout_file.are_allowed(source.payout.lines, funds) }
-  prove every source in payouts.sources { payout_file.respects(source.payout, closed) }
-  prove payout_file.are_allowed(history.lines_in(payouts.sources), funds)
+  prove every source in history.sources { payout_file.are_allowed(source.payout.lines, funds) }
+  prove every source in history.sources { payout_file.respects(source.payout, closed) }
+  prove payout_file.are_allowed(rules.lines_in(history.sources), funds)
 
-  books = make_books(payouts, funds.general)
+  books = make_books(history, funds.general)
   if options.held {
     out.write(review.report(books.waiting), "report", files_read(found, list))
   } else {
     out.write(iif.render(books.entries, options.chart()), "journal", files_read(found, list))
-    for dependent in dependents.find(payouts) { warn(dependent.warning()) }
+    for dependent in dependents.find(history) { warn(dependent.warning()) }
     warn_of_held_lines(books.waiting)
   }
 
@@ -187,8 +189,8 @@ fn put_in_order(take sources: List<Source>) -> History {
   History(sources) catch conflict { fail Failure { exit: :bad_input, message: "{conflict}" } }
 }
 
-fn make_books(payouts: History, general_fund: Str) -> Books {
-  payouts.books(general_fund) catch refusal {
+fn make_books(history: History, general_fund: Str) -> Books {
+  history.books(general_fund) catch refusal {
     fail Failure { exit: :bad_input, message: "{refusal.file}: {refusal.reason}" }
   }
 }

@@ -198,3 +198,7 @@ pub fn Payout.new(take header: Header, take lines: List<Line>) -> Payout {
   if total != header.amount { fail Problem.unexplained(header, total) }
   Payout { header, lines }
 }
+
+// A payout, and the file that it came from. One that gets no entry is only there for the gifts,
+// refunds and settlements that the others may depend on, and for the held lines that --held lists.
+pub data Source { file: Text, payout: Payout, gets_entry: Bool }

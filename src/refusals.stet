@@ -1,6 +1,5 @@
 // Explains why a settlement is refused.
-import ./history { Source }
-import ./payouts { Header }
+import ./payouts { Header, Source }
 import ./review { Fault }
 
 // A settlement that doesn't fit what's held.

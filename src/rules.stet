@@ -1,11 +1,125 @@
-// What has to become of each line, in terms of the files and of what was posted before it.
+// The terms of the claims on History.books: first what a whole run has to come to, and then what
+// has to become of each line, given the files and the postings before it.
 //
 // Only claims use these. They mention no register, so they share none of its bookkeeping.
+import time
 import ./gift_register { Outcome }
-import ./journal { Account, Held }
-import ./payouts { Fee, Gift, Line, Refund, gift_among }
+import ./history { Books }
+import ./journal { Account, Entry, Held, debits_to }
+import ./payouts { Fee, Gift, Line, Payout, Refund, Source, gift_among }
 import ./review { HeldLine }
 import ./shares { Share, cents_for, cents_in, is_division, is_within_a_cent }
+
+// What became of each line of each payout.
+pub spec data Replay { payouts: List<Posted> }
+pub spec data Posted { source: Source, postings: List<Posting> }
+
+// Whether `books` is just what these payouts come to, once each has been replayed by the rules.
+pub spec fn comes_to(sources: [Source], books: Books, posted: [Posted], general_fund: Str) -> Bool {
+  opaque
+  posted.map(each => each.source) == sources
+    and are_traced_in_turn(sources, posted)
+    and are_entries_for(books.entries, posted, general_fund)
+    and are_settled_in_turn(posted)
+    and books.waiting == waiting_after(posted)
+}
+
+// Each line meets the gifts up to its header's date, as all the postings before it left them.
+pub spec fn are_traced_in_turn(sources: [Source], posted: [Posted]) -> Bool {
+  every at, each in posted {
+    known = lines_in(up_to(sources, each.source.payout.header.date))
+    each.postings.map(made => made.line) == each.source.payout.lines
+      and Past { known, postings: postings_in(posted[..at]) }.allows_in_turn(each.postings)
+  }
+}
+
+// A settlement holds nothing itself, and settles only what was held before it and not yet settled.
+pub spec fn are_settled_in_turn(posted: [Posted]) -> Bool {
+  every at, each in posted {
+    not each.source.payout.header.is_settlement()
+      or (held_in(each.postings).is_empty()
+        and may_settle(
+          each.source.payout.lines,
+          held_lines_in(posted[..at]),
+          settled_in(posted[..at]),
+        ))
+  }
+}
+
+spec fn waiting_after(posted: [Posted]) -> [HeldLine] {
+  held_lines_in(posted).filter(each => not has_name(settled_in(posted), each.held.line.name()))
+}
+
+pub spec fn held_lines_in(posted: [Posted]) -> [HeldLine] {
+  posted.flat_map(each => held_lines(each.source, held_in(each.postings)))
+}
+
+pub spec fn held_lines(source: Source, lines: [Held]) -> [HeldLine] {
+  lines.map(held => HeldLine {
+    deposit_id: source.payout.header.id,
+    held,
+    has_entry: source.gets_entry,
+  })
+}
+
+pub spec fn settled_in(posted: [Posted]) -> [Line] {
+  posted.flat_map(each => settled_lines(each.source))
+}
+
+pub spec fn settled_lines(source: Source) -> [Line] {
+  if source.payout.header.is_settlement() { source.payout.lines } else { [] }
+}
+
+pub spec fn lines_in(sources: [Source]) -> [Line] {
+  sources.flat_map(source => source.payout.lines)
+}
+
+pub spec fn up_to(sources: [Source], date: time.Date) -> [Source] {
+  sources.filter(source => source.payout.header.date <= date)
+}
+
+pub spec fn postings_in(posted: [Posted]) -> [Posting] { posted.flat_map(each => each.postings) }
+
+pub spec fn are_entries_for(entries: [Entry], posted: [Posted], general_fund: Str) -> Bool {
+  wanted = posted.filter(each => each.source.gets_entry)
+  entries.size == wanted.size
+    and every at, entry in entries { is_entry_for(entry, wanted[at], general_fund) }
+}
+
+pub spec fn is_entry_for(entry: Entry, posted: Posted, general_fund: Str) -> Bool {
+  entry.header == posted.source.payout.header
+    and entry.held == held_in(posted.postings)
+    and every account: Account {
+      every fund: Text? {
+        is_due(posted.postings, account, fund, debits_to(entry.splits, account, fund), general_fund)
+      }
+    }
+}
+
+pub spec fn is_posted_whole(sources: [Source]) -> Bool { sources.all(source => source.gets_entry) }
+
+// The cents that a fund has from gifts and covers, less refunds.
+pub spec fn kept_by(entries: [Entry], fund: Text) -> Int {
+  entries.sum(
+    entry => -debits_to(entry.splits, :gifts, fund)
+      - debits_to(entry.splits, :cover, fund)
+      - debits_to(entry.splits, :refunds, fund)
+  )
+}
+
+pub spec fn has_only_gifts_of(entry: Entry, payout: Payout) -> Bool {
+  entry.header == payout.header and every fund: Text {
+    if entry.has_gifts_for(fund) { payouts.give_to(payout.lines, fund) }
+  }
+}
+
+// The cents that these entries debit to the review account.
+pub spec fn in_review(entries: [Entry]) -> Int { entries.sum(entry => review_debit(entry)) }
+
+pub spec fn review_debit(entry: Entry) -> Int {
+  in_header = if entry.header.is_settlement() { entry.header.amount.units } else { 0 }
+  in_header + debits_to(entry.splits, :review, none)
+}
 
 // A line, and where it was traced to. Only a refund, or a fee that names a gift, has an outcome.
 pub spec data Posting { line: Line, outcome: Outcome? }

@@ -38,8 +38,10 @@ proof fn days_so_far_are_known(sources: [Source], day: Int, at: Int) {
 }
 
 proof fn replay_is_a_witness(history: History, books: Books, witness: Replay, general_fund: Str) {
-  require history.comes_to(books, witness.payouts, general_fund)
-  claim any replay: Replay { history.comes_to(books, replay.payouts, general_fund) }
+  require comes_to(history.sources, books, witness.payouts, general_fund)
+  claim any replay: Replay {
+    comes_to(history.sources, books, replay.payouts, general_fund)
+  }
 }
 
 // Whether `review` has seen just these payouts.
@@ -51,16 +53,17 @@ spec fn is_reviewed(posted: [Posted], review: Review) -> Bool {
 }
 
 // Whether this payout, with the lines that it couldn't trace, turns `before` into `after`.
-spec fn Source.leads_to(self, before: Review, untraced: [Held], after: Review) -> Bool {
-  after.held == before.held + @held_lines(untraced)
-    and after.settled == before.settled + @settled_lines()
-    and (not @payout.header.is_settlement()
-      or (untraced.is_empty() and rules.may_settle(@payout.lines, before.held, before.settled)))
+spec fn leads_to(source: Source, before: Review, untraced: [Held], after: Review) -> Bool {
+  after.held == before.held + held_lines(source, untraced)
+    and after.settled == before.settled + settled_lines(source)
+    and (not source.payout.header.is_settlement()
+      or (untraced.is_empty()
+        and rules.may_settle(source.payout.lines, before.held, before.settled)))
 }
 
 proof fn review_keeps_up(posted: [Posted], before: Review, next: Posted, after: Review) {
   require is_reviewed(posted, before)
-  require next.source.leads_to(before, rules.held_in(next.postings), after)
+  require leads_to(next.source, before, rules.held_in(next.postings), after)
   claim is_reviewed(posted + [next], after)
 }
 
@@ -81,8 +84,8 @@ proof fn review_account_has_the_rest(entries: [Entry], posted: [Posted], general
 }
 
 spec fn settled_less_held(posted: Posted) -> Int {
-  posted.source.settled_lines().sum(line => line.amount().units)
-    - cents_held(posted.source.held_lines(rules.held_in(posted.postings)))
+  settled_lines(posted.source).sum(line => line.amount().units)
+    - cents_held(held_lines(posted.source, rules.held_in(posted.postings)))
 }
 
 proof fn entry_holds_or_settles(entry: Entry, posted: Posted, general_fund: Str) {
@@ -121,7 +124,7 @@ spec fn History.is_backed(
   register: GiftRegister,
   waiting: [Source],
 ) -> Bool {
-  not @is_posted_whole() or every fund: Text {
+  not is_posted_whole(@sources) or every fund: Text {
     register.left_in(fund)
       == kept_by(entries, fund)
         + posted.sum(each => assigned_refunds(each.source.payout.lines, fund))
@@ -137,7 +140,8 @@ proof fn unnamed_fund_has_no_line(
   fund: Text,
 ) {
   require posted.map(each => each.source) == history.sources
-  require history.allows(posted) and are_entries_for(entries, posted, general_fund)
+  require are_traced_in_turn(history.sources, posted)
+    and are_entries_for(entries, posted, general_fund)
   claim if fund != general_fund and not payouts.name_fund(lines_in(history.sources), fund) {
     every entry in entries { not entry.has_fund(fund) }
   }
@@ -202,7 +206,8 @@ proof fn entries_have_only_their_gifts(
   general_fund: Str,
 ) {
   require posted.map(each => each.source) == history.sources
-  require history.allows(posted) and are_entries_for(entries, posted, general_fund)
+  require are_traced_in_turn(history.sources, posted)
+    and are_entries_for(entries, posted, general_fund)
   claim every entry in entries {
     history.sources.any(source => has_only_gifts_of(entry, source.payout))
   }
