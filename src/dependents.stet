@@ -2,22 +2,23 @@
 import ./history { History }
 import ./payouts { Header, Line, Payout, Source }
 
-// A payout that gets no entry, though what becomes of `line` depends on one that's being posted.
-pub data Dependent { header: Header, line: Line, posted_id: Text }
+// A payout that gets no entry, though what becomes of `line` depends on one that does.
+// `depends_on` is that one's id.
+pub data Dependent { header: Header, line: Line, depends_on: Text }
 
-// Nothing is remembered between runs, so only the user knows whether it has been posted.
+// Nothing is remembered between runs, so only the user knows whether its entry has been written.
 pub fn Dependent.warning(self) -> Text {
-  "{@header.name()}: {@line.description()} depends on {@posted_id}. "
-    + "If it was posted without {@posted_id}'s file, post {@header.id} again and replace its entry"
+  "{@header.name()}: {@line.description()} depends on {@depends_on}. "
+    + "If it was posted without {@depends_on}'s file, post {@header.id} again and replace its entry"
 }
 
 // A fee depends on its gift, and a refund on its gift and that gift's refunds before it. So these
-// payouts' entries are out of date if they were written before the posted one's file arrived. Any
-// posted file may be the late one, so a payout is listed once for each that it depends on.
+// payouts' entries are out of date if they were written before that other file arrived. Any file
+// that gets an entry may be the late one, so a payout is listed once for each that it depends on.
 pub fn find(history: History) -> List<Dependent> {
   sources = history.sources
   last = sources.find_last_where(source => not source.gets_entry) else return []
-  given_in = positions_of_posted_gifts(sources)
+  given_in = positions_of_gifts_with_entries(sources)
   var refunded_in = Map<Text, List<Size>>(), found = List<Dependent>()
   for at, source in sources[..=last] {
     if not source.gets_entry {
@@ -36,8 +37,8 @@ pub fn find(history: History) -> List<Dependent> {
   found
 }
 
-// The maps give, by a gift's id, the positions of the posted payouts that have it or have refunded
-// it so far.
+// The maps give, by a gift's id, the positions of the payouts with entries that have it or have
+// refunded it so far.
 fn dependencies_of(
   sources: [Source],
   payout: Payout,
@@ -62,12 +63,12 @@ fn dependencies_of(
   first_lines.keys().sorted().map(at => Dependent {
     header: payout.header,
     line: first_lines[at],
-    posted_id: sources[at].payout.header.id,
+    depends_on: sources[at].payout.header.id,
   })
 }
 
 // The keys are the gifts' ids.
-fn positions_of_posted_gifts(sources: [Source]) -> Map<Text, Size> {
+fn positions_of_gifts_with_entries(sources: [Source]) -> Map<Text, Size> {
   var positions = Map<Text, Size>()
   for at, source in sources {
     if not source.gets_entry { continue }

@@ -84,7 +84,7 @@ pub spec fn GiftRegister.has_refunds_of(self, before: GiftRegister) -> Bool {
   }
 }
 
-// Whether this holds just the gifts that are known, and the refunds that have been posted.
+// Whether this holds just the gifts that are known, and the refunds in the postings so far.
 pub spec fn GiftRegister.reflects(self, past: Past) -> Bool {
   (every id: Text? { @gift(id) == gift_among(past.known, id) }) and every id: Text {
     @cents_refunded(id) == past.cents_refunded(id)

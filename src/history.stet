@@ -8,10 +8,10 @@ import ./posting
 import ./refusals { Refusal }
 import ./review { Fault, HeldLine, Review }
 import ./rules {
-  Past, Posted, Posting, Replay, are_entries_for, are_settled_in_turn, are_traced_in_turn,
-  cents_held, comes_to, has_name, has_only_gifts_of, held_lines, held_lines_in, in_review,
-  is_entry_for, is_posted_whole, kept_by, lines_in, postings_in, review_debit, settled_in,
-  settled_lines, up_to,
+  Past, Posting, Replay, Replayed, all_get_entries, are_entries_for, are_settled_in_turn,
+  are_traced_in_turn, cents_held, comes_to, has_name, has_only_gifts_of, held_lines, held_lines_in,
+  in_review, is_entry_for, kept_by, lines_in, postings_in, review_debit, settled_in, settled_lines,
+  up_to,
 }
 import ./shares
 
@@ -49,18 +49,18 @@ pub fn History.books(self, general_fund: Str) -> Books {
   // Only a settlement can be refused.
   claim succeeds or @sources.any(source => source.payout.header.is_settlement())
 
-  // Every line is posted once, by the rules, and each entry is what its payout's postings come to.
+  // Every line has one posting, by the rules, and each entry is what its payout's postings come to.
   // A held line is either settled once and in full, or is still waiting.
   claim fails or any replay: Replay { comes_to(@sources, result, replay.payouts, general_fund) }
 
   // Whatever those rules say, the review account has just what's waiting.
-  claim if succeeds and is_posted_whole(@sources) {
+  claim if succeeds and all_get_entries(@sources) {
     in_review(result.entries) + cents_held(result.waiting) == 0
   }
 
   // Nor do the books ever have a fund give back more than it has received,
   // apart from the refunds that a settlement assigns to it.
-  claim if succeeds and is_posted_whole(@sources) {
+  claim if succeeds and all_get_entries(@sources) {
     every fund: Text {
       kept_by(result.entries, fund)
           + @sources.sum(source => assigned_refunds(source.payout.lines, fund))
@@ -80,26 +80,27 @@ pub fn History.books(self, general_fund: Str) -> Books {
     @sources.any(source => has_only_gifts_of(entry, source.payout))
   }
 
-  var register = GiftRegister(), review = Review(@settled_names()), wanted = List<Entry>()
+  var register = GiftRegister(), review = Review(@settled_names()), entries = List<Entry>()
 
   // The proof keeps what the code doesn't: each posting so far, by itself and by its payout.
   spec var past = Past {}
-  spec var posted: List<Posted> = []
+  spec var replayed: List<Replayed> = []
   spec to_settle = review.to_settle
   days = @sources.chunks_by(source => source.payout.header.date)
   for done, day in days {
-    invariant register.reflects(past) and past.postings == postings_in(posted)
+    invariant register.reflects(past) and past.postings == postings_in(replayed)
     invariant past.known == lines_in(joined(days[..done]))
-    invariant posted.map(each => each.source) == joined(days[..done])
-    invariant are_traced_in_turn(@sources, posted) and are_entries_for(wanted, posted, general_fund)
-    invariant @is_backed(wanted, posted, register, [])
-    invariant is_reviewed(posted, review) and identical(review.to_settle, to_settle)
+    invariant replayed.map(each => each.source) == joined(days[..done])
+    invariant are_traced_in_turn(@sources, replayed)
+      and are_entries_for(entries, replayed, general_fund)
+    invariant @is_backed(entries, replayed, register, [])
+    invariant is_reviewed(replayed, review) and identical(review.to_settle, to_settle)
 
     // Nothing says which of a day's deposits came first, so each may refund another's gifts.
     for at, source in day {
-      invariant register.reflects(past) and past.postings == postings_in(posted)
+      invariant register.reflects(past) and past.postings == postings_in(replayed)
       invariant past.known == lines_in(joined(days[..done])) + lines_in(day[..at])
-      invariant @is_backed(wanted, posted, register, day[..at])
+      invariant @is_backed(entries, replayed, register, day[..at])
 
       register.add_gifts(source.payout)
       proof payouts.gift_among_joined(past.known, source.payout.lines)
@@ -108,13 +109,13 @@ pub fn History.books(self, general_fund: Str) -> Books {
 
     prove past.known == lines_in(joined(days[..=done]))
     for at, source in day {
-      invariant register.reflects(past) and past.postings == postings_in(posted)
+      invariant register.reflects(past) and past.postings == postings_in(replayed)
       invariant past.known == lines_in(joined(days[..=done]))
-      invariant posted.map(each => each.source) == joined(days[..done]) + day[..at]
-      invariant are_traced_in_turn(@sources, posted)
-        and are_entries_for(wanted, posted, general_fund)
-      invariant @is_backed(wanted, posted, register, day[at..])
-      invariant is_reviewed(posted, review) and identical(review.to_settle, to_settle)
+      invariant replayed.map(each => each.source) == joined(days[..done]) + day[..at]
+      invariant are_traced_in_turn(@sources, replayed)
+        and are_entries_for(entries, replayed, general_fund)
+      invariant @is_backed(entries, replayed, register, day[at..])
+      invariant is_reviewed(replayed, review) and identical(review.to_settle, to_settle)
 
       proof days_so_far_are_known(@sources, done, at)
       allocation = posting.allocate(source.payout, edit register, general_fund, proof_only(past))
@@ -123,28 +124,31 @@ pub fn History.books(self, general_fund: Str) -> Books {
         fail Refusal(source, fault, @sources)
       }
 
-      if source.gets_entry { wanted.push(Entry(source.payout.header, allocation)) }
+      if source.gets_entry { entries.push(Entry(source.payout.header, allocation)) }
       spec past = past.then(allocation.postings)
-      spec next = Posted { source, postings: allocation.postings }
-      proof review_keeps_up(posted, before, next, review)
-      spec posted = posted + [next]
+      spec next = Replayed { source, postings: allocation.postings }
+      proof review_keeps_up(replayed, before, next, review)
+      spec replayed = replayed + [next]
     }
   }
 
-  prove posted.map(each => each.source) == @sources
-  proof if is_posted_whole(@sources) { review_account_has_the_rest(wanted, posted, general_fund) }
+  prove replayed.map(each => each.source) == @sources
+  proof if all_get_entries(@sources) {
+    review_account_has_the_rest(entries, replayed, general_fund)
+  }
+
   prove every fund: Text {
     if fund != general_fund and not payouts.name_fund(lines_in(@sources), fund) {
-      every at in 0..wanted.size { not wanted[at].has_fund(fund) }
+      every at in 0..entries.size { not entries[at].has_fund(fund) }
     }
   } by {
-    unnamed_fund_has_no_line(self, wanted, posted, general_fund, fund)
+    unnamed_fund_has_no_line(self, entries, replayed, general_fund, fund)
   }
 
-  proof entries_have_only_their_gifts(self, wanted, posted, general_fund)
-  prove settled_in(posted) == @sources.flat_map(source => settled_lines(source))
-  books = Books { entries: wanted, waiting: review.into_waiting() }
-  proof replay_is_a_witness(self, books, Replay { payouts: posted }, general_fund)
+  proof entries_have_only_their_gifts(self, entries, replayed, general_fund)
+  prove settled_in(replayed) == @sources.flat_map(source => settled_lines(source))
+  books = Books { entries, waiting: review.into_waiting() }
+  proof replay_is_a_witness(self, books, Replay { payouts: replayed }, general_fund)
   books
 }
 
@@ -177,7 +181,7 @@ fn update_review(edit review: Review, source: Source, untraced: [Held]) fails Fa
       review.hold(HeldLine {
         deposit_id: source.payout.header.id,
         held,
-        has_entry: source.gets_entry,
+        gets_entry: source.gets_entry,
       })
     }
   }

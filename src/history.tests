@@ -1,11 +1,11 @@
 import ./helpers { payout_of }
 
-pub fn wanted(file: Str, lines: Str) -> Source {
+pub fn with_entry(file: Str, lines: Str) -> Source {
   Source { file, payout: payout_of(lines), gets_entry: true }
 }
 
 pub fn earlier(file: Str, lines: Str) -> Source {
-  Source { ..wanted(file, lines), gets_entry: false }
+  Source { ..with_entry(file, lines), gets_entry: false }
 }
 
 // Describes each entry as in "d2: A 0.01, review 5.00".
@@ -26,7 +26,7 @@ test "an earlier refund counts, in whatever order the files are given" {
   var sources: List<Source> = [
     earlier("a", gift),
     earlier("b", refund("d9", "2027-01-06", "0.25")),
-    wanted("c", refund("d1", "9999-12-31", "0.75")),
+    with_entry("c", refund("d1", "9999-12-31", "0.75")),
   ]
 
   sources.swap(each(0..3), each(0..3))
@@ -34,9 +34,9 @@ test "an earlier refund counts, in whatever order the files are given" {
 }
 
 test "a refund finds a gift from the same day, and not one from a later day" {
-  expect summaries([wanted("a", refund("d1", "2027-01-05", "1")), earlier("b", gift)])
+  expect summaries([with_entry("a", refund("d1", "2027-01-05", "1")), earlier("b", gift)])
     == ["d1: A 0.50, B 0.50"]
-  expect summaries([wanted("a", refund("d9", "2027-01-04", "1")), earlier("b", gift)])
+  expect summaries([with_entry("a", refund("d9", "2027-01-04", "1")), earlier("b", gift)])
     == ["d9: review 1.00"]
 }
 
@@ -46,24 +46,28 @@ test "a deposit that's given twice counts once" {
   expect summaries([
     earlier("a", gift),
     earlier("b", half),
-    wanted("c", half),
-    wanted("d", rest),
+    with_entry("c", half),
+    with_entry("d", rest),
     earlier("e", rest),
   ]) == ["d6: A 0.25, B 0.25", "d7: A 0.25, B 0.25"]
 }
 
 test "two versions of a deposit are refused" {
   other = each(gift.replace("B=", "C="), gift.replace("01-05", "01-06"))
-  expect summaries([earlier("a", gift), wanted("b", other)]) fails :changed_deposit("d5", "a", "b")
+  expect summaries([earlier("a", gift), with_entry("b", other)]) fails :changed_deposit(
+    "d5",
+    "a",
+    "b",
+  )
 }
 
 test "a line that comes twice is refused, but types don't share ids" {
   expect summaries([
     earlier("a", gift),
-    wanted("b", gift.replace("d5", "d6")),
+    with_entry("b", gift.replace("d5", "d6")),
   ]) fails :repeated_line("gift g1", "a", "b")
   twice = "deposit,d1,2027-01-05,-2,,,\nrefund,x,,-1,,,\nrefund,x,,-1,,,"
-  expect summaries([wanted("a", twice)]) fails :repeated_line("refund x", "a", "a")
-  expect summaries([wanted("a", "deposit,x,2027-01-05,4,,,\ngift,x,,5,,,\nfee,x,,-1,x,,")])
+  expect summaries([with_entry("a", twice)]) fails :repeated_line("refund x", "a", "a")
+  expect summaries([with_entry("a", "deposit,x,2027-01-05,4,,,\ngift,x,,5,,,\nfee,x,,-1,x,,")])
     == ["x: General -5.00, General 1.00"]
 }

@@ -203,7 +203,7 @@ fn files_read(found: [Input], list: NamedFile?) -> List<NamedFile> {
 
 fn warn_of_held_lines(waiting: [HeldLine]) {
   for each in waiting {
-    if each.has_entry { warn(each.description()) }
+    if each.gets_entry { warn(each.description()) }
   }
 }
 
@@ -211,12 +211,12 @@ fn warn(message: Str) { Log.line("payout-journal: {system.unquoted_line(message)
 
 // A report covers every deposit, and a journal just those that it has entries for.
 spec fn exit_for(waiting: [HeldLine], is_report: Bool) -> Exit {
-  if waiting.any(each => is_report or each.has_entry) { :needs_review } else { :done }
+  if waiting.any(each => is_report or each.gets_entry) { :needs_review } else { :done }
 }
 
 fn choose_exit(waiting: [HeldLine], is_report: Bool) -> Exit {
   claim result == exit_for(waiting, is_report)
 
-  shows_any = if is_report { not waiting.is_empty() } else { waiting.any(each => each.has_entry) }
+  shows_any = if is_report { not waiting.is_empty() } else { waiting.any(each => each.gets_entry) }
   if shows_any { :needs_review } else { :done }
 }

@@ -20,7 +20,7 @@ pub fn allocate(
   // No money is lost or made up.
   claim result.cents() == payout.header.amount.units
 
-  // Each line is posted once, by the rules, and the allocation is just what those postings come to.
+  // Each line has one posting, by the rules, and the allocation is just what those come to.
   claim result.postings.map(posting => posting.line) == payout.lines
   claim past.allows_in_turn(result.postings) and register.reflects(past.then(result.postings))
   claim result.held == rules.held_in(result.postings)

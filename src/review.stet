@@ -4,8 +4,8 @@ import ./money { Money }
 import ./payouts { Line, Payout }
 import ./rules { cents_held, cents_named, has_name }
 
-// `has_entry` says whether this run writes the deposit's entry.
-pub data HeldLine { deposit_id: Text, held: Held, has_entry: Bool }
+// `gets_entry` says whether this run writes the deposit's entry.
+pub data HeldLine { deposit_id: Text, held: Held, gets_entry: Bool }
 
 pub fn HeldLine.description(self) -> Text {
   "deposit {@deposit_id}: {@held.line.amount()} held for review: {@held.description()}"

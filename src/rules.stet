@@ -11,59 +11,64 @@ import ./review { HeldLine }
 import ./shares { Share, cents_for, cents_in, is_division, is_within_a_cent }
 
 // What became of each line of each payout.
-pub spec data Replay { payouts: List<Posted> }
-pub spec data Posted { source: Source, postings: List<Posting> }
+pub spec data Replay { payouts: List<Replayed> }
+pub spec data Replayed { source: Source, postings: List<Posting> }
 
 // Whether `books` is just what these payouts come to, once each has been replayed by the rules.
-pub spec fn comes_to(sources: [Source], books: Books, posted: [Posted], general_fund: Str) -> Bool {
+pub spec fn comes_to(
+  sources: [Source],
+  books: Books,
+  replayed: [Replayed],
+  general_fund: Str,
+) -> Bool {
   opaque
-  posted.map(each => each.source) == sources
-    and are_traced_in_turn(sources, posted)
-    and are_entries_for(books.entries, posted, general_fund)
-    and are_settled_in_turn(posted)
-    and books.waiting == waiting_after(posted)
+  replayed.map(each => each.source) == sources
+    and are_traced_in_turn(sources, replayed)
+    and are_entries_for(books.entries, replayed, general_fund)
+    and are_settled_in_turn(replayed)
+    and books.waiting == waiting_after(replayed)
 }
 
 // Each line meets the gifts up to its header's date, as all the postings before it left them.
-pub spec fn are_traced_in_turn(sources: [Source], posted: [Posted]) -> Bool {
-  every at, each in posted {
+pub spec fn are_traced_in_turn(sources: [Source], replayed: [Replayed]) -> Bool {
+  every at, each in replayed {
     known = lines_in(up_to(sources, each.source.payout.header.date))
     each.postings.map(made => made.line) == each.source.payout.lines
-      and Past { known, postings: postings_in(posted[..at]) }.allows_in_turn(each.postings)
+      and Past { known, postings: postings_in(replayed[..at]) }.allows_in_turn(each.postings)
   }
 }
 
 // A settlement holds nothing itself, and settles only what was held before it and not yet settled.
-pub spec fn are_settled_in_turn(posted: [Posted]) -> Bool {
-  every at, each in posted {
+pub spec fn are_settled_in_turn(replayed: [Replayed]) -> Bool {
+  every at, each in replayed {
     not each.source.payout.header.is_settlement()
       or (held_in(each.postings).is_empty()
         and may_settle(
           each.source.payout.lines,
-          held_lines_in(posted[..at]),
-          settled_in(posted[..at]),
+          held_lines_in(replayed[..at]),
+          settled_in(replayed[..at]),
         ))
   }
 }
 
-spec fn waiting_after(posted: [Posted]) -> [HeldLine] {
-  held_lines_in(posted).filter(each => not has_name(settled_in(posted), each.held.line.name()))
+spec fn waiting_after(replayed: [Replayed]) -> [HeldLine] {
+  held_lines_in(replayed).filter(each => not has_name(settled_in(replayed), each.held.line.name()))
 }
 
-pub spec fn held_lines_in(posted: [Posted]) -> [HeldLine] {
-  posted.flat_map(each => held_lines(each.source, held_in(each.postings)))
+pub spec fn held_lines_in(replayed: [Replayed]) -> [HeldLine] {
+  replayed.flat_map(each => held_lines(each.source, held_in(each.postings)))
 }
 
 pub spec fn held_lines(source: Source, lines: [Held]) -> [HeldLine] {
   lines.map(held => HeldLine {
     deposit_id: source.payout.header.id,
     held,
-    has_entry: source.gets_entry,
+    gets_entry: source.gets_entry,
   })
 }
 
-pub spec fn settled_in(posted: [Posted]) -> [Line] {
-  posted.flat_map(each => settled_lines(each.source))
+pub spec fn settled_in(replayed: [Replayed]) -> [Line] {
+  replayed.flat_map(each => settled_lines(each.source))
 }
 
 pub spec fn settled_lines(source: Source) -> [Line] {
@@ -78,25 +83,33 @@ pub spec fn up_to(sources: [Source], date: time.Date) -> [Source] {
   sources.filter(source => source.payout.header.date <= date)
 }
 
-pub spec fn postings_in(posted: [Posted]) -> [Posting] { posted.flat_map(each => each.postings) }
-
-pub spec fn are_entries_for(entries: [Entry], posted: [Posted], general_fund: Str) -> Bool {
-  wanted = posted.filter(each => each.source.gets_entry)
-  entries.size == wanted.size
-    and every at, entry in entries { is_entry_for(entry, wanted[at], general_fund) }
+pub spec fn postings_in(replayed: [Replayed]) -> [Posting] {
+  replayed.flat_map(each => each.postings)
 }
 
-pub spec fn is_entry_for(entry: Entry, posted: Posted, general_fund: Str) -> Bool {
-  entry.header == posted.source.payout.header
-    and entry.held == held_in(posted.postings)
+pub spec fn are_entries_for(entries: [Entry], replayed: [Replayed], general_fund: Str) -> Bool {
+  with_entries = replayed.filter(each => each.source.gets_entry)
+  entries.size == with_entries.size
+    and every at, entry in entries { is_entry_for(entry, with_entries[at], general_fund) }
+}
+
+pub spec fn is_entry_for(entry: Entry, replayed: Replayed, general_fund: Str) -> Bool {
+  entry.header == replayed.source.payout.header
+    and entry.held == held_in(replayed.postings)
     and every account: Account {
       every fund: Text? {
-        is_due(posted.postings, account, fund, debits_to(entry.splits, account, fund), general_fund)
+        is_due(
+          replayed.postings,
+          account,
+          fund,
+          debits_to(entry.splits, account, fund),
+          general_fund,
+        )
       }
     }
 }
 
-pub spec fn is_posted_whole(sources: [Source]) -> Bool { sources.all(source => source.gets_entry) }
+pub spec fn all_get_entries(sources: [Source]) -> Bool { sources.all(source => source.gets_entry) }
 
 // The cents that a fund has from gifts and covers, less refunds.
 pub spec fn kept_by(entries: [Entry], fund: Text) -> Int {
@@ -124,7 +137,7 @@ pub spec fn review_debit(entry: Entry) -> Int {
 // A line, and where it was traced to. Only a refund, or a fee that names a gift, has an outcome.
 pub spec data Posting { line: Line, outcome: Outcome? }
 
-// The lines whose gifts are known when a line is reached, and all that has been posted by then.
+// The lines whose gifts are known when a line is reached, and all the postings before it.
 pub spec data Past { known: List<Line> = [], postings: List<Posting> = [] }
 
 pub spec fn Past.then(self, postings: [Posting]) -> Past {

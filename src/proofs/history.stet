@@ -45,11 +45,11 @@ proof fn replay_is_a_witness(history: History, books: Books, witness: Replay, ge
 }
 
 // Whether `review` has seen just these payouts.
-spec fn is_reviewed(posted: [Posted], review: Review) -> Bool {
+spec fn is_reviewed(replayed: [Replayed], review: Review) -> Bool {
   opaque
-  review.held == held_lines_in(posted)
-    and review.settled == settled_in(posted)
-    and are_settled_in_turn(posted)
+  review.held == held_lines_in(replayed)
+    and review.settled == settled_in(replayed)
+    and are_settled_in_turn(replayed)
 }
 
 // Whether this payout, with the lines that it couldn't trace, turns `before` into `after`.
@@ -61,38 +61,38 @@ spec fn leads_to(source: Source, before: Review, untraced: [Held], after: Review
         and rules.may_settle(source.payout.lines, before.held, before.settled)))
 }
 
-proof fn review_keeps_up(posted: [Posted], before: Review, next: Posted, after: Review) {
-  require is_reviewed(posted, before)
+proof fn review_keeps_up(replayed: [Replayed], before: Review, next: Replayed, after: Review) {
+  require is_reviewed(replayed, before)
   require leads_to(next.source, before, rules.held_in(next.postings), after)
-  claim is_reviewed(posted + [next], after)
+  claim is_reviewed(replayed + [next], after)
 }
 
-proof fn review_account_has_the_rest(entries: [Entry], posted: [Posted], general_fund: Str) {
-  require are_entries_for(entries, posted, general_fund)
-    and posted.all(each => each.source.gets_entry)
-  claim in_review(entries) + cents_held(held_lines_in(posted))
-    == settled_in(posted).sum(line => line.amount().units)
+proof fn review_account_has_the_rest(entries: [Entry], replayed: [Replayed], general_fund: Str) {
+  require are_entries_for(entries, replayed, general_fund)
+    and replayed.all(each => each.source.gets_entry)
+  claim in_review(entries) + cents_held(held_lines_in(replayed))
+    == settled_in(replayed).sum(line => line.amount().units)
 
-  prove posted.filter(each => each.source.gets_entry) == posted
-  prove every at in 0..posted.size {
-    review_debit(entries[at]) == settled_less_held(posted[at])
+  prove replayed.filter(each => each.source.gets_entry) == replayed
+  prove every at in 0..replayed.size {
+    review_debit(entries[at]) == settled_less_held(replayed[at])
   } by {
-    entry_holds_or_settles(entries[at], posted[at], general_fund)
+    entry_holds_or_settles(entries[at], replayed[at], general_fund)
   }
 
-  payouts_add_up(posted)
+  payouts_add_up(replayed)
 }
 
-spec fn settled_less_held(posted: Posted) -> Int {
-  settled_lines(posted.source).sum(line => line.amount().units)
-    - cents_held(held_lines(posted.source, rules.held_in(posted.postings)))
+spec fn settled_less_held(replayed: Replayed) -> Int {
+  settled_lines(replayed.source).sum(line => line.amount().units)
+    - cents_held(held_lines(replayed.source, rules.held_in(replayed.postings)))
 }
 
-proof fn entry_holds_or_settles(entry: Entry, posted: Posted, general_fund: Str) {
-  require is_entry_for(entry, posted, general_fund)
-  claim review_debit(entry) == settled_less_held(posted)
+proof fn entry_holds_or_settles(entry: Entry, replayed: Replayed, general_fund: Str) {
+  require is_entry_for(entry, replayed, general_fund)
+  claim review_debit(entry) == settled_less_held(replayed)
 
-  only_held_lines_are_in_review(posted.postings)
+  only_held_lines_are_in_review(replayed.postings)
 }
 
 proof fn only_held_lines_are_in_review(postings: [Posting]) {
@@ -105,12 +105,12 @@ proof fn only_held_lines_are_in_review(postings: [Posting]) {
   }
 }
 
-proof fn payouts_add_up(posted: [Posted]) {
-  claim posted.sum(each => settled_less_held(each))
-    == settled_in(posted).sum(line => line.amount().units) - cents_held(held_lines_in(posted))
+proof fn payouts_add_up(replayed: [Replayed]) {
+  claim replayed.sum(each => settled_less_held(each))
+    == settled_in(replayed).sum(line => line.amount().units) - cents_held(held_lines_in(replayed))
 
-  if posted.last() is some(last) {
-    earlier = posted[..posted.size - 1]
+  if replayed.last() is some(last) {
+    earlier = replayed[..replayed.size - 1]
     payouts_add_up(earlier)
   }
 }
@@ -120,14 +120,14 @@ proof fn payouts_add_up(posted: [Posted]) {
 spec fn History.is_backed(
   self,
   entries: [Entry],
-  posted: [Posted],
+  replayed: [Replayed],
   register: GiftRegister,
   waiting: [Source],
 ) -> Bool {
-  not is_posted_whole(@sources) or every fund: Text {
+  not all_get_entries(@sources) or every fund: Text {
     register.left_in(fund)
       == kept_by(entries, fund)
-        + posted.sum(each => assigned_refunds(each.source.payout.lines, fund))
+        + replayed.sum(each => assigned_refunds(each.source.payout.lines, fund))
         + waiting.sum(source => source.payout.received_by(fund))
   }
 }
@@ -135,41 +135,46 @@ spec fn History.is_backed(
 proof fn unnamed_fund_has_no_line(
   history: History,
   entries: [Entry],
-  posted: [Posted],
+  replayed: [Replayed],
   general_fund: Str,
   fund: Text,
 ) {
-  require posted.map(each => each.source) == history.sources
-  require are_traced_in_turn(history.sources, posted)
-    and are_entries_for(entries, posted, general_fund)
+  require replayed.map(each => each.source) == history.sources
+  require are_traced_in_turn(history.sources, replayed)
+    and are_entries_for(entries, replayed, general_fund)
   claim if fund != general_fund and not payouts.name_fund(lines_in(history.sources), fund) {
     every entry in entries { not entry.has_fund(fund) }
   }
 
   if fund != general_fund and not payouts.name_fund(lines_in(history.sources), fund) {
     prove every source in history.sources { not payouts.name_fund(source.payout.lines, fund) }
-    prove every at in 0..posted.size { pass_over(posted[at].postings, fund) } by {
-      known = lines_in(up_to(history.sources, posted[at].source.payout.header.date))
+    prove every at in 0..replayed.size { pass_over(replayed[at].postings, fund) } by {
+      known = lines_in(up_to(history.sources, replayed[at].source.payout.header.date))
       prove not payouts.name_fund(known, fund)
-      prove posted[at].source == history.sources[at]
-      prove not payouts.name_fund(posted[at].source.payout.lines, fund)
+      prove replayed[at].source == history.sources[at]
+      prove not payouts.name_fund(replayed[at].source.payout.lines, fund)
       unnamed_fund_is_passed_over(
-        Past { known, postings: postings_in(posted[..at]) },
-        posted[at].postings,
+        Past { known, postings: postings_in(replayed[..at]) },
+        replayed[at].postings,
         fund,
       )
     }
 
-    wanted = posted.filter(each => each.source.gets_entry)
+    with_entries = replayed.filter(each => each.source.gets_entry)
     prove every at in 0..entries.size { not entries[at].has_fund(fund) } by {
-      passed_over_fund_has_no_line(entries[at], wanted[at], general_fund, fund)
+      passed_over_fund_has_no_line(entries[at], with_entries[at], general_fund, fund)
     }
   }
 }
 
-proof fn passed_over_fund_has_no_line(entry: Entry, posted: Posted, general_fund: Str, fund: Text) {
-  require is_entry_for(entry, posted, general_fund)
-  require fund != general_fund and pass_over(posted.postings, fund)
+proof fn passed_over_fund_has_no_line(
+  entry: Entry,
+  replayed: Replayed,
+  general_fund: Str,
+  fund: Text,
+) {
+  require is_entry_for(entry, replayed, general_fund)
+  require fund != general_fund and pass_over(replayed.postings, fund)
   claim not entry.has_fund(fund)
 
   prove every account: Account { debits_to(entry.splits, account, fund) == 0 }
@@ -202,35 +207,35 @@ proof fn unnamed_fund_is_not_debited(past: Past, posting: Posting, fund: Text) {
 proof fn entries_have_only_their_gifts(
   history: History,
   entries: [Entry],
-  posted: [Posted],
+  replayed: [Replayed],
   general_fund: Str,
 ) {
-  require posted.map(each => each.source) == history.sources
-  require are_traced_in_turn(history.sources, posted)
-    and are_entries_for(entries, posted, general_fund)
+  require replayed.map(each => each.source) == history.sources
+  require are_traced_in_turn(history.sources, replayed)
+    and are_entries_for(entries, replayed, general_fund)
   claim every entry in entries {
     history.sources.any(source => has_only_gifts_of(entry, source.payout))
   }
 
-  wanted = posted.filter(each => each.source.gets_entry)
+  with_entries = replayed.filter(each => each.source.gets_entry)
 
   prove every at in 0..entries.size {
-    has_only_gifts_of(entries[at], wanted[at].source.payout)
+    has_only_gifts_of(entries[at], with_entries[at].source.payout)
   } by {
-    entry_has_only_its_gifts(entries[at], wanted[at], general_fund)
+    entry_has_only_its_gifts(entries[at], with_entries[at], general_fund)
   }
 }
 
-proof fn entry_has_only_its_gifts(entry: Entry, posted: Posted, general_fund: Str) {
-  require is_entry_for(entry, posted, general_fund)
-  require posted.postings.map(made => made.line) == posted.source.payout.lines
-  claim has_only_gifts_of(entry, posted.source.payout)
+proof fn entry_has_only_its_gifts(entry: Entry, replayed: Replayed, general_fund: Str) {
+  require is_entry_for(entry, replayed, general_fund)
+  require replayed.postings.map(made => made.line) == replayed.source.payout.lines
+  claim has_only_gifts_of(entry, replayed.source.payout)
 
   prove every fund: Text {
-    if not payouts.give_to(posted.source.payout.lines, fund) { not entry.has_gifts_for(fund) }
+    if not payouts.give_to(replayed.source.payout.lines, fund) { not entry.has_gifts_for(fund) }
   } by {
-    prove every made in posted.postings { not payouts.give_to([made.line], fund) }
-    prove every made in posted.postings {
+    prove every made in replayed.postings { not payouts.give_to([made.line], fund) }
+    prove every made in replayed.postings {
       made.debit(:gifts, fund) == 0 and made.debit(:cover, fund) == 0
     }
   }
