@@ -88,43 +88,44 @@ pub fn Closings.new(given: [Closing]) -> Closings {
       and result.list.all(closing => given.has(closing))
   }
 
-  var waiting = Map<Text, Closing>()
+  // By their funds' keys, the closings that have no place in `list` yet.
+  var unplaced = Map<Text, Closing>()
   for at, closing in given {
-    invariant are_by_fund(waiting) and every _, each in waiting { given.has(each) }
-    invariant every each in given[..at] { waiting.get(fund_key(each.fund)) == each }
+    invariant are_by_fund(unplaced) and every _, each in unplaced { given.has(each) }
+    invariant every each in given[..at] { unplaced.get(fund_key(each.fund)) == each }
 
-    if waiting.has(fund_key(closing.fund)) { fail Problem.closed_twice(closing.fund) }
-    waiting[fund_key(closing.fund)] = closing
+    if unplaced.has(fund_key(closing.fund)) { fail Problem.closed_twice(closing.fund) }
+    unplaced[fund_key(closing.fund)] = closing
   }
 
   var list = List<Closing>()
   for at, closing in given {
-    invariant are_by_fund(waiting) and every _, each in waiting { given.has(each) }
-    invariant every each in given { list.has(each) or waiting.get(fund_key(each.fund)) == each }
-    invariant every each in given[..at] { not waiting.has(fund_key(each.fund)) }
-    invariant every each in list { given.has(each) and is_done(each, waiting) }
+    invariant are_by_fund(unplaced) and every _, each in unplaced { given.has(each) }
+    invariant every each in given { list.has(each) or unplaced.get(fund_key(each.fund)) == each }
+    invariant every each in given[..at] { not unplaced.has(fund_key(each.fund)) }
+    invariant every each in list { given.has(each) and is_done(each, unplaced) }
     invariant list.all_distinct(each => fund_key(each.fund)) and have_successors_first(list)
 
-    list.append(take_chain(closing.fund, edit waiting).reversed())
+    list.append(take_chain(closing.fund, edit unplaced).reversed())
   }
 
   Closings { list }
 }
 
-// Removes the closing of `first`, then its successor's and so on, for as long as they're waiting.
-fn take_chain(first: Str, edit waiting: Map<Text, Closing>) -> List<Closing> {
-  proved require are_by_fund(waiting)
+// Removes the closing of `first`, then its successor's and so on, for as long as they're unplaced.
+fn take_chain(first: Str, edit unplaced: Map<Text, Closing>) -> List<Closing> {
+  proved require are_by_fund(unplaced)
   claim if succeeds {
-    is_taken(result, old waiting, waiting) and not waiting.has(fund_key(first))
+    is_taken(result, old unplaced, unplaced) and not unplaced.has(fund_key(first))
   }
 
   claim if succeeds {
-    result.all(closing => is_done(closing, waiting)) and have_successors_first(result.reversed())
+    result.all(closing => is_done(closing, unplaced)) and have_successors_first(result.reversed())
   }
 
   var chain = List<Closing>(), next = fund_key(first)
-  while waiting.swap_remove(next) is some(closing) {
-    invariant is_taken(chain, old waiting, waiting)
+  while unplaced.swap_remove(next) is some(closing) {
+    invariant is_taken(chain, old unplaced, unplaced)
     invariant fund_key(first) == if chain.is_empty() { next } else { fund_key(chain[0].fund) }
     invariant every i in 0..chain.size {
       fund_key(chain[i].successor)

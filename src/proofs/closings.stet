@@ -1,11 +1,11 @@
 part of closings
 
-spec fn are_by_fund(waiting: Map<Text, Closing>) -> Bool {
-  every key, closing in waiting { fund_key(closing.fund) == key }
+spec fn are_by_fund(unplaced: Map<Text, Closing>) -> Bool {
+  every key, closing in unplaced { fund_key(closing.fund) == key }
 }
 
-spec fn is_done(closing: Closing, waiting: Map<Text, Closing>) -> Bool {
-  not waiting.has(fund_key(closing.fund)) and not waiting.has(fund_key(closing.successor))
+spec fn is_done(closing: Closing, unplaced: Map<Text, Closing>) -> Bool {
+  not unplaced.has(fund_key(closing.fund)) and not unplaced.has(fund_key(closing.successor))
 }
 
 // Whether `after` is `before` without just the closings in `chain`, each of which was there once.

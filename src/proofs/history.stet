@@ -115,20 +115,20 @@ proof fn payouts_add_up(replayed: [Replayed]) {
   }
 }
 
-// Whether the register has just what the entries leave each fund, and the gifts that are `waiting`.
-// An assigned refund takes nothing from it.
+// Whether the register has just what the entries leave each fund, and the gifts of the payouts that
+// are still `to_replay`. An assigned refund takes nothing from it.
 spec fn History.is_backed(
   self,
   entries: [Entry],
   replayed: [Replayed],
   register: GiftRegister,
-  waiting: [Source],
+  to_replay: [Source],
 ) -> Bool {
   not all_get_entries(@sources) or every fund: Text {
     register.left_in(fund)
       == kept_by(entries, fund)
         + replayed.sum(each => assigned_refunds(each.source.payout.lines, fund))
-        + waiting.sum(source => source.payout.received_by(fund))
+        + to_replay.sum(source => source.payout.received_by(fund))
   }
 }
 
