@@ -7,12 +7,12 @@ import ./shares { Share, cents_for, cents_in, is_division }
 
 part proofs/gift_register
 
-pub table HoldReason | message: Str {
-  unknown_gift       | "no known gift"
-  exceeds_gift       | "more than is left of the gift"
+pub table UntracedReason | message: Str {
+  unknown_gift           | "no known gift"
+  exceeds_gift           | "more than is left of the gift"
 }
 
-pub type Outcome = traced(List<Share>) | held(HoldReason)
+pub type Outcome = traced(List<Share>) | untraced(UntracedReason)
 
 // A gift, and how much of each of its two parts has been refunded.
 type Record { gift: Gift, given: Refundable, cover: Refundable }
@@ -174,12 +174,12 @@ pub fn GiftRegister.trace(edit self, line: Line, past: ProofOnly<Past>) -> Outco
 
 // Returns what each fund gives back, as positive amounts.
 pub fn GiftRegister.trace_refund(edit self, refund: Refund) -> Outcome {
-  claim (result is :held(:unknown_gift)) == not (old self).knows(refund.gift_id)
-  claim if result is :held(_) { identical(self, old self) }
+  claim (result is :untraced(:unknown_gift)) == not (old self).knows(refund.gift_id)
+  claim if result is :untraced(_) { identical(self, old self) }
   claim if result is :traced(given_back) { cents_in(given_back) == -refund.amount.units }
   claim if refund.gift_id is some(id) and (old @records).get(id) is some(before) {
     if -refund.amount.units > before.remaining().units {
-      result is :held(:exceeds_gift)
+      result is :untraced(:exceeds_gift)
     } else {
       result is :traced(given_back)
         and @records.get(id) is some(after)
@@ -191,9 +191,9 @@ pub fn GiftRegister.trace_refund(edit self, refund: Refund) -> Outcome {
     refund.gift_id == other or @records.get(other) == (old @records).get(other)
   }
 
-  id = refund.gift_id else return :held(:unknown_gift)
-  edit record = @records.get(id) else return :held(:unknown_gift)
-  if -refund.amount > record.remaining() { return :held(:exceeds_gift) }
+  id = refund.gift_id else return :untraced(:unknown_gift)
+  edit record = @records.get(id) else return :untraced(:unknown_gift)
+  if -refund.amount > record.remaining() { return :untraced(:exceeds_gift) }
   :traced(record.refund(-refund.amount))
 }
 
@@ -203,9 +203,9 @@ pub fn GiftRegister.trace_fee(self, amount: Money, gift_id: Str) -> Outcome {
   claim if @records.get(gift_id) is some(record) {
     result is :traced(parts) and is_division(parts, amount, record.gift.given)
   } else {
-    result is :held(:unknown_gift)
+    result is :untraced(:unknown_gift)
   }
 
-  record = @records.get(gift_id) else return :held(:unknown_gift)
+  record = @records.get(gift_id) else return :untraced(:unknown_gift)
   :traced(shares.divide(amount, record.gift.given))
 }

@@ -9,7 +9,7 @@ fn with_one_gift() -> GiftRegister {
 fn described(outcome: Outcome) -> Text {
   match outcome {
     :traced(parts) => listed(shares.total_by_fund(parts))
-    :held(reason) => reason.name
+    :untraced(reason) => reason.name
   }
 }
 

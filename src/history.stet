@@ -2,7 +2,7 @@
 import time
 import ./copies { covers, deposited_in }
 import ./gift_register { GiftRegister }
-import ./journal { Account, Entry, Held, debits_to }
+import ./journal { Account, Entry, Untraced, debits_to }
 import ./payouts { Line, Source, assigned_refunds }
 import ./posting
 import ./refusals { Refusal }
@@ -120,7 +120,7 @@ pub fn History.books(self, general_fund: Str) -> Books {
       proof days_so_far_are_known(@sources, done, at)
       allocation = posting.allocate(source.payout, edit register, general_fund, proof_only(past))
       spec before = review
-      update_review(edit review, source, allocation.held) catch fault {
+      update_review(edit review, source, allocation.untraced) catch fault {
         fail Refusal(source, fault, @sources)
       }
 
@@ -168,7 +168,7 @@ fn History.settled_names(self) -> Set<Text> {
 }
 
 // A deposit holds the lines that it can't trace, and a settlement is refused for them.
-fn update_review(edit review: Review, source: Source, untraced: [Held]) fails Fault {
+fn update_review(edit review: Review, source: Source, untraced: [Untraced]) fails Fault {
   claim succeeds or source.payout.header.is_settlement()
   claim if succeeds { leads_to(source, old review, untraced, review) }
   claim identical(review.to_settle, old review.to_settle)
@@ -177,10 +177,10 @@ fn update_review(edit review: Review, source: Source, untraced: [Held]) fails Fa
     review.settle(source.payout)
     if untraced is [first, ..] { fail Fault.untraced(first) }
   } else {
-    for held in untraced {
+    for each in untraced {
       review.hold(HeldLine {
         deposit_id: source.payout.header.id,
-        held,
+        untraced: each,
         gets_entry: source.gets_entry,
       })
     }

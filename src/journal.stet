@@ -1,5 +1,5 @@
 // Journal entries, which can only be made in balance.
-import ./gift_register { HoldReason }
+import ./gift_register { UntracedReason }
 import ./money { Money }
 import ./payouts { Header, Line }
 import ./rules { Posting }
@@ -19,9 +19,11 @@ pub table Account | memo: Str {
 // A credit is a negative `debit`.
 pub data Split { account: Account, fund: Text?, debit: Money, memo: Text }
 
-pub data Held { line: Line, reason: HoldReason }
+// A refund or a fee that can't be traced to its gift. A deposit holds it for review, as a HeldLine,
+// and a settlement is refused for it.
+pub data Untraced { line: Line, reason: UntracedReason }
 
-pub fn Held.description(self) -> Text { "{@line.description()} ({@reason.message})" }
+pub fn Untraced.description(self) -> Text { "{@line.description()} ({@reason.message})" }
 
 // Where a payout's money belongs. Every amount is signed by its effect on the deposit. For
 // claims, `postings` says what became of each line.
@@ -31,7 +33,7 @@ pub data Allocation {
   fees: List<Share> = [],
   refunds: List<Share> = [],
   reserves: List<Line> = [],
-  held: List<Held> = [],
+  untraced: List<Untraced> = [],
   postings: ProofOnly<List<Posting>> = proof_only([]),
 }
 
@@ -41,7 +43,7 @@ pub spec fn Allocation.cents(self) -> Int {
     + cents_in(@fees)
     + cents_in(@refunds)
     + @reserves.sum(line => line.amount().units)
-    + @held.sum(held => held.line.amount().units)
+    + @untraced.sum(each => each.line.amount().units)
 }
 
 // What belongs to this account and fund, as a debit in cents.
@@ -52,17 +54,17 @@ pub spec fn Allocation.debit(self, account: Account, fund: Text?) -> Int {
     (:fees, some(name)) => -cents_for(@fees, name)
     (:refunds, some(name)) => -cents_for(@refunds, name)
     (:reserve, none) => -@reserves.sum(line => line.amount().units)
-    (:review, none) => -@held.sum(held => held.line.amount().units)
+    (:review, none) => -@untraced.sum(each => each.line.amount().units)
     else => 0
   }
 }
 
 // A deposit's header is debited to the bank account, and a settlement's to the review account.
-// `held` lists the lines behind the splits in the review account.
+// `untraced` lists the lines behind the splits in the review account.
 pub type Entry {
   pub readonly header: Header,
   pub readonly splits: List<Split>,
-  pub readonly held: List<Held>,
+  pub readonly untraced: List<Untraced>,
 }
   // The entry balances to the cent.
   claim @header.amount.units + debits(@splits) == 0
@@ -99,7 +101,7 @@ pub spec fn post_exactly(splits: [Split], allocation: Allocation) -> Bool {
 
 pub fn Entry.new(header: Header, allocation: Allocation) -> Entry {
   proved require allocation.cents() == header.amount.units
-  claim result.header == header and result.held == allocation.held
+  claim result.header == header and result.untraced == allocation.untraced
   claim post_exactly(result.splits, allocation)
 
   by_account = fund_splits(:gifts, allocation.gifts)
@@ -113,14 +115,15 @@ pub fn Entry.new(header: Header, allocation: Allocation) -> Entry {
   by_fund = by_account.sorted_by(split => (split.fund else "").lower_ascii())
   reserves =
     allocation.reserves.map(line => split_outside_funds(:reserve, line, line.description()))
-  held = allocation.held.map(each => split_outside_funds(:review, each.line, each.description()))
+  held =
+    allocation.untraced.map(each => split_outside_funds(:review, each.line, each.description()))
   prove debits(by_fund) == debits(unsorted)
   prove debits(reserves) == -allocation.reserves.sum(line => line.amount().units)
-  prove debits(held) == -allocation.held.sum(each => each.line.amount().units)
+  prove debits(held) == -allocation.untraced.sum(each => each.line.amount().units)
   prove debits(by_fund + reserves + held) == debits(by_fund) + debits(reserves) + debits(held)
   prove post_just_the_funds(by_fund, allocation)
   proof joined_splits_post_all(allocation, by_fund, reserves, held)
-  Entry { header, splits: by_fund + reserves + held, held: allocation.held }
+  Entry { header, splits: by_fund + reserves + held, untraced: allocation.untraced }
 }
 
 // Credits each fund with its total, unless that's zero.

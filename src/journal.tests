@@ -10,7 +10,7 @@ test "each fund's totals come together, and then what belongs to no fund" {
     fees: shares_of([("Water", -2)]),
     refunds: shares_of([("School", -5)]),
     reserves: [Line { id: "h2", item: :reserve(-9) }, Line { id: "h1", item: :reserve(3) }],
-    held: [Held { line: refund, reason: :unknown_gift }],
+    untraced: [Untraced { line: refund, reason: :unknown_gift }],
   }
 
   header = Header {

@@ -1,6 +1,6 @@
 // Decides where each line of a payout belongs.
 import ./gift_register { GiftRegister }
-import ./journal { Account, Allocation, Held }
+import ./journal { Account, Allocation, Untraced }
 import ./money { Money }
 import ./payouts { Line, Payout, assigned_refunds }
 import ./rules { Past, Posting }
@@ -23,7 +23,7 @@ pub fn allocate(
   // Each line has one posting, by the rules, and the allocation is just what those come to.
   claim result.postings.map(posting => posting.line) == payout.lines
   claim past.allows_in_turn(result.postings) and register.reflects(past.then(result.postings))
-  claim result.held == rules.held_in(result.postings)
+  claim result.untraced == rules.untraced_in(result.postings)
   claim every account: Account {
     every fund: Text? {
       rules.is_due(result.postings, account, fund, result.debit(account, fund), general_fund)
@@ -90,7 +90,7 @@ fn allocate_line(
 
   // A refund with no known gift is held for review, and touches no fund.
   claim if line.item is :refund(refund) and not (old register).knows(refund.gift_id) {
-    allocation.held == old allocation.held + [Held { line, reason: :unknown_gift }]
+    allocation.untraced == old allocation.untraced + [Untraced { line, reason: :unknown_gift }]
       and allocation.refunds == old allocation.refunds
       and allocation.fees == old allocation.fees
       and result == 0
@@ -115,7 +115,7 @@ fn allocate_line(
   outcome = register.trace(line, past)
   allocation.postings = proof_only(allocation.postings + [Posting { line, outcome }])
   match (line.item, outcome) {
-    (_, some(:held(reason))) => allocation.held.push(Held { line, reason })
+    (_, some(:untraced(reason))) => allocation.untraced.push(Untraced { line, reason })
     (:gift(gift), _) => {
       allocation.gifts.extend(gift.given)
       allocation.cover.extend(gift.cover)
@@ -123,7 +123,7 @@ fn allocate_line(
     (:fee(fee), none) => return fee.amount
     (:fee(_), some(:traced(parts))) => allocation.fees.extend(parts)
     (:refund(_), some(:traced(given_back))) => allocation.refunds.append(shares.negated(given_back))
-    (:refund(_), none) => panic("a refund is either traced or held")
+    (:refund(_), none) => panic("a refund always has an outcome")
     (:reserve(_), _) => allocation.reserves.push(line)
     (:assigned_fee(assigned), _) => allocation.fees.extend(assigned.parts)
     (:assigned_refund(assigned), _) => allocation.refunds.extend(assigned.parts)

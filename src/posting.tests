@@ -46,7 +46,7 @@ test "what can't be traced is held, and isn't charged to the payout's other gift
     fee,f1,,-1,g9,,
     """)
   expect allocation.refunds.is_empty() and totals(allocation.fees) == "Water 0.00"
-  expect allocation.held.map(held => held.description()) == [
+  expect allocation.untraced.map(each => each.description()) == [
     "refund r1 for gift g9 (no known gift)",
     "refund r2 (no known gift)",
     "fee f1 for gift g9 (no known gift)",

@@ -1,14 +1,15 @@
 // The lines that have been held for review, their settling, and the report of those still waiting.
-import ./journal { Held }
+import ./journal { Untraced }
 import ./money { Money }
 import ./payouts { Line, Payout }
 import ./rules { cents_held, cents_named, has_name }
 
-// `gets_entry` says whether this run writes the deposit's entry.
-pub data HeldLine { deposit_id: Text, held: Held, gets_entry: Bool }
+// An untraced line that a deposit holds for review. `gets_entry` says whether this run writes that
+// deposit's entry.
+pub data HeldLine { deposit_id: Text, untraced: Untraced, gets_entry: Bool }
 
 pub fn HeldLine.description(self) -> Text {
-  "deposit {@deposit_id}: {@held.line.amount()} held for review: {@held.description()}"
+  "deposit {@deposit_id}: {@untraced.line.amount()} held for review: {@untraced.description()}"
 }
 
 // Why a settlement is refused. `line` is the name of its line.
@@ -17,7 +18,7 @@ pub type Fault =
   | already_settled(line: Text, settlement_id: Text)
   | wrong_sign(line: Text, held: Money, piece: Money)
   | wrong_total(line: Text, held: Money, total: Money)
-  | untraced(Held)
+  | untraced(Untraced)
 
 pub Fault is Shown {
   fn text(self) -> Text {
@@ -26,7 +27,7 @@ pub Fault is Shown {
       :already_settled(line, id) => "{line} is already settled by {id}"
       :wrong_sign(line, held, piece) => "{line} is held for {held}, so {piece} has the wrong sign"
       :wrong_total(line, held, total) => "{line} is held for {held}, but is settled for {total}"
-      :untraced(held) => "{held.line.description()} can't be posted: {held.reason.message}"
+      :untraced(piece) => "{piece.line.description()} can't be posted: {piece.reason.message}"
     }
   }
 }
@@ -41,14 +42,14 @@ pub type Review {
   pub readonly held: ProofOnly<List<HeldLine>> = proof_only([]),
   pub readonly settled: ProofOnly<List<Line>> = proof_only([]),
 }
-  claim @waiting == @held.filter(each => not @to_settle.has(each.held.line.name()))
+  claim @waiting == @held.filter(each => not @to_settle.has(each.untraced.line.name()))
   claim every name: Text { @settled_by.has(name) == has_name(@settled, name) }
   claim every name: Text {
     if @open.has(name) { @to_settle.has(name) and not @settled_by.has(name) }
   }
   claim every name: Text {
     if @open.get(name) is some(amount) {
-      @held.any(each => each.held.line.name() == name and each.held.line.amount() == amount)
+      @held.any(each => each.untraced.line.name() == name and each.untraced.line.amount() == amount)
     }
   }
 
@@ -62,7 +63,7 @@ pub fn Review.new(take to_settle: Set<Text>) -> Review { Review { to_settle } }
 
 pub fn Review.into_waiting(take self) -> List<HeldLine> {
   proved require every name: Text { @to_settle.has(name) == has_name(@settled, name) }
-  claim result == @held.filter(each => not has_name(@settled, each.held.line.name()))
+  claim result == @held.filter(each => not has_name(@settled, each.untraced.line.name()))
   claim cents_held(result) == cents_held(@held) - @settled.sum(line => line.amount().units)
 
   prove @open.keys().all(name => not @open.has(name))
@@ -75,13 +76,13 @@ pub fn Review.hold(edit self, take line: HeldLine) {
   claim identical(@to_settle, old @to_settle)
 
   @held = proof_only(@held + [line])
-  name = line.held.line.name()
+  name = line.untraced.line.name()
   if not @to_settle.has(name) { return @waiting.push(line) }
   if @open.has(name) or @settled_by.has(name) {
     panic("a repeated line is refused before any is held")
   }
 
-  @open[name] = line.held.line.amount()
+  @open[name] = line.untraced.line.amount()
 }
 
 pub fn Review.settle(edit self, settlement: Payout) fails Fault {
@@ -160,6 +161,6 @@ pub fn report(waiting: [HeldLine]) -> Text {
   for each in waiting { text.add("{each.description()}\n") }
 
   // Each deposit's total fits in a Money, but that of several may not.
-  total = waiting.sum(each => i128(each.held.line.amount().units))
+  total = waiting.sum(each => i128(each.untraced.line.amount().units))
   text + "total: {money.format_cents(total)}\n"
 }

@@ -5,7 +5,7 @@
 import time
 import ./gift_register { Outcome }
 import ./history { Books }
-import ./journal { Account, Entry, Held, debits_to }
+import ./journal { Account, Entry, Untraced, debits_to }
 import ./payouts { Fee, Gift, Line, Payout, Refund, Source, gift_among }
 import ./review { HeldLine }
 import ./shares { Share, cents_for, cents_in, is_division, is_within_a_cent }
@@ -42,7 +42,7 @@ pub spec fn are_traced_in_turn(sources: [Source], replayed: [Replayed]) -> Bool 
 pub spec fn are_settled_in_turn(replayed: [Replayed]) -> Bool {
   every at, each in replayed {
     not each.source.payout.header.is_settlement()
-      or (held_in(each.postings).is_empty()
+      or (untraced_in(each.postings).is_empty()
         and may_settle(
           each.source.payout.lines,
           held_lines_in(replayed[..at]),
@@ -52,17 +52,18 @@ pub spec fn are_settled_in_turn(replayed: [Replayed]) -> Bool {
 }
 
 spec fn waiting_after(replayed: [Replayed]) -> [HeldLine] {
-  held_lines_in(replayed).filter(each => not has_name(settled_in(replayed), each.held.line.name()))
+  held_lines_in(replayed)
+    .filter(each => not has_name(settled_in(replayed), each.untraced.line.name()))
 }
 
 pub spec fn held_lines_in(replayed: [Replayed]) -> [HeldLine] {
-  replayed.flat_map(each => held_lines(each.source, held_in(each.postings)))
+  replayed.flat_map(each => held_lines(each.source, untraced_in(each.postings)))
 }
 
-pub spec fn held_lines(source: Source, lines: [Held]) -> [HeldLine] {
-  lines.map(held => HeldLine {
+pub spec fn held_lines(source: Source, lines: [Untraced]) -> [HeldLine] {
+  lines.map(untraced => HeldLine {
     deposit_id: source.payout.header.id,
-    held,
+    untraced,
     gets_entry: source.gets_entry,
   })
 }
@@ -95,7 +96,7 @@ pub spec fn are_entries_for(entries: [Entry], replayed: [Replayed], general_fund
 
 pub spec fn is_entry_for(entry: Entry, replayed: Replayed, general_fund: Str) -> Bool {
   entry.header == replayed.source.payout.header
-    and entry.held == held_in(replayed.postings)
+    and entry.untraced == untraced_in(replayed.postings)
     and every account: Account {
       every fund: Text? {
         is_due(
@@ -158,17 +159,17 @@ pub spec fn Past.allows(self, posting: Posting) -> Bool {
 
 spec fn Past.allows_fee(self, fee: Fee, outcome: Outcome?) -> Bool {
   if fee.gift_id is none { return outcome is none }
-  gift = gift_among(@known, fee.gift_id) else return outcome is some(:held(:unknown_gift))
+  gift = gift_among(@known, fee.gift_id) else return outcome is some(:untraced(:unknown_gift))
   outcome is some(:traced(parts))
     and cents_in(parts) == fee.amount.units
     and is_division(parts, fee.amount, gift.given)
 }
 
 spec fn Past.allows_refund(self, refund: Refund, outcome: Outcome?) -> Bool {
-  id = refund.gift_id else return outcome is some(:held(:unknown_gift))
-  gift = gift_among(@known, id) else return outcome is some(:held(:unknown_gift))
+  id = refund.gift_id else return outcome is some(:untraced(:unknown_gift))
+  gift = gift_among(@known, id) else return outcome is some(:untraced(:unknown_gift))
   refunded = @cents_refunded(id) - refund.amount.units
-  if refunded > gift.amount.units { return outcome is some(:held(:exceeds_gift)) }
+  if refunded > gift.amount.units { return outcome is some(:untraced(:exceeds_gift)) }
 
   outcome is some(:traced(parts))
     and cents_in(parts) == -refund.amount.units
@@ -253,7 +254,7 @@ pub spec fn Posting.debit(self, account: Account, fund: Text?) -> Int {
     (:assigned_fee(assigned), :fees, some(name)) => -cents_for(assigned.parts, name)
     (:assigned_refund(assigned), :refunds, some(name)) => -cents_for(assigned.parts, name)
     (:reserve(amount), :reserve, none) => -amount.units
-    (_, :review, none) if @outcome is some(:held(_)) => -@line.amount().units
+    (_, :review, none) if @outcome is some(:untraced(_)) => -@line.amount().units
     else => 0
   }
 }
@@ -270,17 +271,19 @@ pub spec fn given_in(postings: [Posting]) -> [Share] {
   postings.flat_map(posting => if posting.line.item is :gift(gift) { gift.given } else { [] })
 }
 
-pub spec fn held_in(postings: [Posting]) -> [Held] { postings.flat_map(posting => posting.held()) }
+pub spec fn untraced_in(postings: [Posting]) -> [Untraced] {
+  postings.flat_map(posting => posting.untraced())
+}
 
-spec fn Posting.held(self) -> [Held] {
-  if @outcome is some(:held(reason)) { [Held { line: @line, reason }] } else { [] }
+spec fn Posting.untraced(self) -> [Untraced] {
+  if @outcome is some(:untraced(reason)) { [Untraced { line: @line, reason }] } else { [] }
 }
 
 // Whether one settlement may have `lines`, given all that was held and settled before it.
 pub spec fn may_settle(lines: [Line], held: [HeldLine], settled: [Line]) -> Bool {
   every piece in lines {
     not has_name(settled, piece.name())
-      and held.any(each => is_piece_of(each.held.line, piece, lines))
+      and held.any(each => is_piece_of(each.untraced.line, piece, lines))
   }
 }
 
@@ -302,5 +305,5 @@ pub spec fn cents_named(lines: [Line], name: Text) -> Int {
 }
 
 pub spec fn cents_held(lines: [HeldLine]) -> Int {
-  lines.sum(each => each.held.line.amount().units)
+  lines.sum(each => each.untraced.line.amount().units)
 }

@@ -53,7 +53,7 @@ spec fn is_reviewed(replayed: [Replayed], review: Review) -> Bool {
 }
 
 // Whether this payout, with the lines that it couldn't trace, turns `before` into `after`.
-spec fn leads_to(source: Source, before: Review, untraced: [Held], after: Review) -> Bool {
+spec fn leads_to(source: Source, before: Review, untraced: [Untraced], after: Review) -> Bool {
   after.held == before.held + held_lines(source, untraced)
     and after.settled == before.settled + settled_lines(source)
     and (not source.payout.header.is_settlement()
@@ -63,7 +63,7 @@ spec fn leads_to(source: Source, before: Review, untraced: [Held], after: Review
 
 proof fn review_keeps_up(replayed: [Replayed], before: Review, next: Replayed, after: Review) {
   require is_reviewed(replayed, before)
-  require leads_to(next.source, before, rules.held_in(next.postings), after)
+  require leads_to(next.source, before, rules.untraced_in(next.postings), after)
   claim is_reviewed(replayed + [next], after)
 }
 
@@ -85,23 +85,23 @@ proof fn review_account_has_the_rest(entries: [Entry], replayed: [Replayed], gen
 
 spec fn settled_less_held(replayed: Replayed) -> Int {
   settled_lines(replayed.source).sum(line => line.amount().units)
-    - cents_held(held_lines(replayed.source, rules.held_in(replayed.postings)))
+    - cents_held(held_lines(replayed.source, rules.untraced_in(replayed.postings)))
 }
 
 proof fn entry_holds_or_settles(entry: Entry, replayed: Replayed, general_fund: Str) {
   require is_entry_for(entry, replayed, general_fund)
   claim review_debit(entry) == settled_less_held(replayed)
 
-  only_held_lines_are_in_review(replayed.postings)
+  only_untraced_lines_are_in_review(replayed.postings)
 }
 
-proof fn only_held_lines_are_in_review(postings: [Posting]) {
+proof fn only_untraced_lines_are_in_review(postings: [Posting]) {
   claim postings.sum(posting => posting.debit(:review, none))
-    == -rules.held_in(postings).sum(held => held.line.amount().units)
+    == -rules.untraced_in(postings).sum(each => each.line.amount().units)
 
   if postings.last() is some(last) {
     earlier = postings[..postings.size - 1]
-    only_held_lines_are_in_review(earlier)
+    only_untraced_lines_are_in_review(earlier)
   }
 }
 
