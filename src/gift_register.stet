@@ -130,10 +130,6 @@ fn GiftRegister.add(edit self, id: Str, gift: Gift) {
   @records[id] = Record(gift)
 }
 
-pub spec fn GiftRegister.knows(self, gift_id: Text?) -> Bool {
-  gift_id is some(id) and @records.has(id)
-}
-
 // Returns none for a line that has no gift to be traced to.
 pub fn GiftRegister.trace(edit self, line: Line, past: ProofOnly<Past>) -> Outcome? {
   proved require @reflects(past)
@@ -174,7 +170,7 @@ pub fn GiftRegister.trace(edit self, line: Line, past: ProofOnly<Past>) -> Outco
 
 // Returns what each fund gives back, as positive amounts.
 pub fn GiftRegister.trace_refund(edit self, refund: Refund) -> Outcome {
-  claim (result is :untraced(:unknown_gift)) == not (old self).knows(refund.gift_id)
+  claim (result is :untraced(:unknown_gift)) == ((old self).gift(refund.gift_id) is none)
   claim if result is :untraced(_) { identical(self, old self) }
   claim if result is :traced(given_back) { cents_in(given_back) == -refund.amount.units }
   claim if refund.gift_id is some(id) and (old @records).get(id) is some(before) {

@@ -89,7 +89,7 @@ fn allocate_line(
   }
 
   // A refund with no known gift is held for review, and touches no fund.
-  claim if line.item is :refund(refund) and not (old register).knows(refund.gift_id) {
+  claim if line.item is :refund(refund) and (old register).gift(refund.gift_id) is none {
     allocation.untraced == old allocation.untraced + [Untraced { line, reason: :unknown_gift }]
       and allocation.refunds == old allocation.refunds
       and allocation.fees == old allocation.fees
