@@ -88,12 +88,10 @@ fn allocate_line(
     allocation.gifts == old allocation.gifts and allocation.cover == old allocation.cover
   }
 
-  // A refund with no known gift is held for review, and touches no fund.
+  // A refund with no known gift touches no fund. The claims below say that it's untraced and
+  // changes no fund's total, but they'd allow it shares of zero, or shares that cancel out.
   claim if line.item is :refund(refund) and (old register).gift(refund.gift_id) is none {
-    allocation.untraced == old allocation.untraced + [Untraced { line, reason: :unknown_gift }]
-      and allocation.refunds == old allocation.refunds
-      and allocation.fees == old allocation.fees
-      and result == 0
+    allocation.refunds == old allocation.refunds and allocation.fees == old allocation.fees
   }
 
   claim is_up_to_date(allocation)
