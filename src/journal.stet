@@ -60,12 +60,7 @@ pub spec fn Allocation.debit(self, account: Account, fund: Text?) -> Int {
 }
 
 // A deposit's header is debited to the bank account, and a settlement's to the review account.
-// `untraced` lists the lines behind the splits in the review account.
-pub type Entry {
-  pub readonly header: Header,
-  pub readonly splits: List<Split>,
-  pub readonly untraced: List<Untraced>,
-}
+pub type Entry { pub readonly header: Header, pub readonly splits: List<Split> }
   // The entry balances to the cent.
   claim @header.amount.units + debits(@splits) == 0
 
@@ -101,7 +96,7 @@ pub spec fn post_exactly(splits: [Split], allocation: Allocation) -> Bool {
 
 pub fn Entry.new(header: Header, allocation: Allocation) -> Entry {
   proved require allocation.cents() == header.amount.units
-  claim result.header == header and result.untraced == allocation.untraced
+  claim result.header == header
   claim post_exactly(result.splits, allocation)
 
   by_account = fund_splits(:gifts, allocation.gifts)
@@ -123,7 +118,7 @@ pub fn Entry.new(header: Header, allocation: Allocation) -> Entry {
   prove debits(by_fund + reserves + held) == debits(by_fund) + debits(reserves) + debits(held)
   prove post_just_the_funds(by_fund, allocation)
   proof joined_splits_post_all(allocation, by_fund, reserves, held)
-  Entry { header, splits: by_fund + reserves + held, untraced: allocation.untraced }
+  Entry { header, splits: by_fund + reserves + held }
 }
 
 // Credits each fund with its total, unless that's zero.

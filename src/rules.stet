@@ -95,19 +95,11 @@ pub spec fn are_entries_for(entries: [Entry], replayed: [Replayed], general_fund
 }
 
 pub spec fn is_entry_for(entry: Entry, replayed: Replayed, general_fund: Str) -> Bool {
-  entry.header == replayed.source.payout.header
-    and entry.untraced == untraced_in(replayed.postings)
-    and every account: Account {
-      every fund: Text? {
-        is_due(
-          replayed.postings,
-          account,
-          fund,
-          debits_to(entry.splits, account, fund),
-          general_fund,
-        )
-      }
+  entry.header == replayed.source.payout.header and every account: Account {
+    every fund: Text? {
+      is_due(replayed.postings, account, fund, debits_to(entry.splits, account, fund), general_fund)
     }
+  }
 }
 
 pub spec fn all_get_entries(sources: [Source]) -> Bool { sources.all(source => source.gets_entry) }
