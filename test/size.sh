@@ -1,6 +1,7 @@
 #!/bin/sh
-# Runs the built program on 1,000 payouts with 300,000 lines in all. Every gift is later refunded in
-# two pieces, so each fund has to end with nothing. Set GIFTS for more gifts in each payout.
+# Runs the built program on 1,000 payouts with 300,000 lines in all: by themselves, with a list of
+# 100,000 funds, with half of them as earlier files in subfolders, and with a chain of 5,001 closings
+# and then a circle. Set GIFTS for more gifts in each payout.
 set -eu
 
 mkdir payouts
@@ -30,6 +31,7 @@ start=$(date +%s)
 "$PROGRAM" payouts/*.csv > journal.iif
 echo "1,000 payouts took $(( $(date +%s) - start )) s"
 
+# Every gift is later refunded in two pieces, so each fund has to end with nothing.
 awk -F '\t' '
   $1 == "TRNS" || $1 == "SPL" {
     cents = $6
