@@ -1,6 +1,8 @@
 // Keeps anything from counting twice: weeds out copies of a payout, and finds files that conflict.
 import ./payouts { Line, Source }
 
+part proofs/copies
+
 pub type Conflict =
   | changed_deposit(id: Text, first_file: Text, second_file: Text)
   | changed_settlement(id: Text, first_file: Text, second_file: Text)
@@ -78,7 +80,11 @@ pub fn refuse_repeated_lines(sources: [Source]) {
         == (deposited_in(sources[..done]) + source.payout.lines[..at]).map(each => each.name())
 
       name = line.name()
-      if files.get(name) is some(first) { fail Conflict.repeated_line(name, first, source.file) }
+      if files.get(name) is some(first) {
+        proof repeated_name_is_not_distinct(sources, done, at)
+        fail Conflict.repeated_line(name, first, source.file)
+      }
+
       files[name] = source.file
     }
   }
