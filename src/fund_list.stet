@@ -34,10 +34,6 @@ pub fn parse(text: Str, general: Name) -> Funds {
 
   var spellings = Spellings()
   for at, line in text.lines() {
-    invariant every fund: Text {
-      if spellings.has(fund) { is_listed(text, fund) }
-    }
-
     written = unicode.trim(line)
     if written.is_empty() { continue }
 

@@ -17,8 +17,10 @@ proof fn record_is_fair(record: Record, at: Int) {
   require 0 <= at < record.gift.given.size + record.gift.cover.size
   claim rules.is_fair_part(record.gift, at, record.given_back(at), record.cents_refunded())
 
-  // The gift and its cover are each a Refundable, whose own claims then give the proportions.
+  // The gift is a Refundable, whose own claims then give the proportions.
   received_is_the_total(record.given, record.gift.given)
+
+  // So is its cover.
   received_is_the_total(record.cover, record.gift.cover)
 }
 

@@ -151,8 +151,6 @@ proof fn unnamed_fund_has_no_line(
     prove every at in 0..replayed.size { pass_over(replayed[at].postings, fund) } by {
       known = lines_in(up_to(history.sources, replayed[at].source.payout.header.date))
       unnamed_fund_is_unknown(history.sources, replayed[at].source.payout.header.date, fund)
-      prove replayed[at].source == history.sources[at]
-      prove not payouts.name_fund(replayed[at].source.payout.lines, fund)
       unnamed_fund_is_passed_over(
         Past { known, postings: postings_in(replayed[..at]) },
         replayed[at].postings,
@@ -170,8 +168,6 @@ proof fn unnamed_fund_has_no_line(
 proof fn unnamed_fund_is_unknown(sources: [Source], date: time.Date, fund: Text) {
   require every source in sources { not payouts.name_fund(source.payout.lines, fund) }
   claim not payouts.name_fund(lines_in(up_to(sources, date)), fund)
-
-  prove every source in up_to(sources, date) { not payouts.name_fund(source.payout.lines, fund) }
 }
 
 proof fn passed_over_fund_has_no_line(

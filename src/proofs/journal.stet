@@ -33,8 +33,10 @@ proof fn joined_splits_post_all(
       debits_to(by_fund + reserves + held, account, fund) == allocation.debit(account, fund)
     }
   } by {
-    // Neither list adds to any account but its own.
+    // The reserves add to no account but their own.
     all_go_to_one_account(reserves, :reserve, account, fund)
+
+    // Nor do the held lines.
     all_go_to_one_account(held, :review, account, fund)
   }
 }
